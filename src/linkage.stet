@@ -1,0 +1,139 @@
+// The family of linkages: a crank and a rocker on a frame, joined by a leg that carries the foot.
+//
+//               knee
+//               /  \
+//        coupler    rocker          The leg is one rigid piece, with a hole
+//           /          \            for the pin, the knee and the foot.
+//         pin           \
+//          |             \
+//        crank            \
+//          |               \
+//        axle --- frame --- pivot
+//
+// Lengths are whole tenths of a millimeter, which is what the templates print. So nothing is
+// rounded between the search and the paper, and whether a linkage turns is decided exactly.
+
+pub const shortest_rod = 100  // Closer holes would leave too little wood between them.
+pub const longest_rod = 1600  // This and the next let all the parts fit on one sheet.
+pub const widest_leg = 1100
+
+pub type Rod = Int where shortest_rod <= it <= longest_rod
+pub type Along = Int where -longest_rod <= it <= longest_rod
+pub type Across = Int where -widest_leg <= it <= widest_leg
+
+// Where the knee is, looking from the pin to the pivot.
+pub table Side | sign: F32 {
+  left         | 1.0
+  right        | -1.0
+}
+
+pub data Dimensions {
+  frame: Rod,
+  crank: Rod,
+  coupler: Rod,
+  rocker: Rod,
+  foot_along: Along,    // from the pin toward the knee
+  foot_across: Across,  // to the left of that line
+  knee_side: Side,
+}
+
+// Only a Linkage is ever simulated or printed.
+pub type Linkage = Dimensions where it.turns_freely() and it.has_workable_leg()
+
+// Whether the knee is well bent when the pin is `reach` from the pivot. By the law of cosines, this
+// keeps the cosine of its angle within 6/7, and so the angle between 31 and 149 degrees. Nearer to
+// straight than that, a wooden joint binds, or flips through the play in its holes.
+fn Dimensions.bends_well(self, reach: Int) -> Bool {
+  require -2 * longest_rod <= reach <= 2 * longest_rod
+
+  excess = @coupler * @coupler + @rocker * @rocker - reach * reach
+  7 * excess.abs() <= 12 * @coupler * @rocker
+}
+
+// The knee opens as the pin moves away from the pivot, so its two extremes cover the whole turn.
+pub fn Dimensions.turns_freely(self) -> Bool {
+  @crank < @frame and @bends_well(@frame - @crank) and @bends_well(@frame + @crank)
+}
+
+// Whether the leg fits on the sheet, with the foot's hole clear of the other two.
+pub fn Dimensions.has_workable_leg(self) -> Bool {
+  max(@coupler, @foot_along) - min(0, @foot_along) <= longest_rod
+    and @pin_to_foot_squared() >= shortest_rod * shortest_rod
+    and @knee_to_foot_squared() >= shortest_rod * shortest_rod
+}
+
+pub fn Dimensions.pin_to_foot_squared(self) -> Int {
+  @foot_along * @foot_along + @foot_across * @foot_across
+}
+
+pub fn Dimensions.knee_to_foot_squared(self) -> Int {
+  (@foot_along - @coupler) * (@foot_along - @coupler) + @foot_across * @foot_across
+}
+
+// The claims below put the axle at (0, 0), the pivot at (frame, 0) and the pin at (x / n, y / n),
+// and multiply every length by n to keep it whole. The pin may be anywhere on or inside the crank's
+// circle, so they don't depend on which angles the search samples.
+
+spec fn square(x: Int) -> Int { x * x }
+
+spec fn is_in_sweep(linkage: Dimensions, x: Int, y: Int, n: Int) -> Bool {
+  n > 0 and square(x) + square(y) <= square(linkage.crank * n)
+}
+
+spec fn reach_squared(linkage: Dimensions, x: Int, y: Int, n: Int) -> Int {
+  square(linkage.frame * n - x) + square(y)
+}
+
+// The coupler's circle and the rocker's cross at two separate points, one on each side of the line
+// from the pin to the pivot. So the linkage closes, and the knee can't pass from one to the other.
+pub proof fn closes_without_flipping(linkage: Linkage, x: Int, y: Int, n: Int) {
+  require is_in_sweep(linkage, x, y, n)
+
+  claim reach_squared(linkage, x, y, n) < square((linkage.coupler + linkage.rocker) * n)
+  claim reach_squared(linkage, x, y, n) > square((linkage.coupler - linkage.rocker) * n)
+
+  knee_stays_bent(linkage, x, y, n)
+  spec coupler = linkage.coupler * n
+  spec rocker = linkage.rocker * n
+  prove coupler * rocker > 0
+  prove square((linkage.coupler + linkage.rocker) * n) == square(coupler + rocker)
+  prove square((linkage.coupler - linkage.rocker) * n) == square(coupler - rocker)
+}
+
+// The cosine of the knee's angle stays within 6/7, so it's over 30 degrees from straight or folded.
+pub proof fn knee_stays_bent(linkage: Linkage, x: Int, y: Int, n: Int) {
+  require is_in_sweep(linkage, x, y, n)
+
+  spec coupler = linkage.coupler * n
+  spec rocker = linkage.rocker * n
+  claim 7 * (square(coupler) + square(rocker) - reach_squared(linkage, x, y, n)).abs()
+    <= 6 * (2 * coupler * rocker)
+
+  reach_has_limits(linkage.frame * n, linkage.crank * n, x, y)
+  bends_well_at_any_scale(linkage.coupler, linkage.rocker, linkage.frame - linkage.crank, n)
+  bends_well_at_any_scale(linkage.coupler, linkage.rocker, linkage.frame + linkage.crank, n)
+  prove (linkage.frame - linkage.crank) * n == linkage.frame * n - linkage.crank * n
+  prove (linkage.frame + linkage.crank) * n == linkage.frame * n + linkage.crank * n
+}
+
+// The pin is nearest to the pivot, and farthest from it, when the crank lies along the frame.
+proof fn reach_has_limits(frame: Int, crank: Int, x: Int, y: Int) {
+  require 0 < crank < frame, square(x) + square(y) <= square(crank)
+
+  claim square(frame - crank) <= square(frame - x) + square(y) <= square(frame + crank)
+
+  prove -crank <= x <= crank
+  prove frame * x >= -frame * crank
+  prove square(frame - crank) <= square(frame - x)
+}
+
+proof fn bends_well_at_any_scale(coupler: Int, rocker: Int, reach: Int, n: Int) {
+  require 7 * (square(coupler) + square(rocker) - square(reach)).abs() <= 12 * coupler * rocker
+
+  claim 7 * (square(coupler * n) + square(rocker * n) - square(reach * n)).abs()
+    <= 12 * (coupler * n) * (rocker * n)
+
+  spec excess = square(coupler) + square(rocker) - square(reach)
+  prove square(n) * (12 * coupler * rocker - 7 * excess) >= 0
+  prove square(n) * (12 * coupler * rocker + 7 * excess) >= 0
+}
