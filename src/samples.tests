@@ -1,0 +1,38 @@
+// Linkages and doodles that the other modules' tests share.
+import random
+import ./linkage { Dimensions, Linkage, longest_rod, shortest_rod, widest_leg }
+
+// Its foot hangs well below the other joints.
+pub const walker: Linkage = Dimensions {
+  frame: 600,
+  crank: 200,
+  coupler: 500,
+  rocker: 550,
+  foot_along: -500,
+  foot_across: -600,
+  knee_side: :left,
+}
+
+// Favors the ends of the range, where rounding and layout are most likely to go wrong.
+fn any_length(edit rng: random.Rng, low: Int, high: Int) -> Int {
+  match rng.below(8) {
+    0 => low
+    1 => high
+    else => rng.between(low, high)
+  }
+}
+
+pub fn any_linkage(edit rng: random.Rng) -> Linkage {
+  loop {
+    dimensions = Dimensions {
+      frame: any_length(edit rng, shortest_rod, longest_rod),
+      crank: any_length(edit rng, shortest_rod, longest_rod),
+      coupler: any_length(edit rng, shortest_rod, longest_rod),
+      rocker: any_length(edit rng, shortest_rod, longest_rod),
+      foot_along: any_length(edit rng, -longest_rod, longest_rod),
+      foot_across: any_length(edit rng, -widest_leg, widest_leg),
+      knee_side: if rng.chance(0.5) { :left } else { :right },
+    }
+    if Linkage.of(dimensions) is some(linkage) { return linkage }
+  }
+}
