@@ -1,6 +1,8 @@
 // Linkages and doodles that the other modules' tests share.
 import random
+import ./fit { Candidate }
 import ./linkage { Dimensions, Linkage, longest_rod, shortest_rod, widest_leg }
+import ./stride { mark_count }
 
 // Its foot hangs well below the other joints.
 pub const walker: Linkage = Dimensions {
@@ -35,4 +37,21 @@ pub fn any_linkage(edit rng: random.Rng) -> Linkage {
     }
     if Linkage.of(dimensions) is some(linkage) { return linkage }
   }
+}
+
+pub fn any_candidate(edit rng: random.Rng) -> Candidate {
+  Candidate {
+    linkage: any_linkage(edit rng),
+    turn: if rng.chance(0.5) { :clockwise } else { :counterclockwise },
+    start: rng.below(mark_count),
+  }
+}
+
+// A flat push along the ground, and an arch back.
+pub const arch = "0 0\n2 2\n5 3\n8 2\n10 0\n"
+
+pub fn any_doodle(edit rng: random.Rng) -> Text {
+  var doodle = "0 0\n100 {rng.below(100)}\n"
+  for _ in 0..rng.between(1, 8) { doodle.add("{rng.below(100)} {rng.below(100)}\n") }
+  doodle
 }
