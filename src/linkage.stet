@@ -21,6 +21,11 @@ pub type Rod = Int where shortest_rod <= it <= longest_rod
 pub type Along = Int where -longest_rod <= it <= longest_rod
 pub type Across = Int where -widest_leg <= it <= widest_leg
 
+type Millimeters = Decimal(1)
+
+// Writes a length as it's printed, such as 12.0 for 120 tenths.
+pub fn length_text(tenths: Int) -> Text { Millimeters.units(tenths).text() }
+
 // Where the knee is, looking from the pin to the pivot.
 pub table Side | sign: F32 {
   left         | 1.0
@@ -68,6 +73,18 @@ pub fn Dimensions.pin_to_foot_squared(self) -> Int {
 
 pub fn Dimensions.knee_to_foot_squared(self) -> Int {
   (@foot_along - @coupler) * (@foot_along - @coupler) + @foot_across * @foot_across
+}
+
+// The foot's two distances are the only ones that aren't whole, and are printed to the nearest
+// tenth.
+pub fn Dimensions.pin_to_foot(self) -> Int { nearest_root(@pin_to_foot_squared()) }
+
+pub fn Dimensions.knee_to_foot(self) -> Int { nearest_root(@knee_to_foot_squared()) }
+
+fn nearest_root(squared: Int) -> Int {
+  require 0 <= squared <= 1 << 32
+
+  ((4 * squared).isqrt() + 1) / 2
 }
 
 // The claims below put the axle at (0, 0), the pivot at (frame, 0) and the pin at (x / n, y / n),

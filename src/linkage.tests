@@ -60,3 +60,11 @@ test leg_works {
   -1100, 0  => true
   -1101, 0  => false  // too long for the sheet
 }
+
+test nearest_root {
+  25 => 5
+  30 => 5  // 5.48
+  31 => 6  // 5.57
+}
+
+expect [120, 5, -5].map(tenths => length_text(tenths)) == ["12.0", "0.5", "-0.5"]

@@ -1,8 +1,9 @@
 // Linkages and doodles that the other modules' tests share.
 import random
-import ./fit { Candidate }
+import ./design { Design }
+import ./fit { Candidate, Placement }
 import ./linkage { Dimensions, Linkage, longest_rod, shortest_rod, widest_leg }
-import ./stride { mark_count }
+import ./stride { Point, mark_count }
 
 // Its foot hangs well below the other joints.
 pub const walker: Linkage = Dimensions {
@@ -13,6 +14,14 @@ pub const walker: Linkage = Dimensions {
   foot_along: -500,
   foot_across: -600,
   knee_side: :left,
+}
+
+// The walker, with its frame a quarter turn clockwise.
+pub const upright_walker = Design {
+  linkage: walker,
+  turn: :clockwise,
+  placement: Placement { center: Point { x: 0.0, y: 0.0 }, tilt: Point { x: 0.0, y: -1.0 } },
+  miss: 1.25,
 }
 
 // Favors the ends of the range, where rounding and layout are most likely to go wrong.
@@ -35,6 +44,7 @@ pub fn any_linkage(edit rng: random.Rng) -> Linkage {
       foot_across: any_length(edit rng, -widest_leg, widest_leg),
       knee_side: if rng.chance(0.5) { :left } else { :right },
     }
+
     if Linkage.of(dimensions) is some(linkage) { return linkage }
   }
 }

@@ -1,0 +1,46 @@
+// The chosen linkage, standing over the stride. Everything that's shown or printed comes from here.
+import ./fit { Placement, Turn }
+import ./linkage { Linkage }
+import ./motion { Pose }
+import ./search { Scored }
+import ./stride { Point, Stride }
+
+// Paths are drawn at more angles than the search tries, so that what happens between those shows.
+const drawn_angles = 256
+
+pub data Design { linkage: Linkage, turn: Turn, placement: Placement, miss: F32 }
+
+pub fn Design.new(winner: Scored, stride: Stride) -> Design {
+  plain = fit.measure(winner.candidate, stride)
+  if plain.miss.bits() != winner.score.bits() {
+    panic("the winner's SIMD score differs from the plain version's")
+  }
+
+  Design {
+    linkage: winner.candidate.linkage,
+    turn: winner.candidate.turn,
+    placement: plain.placement,
+    miss: plain.miss,
+  }
+}
+
+// The joints in the stride's coordinates, with the crank `turns` counterclockwise from the frame.
+pub fn Design.pose(self, turns: F64) -> Pose {
+  level = motion.pose(@linkage, motion.crank_direction(turns))
+  Pose {
+    axle: @placement.place(level.axle),
+    pivot: @placement.place(level.pivot),
+    pin: @placement.place(level.pin),
+    knee: @placement.place(level.knee),
+    foot: @placement.place(level.foot),
+  }
+}
+
+pub fn Design.full_turn(self) -> List<Pose> {
+  List.filled_by(drawn_angles, step => @pose(F64(step) / F64(drawn_angles)))
+}
+
+pub fn Design.foot_path(self) -> List<Point> { @full_turn().map(pose => pose.foot) }
+
+// How far the frame is turned counterclockwise from level, from -180 to 180.
+pub fn Design.tilt_degrees(self) -> F32 { @placement.tilt.y.atan2(@placement.tilt.x).to_degrees() }

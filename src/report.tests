@@ -1,0 +1,21 @@
+import ./samples { arch, upright_walker }
+
+test "the report gives each spacing, and how to put the toy together" {
+  (_, words) = text(upright_walker, stride.from_doodle(arch, 60), 524_288).cut_text("Tried")
+  expect words == """
+     524,288 linkages at 64 crank angles each.
+    The foot misses the stride by 1.25 mm (root mean square).
+
+      frame   axle to pivot   60.0 mm
+      crank   axle to pin     20.0 mm
+      rocker  pivot to knee   55.0 mm
+      leg     pin to knee     50.0 mm
+              pin to foot     78.1 mm
+              knee to foot   116.6 mm
+
+    Lay the frame level with its axle on the left, and turn it 90.0° clockwise.
+    Looking from the pin to the pivot, put the knee on the left.
+    Turn the crank clockwise to walk the stride as you drew it.
+
+    """
+}
