@@ -1,6 +1,7 @@
-// linkage DOODLE
+// linkage DOODLE FOLDER
 //
-// Searches for a linkage whose foot follows a doodled stride, and shows the best one.
+// Searches for a linkage whose foot follows a doodled stride, shows the best one, and saves its
+// drilling templates.
 import cli
 import io
 import system
@@ -8,16 +9,18 @@ import ./design { Design }
 import ./report
 import ./search { Plan, Settings }
 import ./stride { DoodleError, StrideSize }
+import ./templates
 
 // Finds a crank-and-rod linkage whose foot follows a doodled stride.
 data Options {
   doodle: cli.File,       // the stride, as an "x y" point on each line, with y upward
+  folder: cli.File,       // where to save templates.svg
   size: StrideSize = 60,  // the stride's longer side, in millimeters
   seed: Int = 1,          // picks the random linkages that the search starts from
   cross_check: Bool,      // check every SIMD score against the plain version's
 }
 
-Options is cli.Cli { doodle as "DOODLE", size as "--size MM" }
+Options is cli.Cli { doodle as "DOODLE", folder as "FOLDER", size as "--size MM" }
 
 table Problem   | exit_code: u8 {
   nothing_found | 1
@@ -33,6 +36,16 @@ fn read_stride(doodle: Path, size: StrideSize) -> stride.Stride {
   }
 }
 
+// The files come first, so that a closed pipe can't stop them from being saved.
+fn deliver(chosen: Design, target: stride.Stride, tried: Int, folder: Path) {
+  io.make_folders(folder)
+  io.save("{folder}/templates.svg", templates.svg(chosen))
+  io.with_stdout(print => {
+    print(report.text(chosen, target, tried))
+    print("\nSaved templates.svg, to print at 100%.\n")
+  })
+}
+
 fn run(options: Options, plan: Plan) {
   target = read_stride(options.doodle.path(), options.size)
   outcome =
@@ -43,7 +56,7 @@ fn run(options: Options, plan: Plan) {
   }
 
   chosen = Design(winner, target)
-  io.with_stdout(print => print(report.text(chosen, target, outcome.tried))) catch e {
+  deliver(chosen, target, outcome.tried, options.folder.path()) catch e {
     fail Failure { problem: :lost_output, message: "{e}" }
   }
 }

@@ -1,6 +1,6 @@
 // These tests run the command on a simulated machine, with a short search. The scripts in test/ run
 // the full one.
-import server/scenarios { CommandResult, run_command, start_command }
+import server/scenarios { CommandResult, read_file, run_command, start_command }
 import ./samples { arch }
 
 fn quick_main() -> u8 {
@@ -21,29 +21,49 @@ fn refusal(message: Str) -> CommandResult {
 
 test "it shows the foot's path beside the stride" with scenarios {
   with_tool(() => {
-    result = run_command("arch --cross-check")
+    result = run_command("arch toy --cross-check")
     expect result.exit_code == 0 and result.stderr == ""
     expect result.stdout.lines()[0].words().list() == ["Your", "stride", "The", "foot's", "path"]
     expect result.stdout.contains("Tried 128 linkages at 64 crank angles each.")
-    expect run_command("arch") == result
-    expect run_command("arch --seed 2") != result
-    expect run_command("arch --size 61") != result
+    expect run_command("arch toy") == result
+    expect run_command("arch toy --seed 2") != result
+    expect run_command("arch toy --size 61") != result
   })
 }
 
 test "bad input is refused with a reason" with scenarios {
   with_tool(() => {
-    expect run_command("missing") == refusal("\"missing\": no such file or folder")
-    expect run_command("bad") == refusal("line 2: expected two numbers, as in 12.5 -3")
-    expect run_command("arch --size 19").exit_code == 2
-    expect run_command("arch --size 151").exit_code == 2
+    expect run_command("missing toy") == refusal("\"missing\": no such file or folder")
+    expect run_command("bad toy") == refusal("line 2: expected two numbers, as in 12.5 -3")
+    expect run_command("arch toy --size 19").exit_code == 2
+    expect run_command("arch toy --size 151").exit_code == 2
+    expect read_file("toy/templates.svg") is none
   })
 }
 
-test "a reader that goes away ends the tool with 141" with scenarios {
+test "the templates are for the linkage that's reported" with scenarios {
   with_tool(() => {
-    process = start_command("arch")
+    rows = run_command("arch toy").stdout
+      .lines()
+      .filter(line => line.ends_with(" mm"))
+      .map(line => line[10..].words().list().join(" "))
+    sheet = read_file("toy/templates.svg") else panic("it's saved")
+    expect rows.size == 6 and rows.all(row => sheet.contains(row))
+  })
+}
+
+test "a folder that can't be made is reported" with scenarios {
+  with_tool(() => {
+    result = run_command("arch bad/toy")
+    expect result.exit_code == 3 and result.stdout == "" and result.stderr.contains("bad")
+  })
+}
+
+test "a reader that goes away ends the tool with 141, after it has saved" with scenarios {
+  with_tool(() => {
+    process = start_command("arch toy")
     process.close_output()
     expect process.wait_for_exit(1m) == 141
+    expect read_file("toy/templates.svg") is not none
   })
 }

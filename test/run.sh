@@ -9,13 +9,13 @@ expect_text() {
 }
 
 # All of the half a million scores have the plain version's bits, and checking changes nothing.
-"$PROGRAM" "$example" --cross-check > checked
-"$PROGRAM" "$example" > out
+"$PROGRAM" "$example" toy --cross-check > checked
+"$PROGRAM" "$example" toy > out
 diff checked out
 expect_text out 'Tried 524,288 linkages at 64 crank angles each.'
 expect_text out 'misses the stride by 0.'
 
 code=0
-"$PROGRAM" missing 2> err || code=$?
+"$PROGRAM" missing toy 2> err || code=$?
 [ "$code" = 2 ]
 expect_text err 'no such file or folder'

@@ -1,0 +1,47 @@
+import random
+import vectors { Vec2, vec2 }
+import ./samples { any_linkage, upright_walker }
+
+fn between(text: Str, before: Str, after: Str) -> Str {
+  (_, some(rest)) = text.cut_text(before) else panic("expected {before}")
+  rest.cut_text(after).0
+}
+
+fn number(text: Str) -> F64 { text.to_float() else panic("expected a number") }
+
+// Reads the center of a hole back from the sheet, with y upward. Its name comes after its circle.
+fn hole(sheet: Str, part: Str, name: Str) -> Vec2<F64> {
+  circles = between(sheet, "<g class=\"{part}\"", "</g>").split_text("<circle").list()
+  circle = circles[1..].first_where(circle => circle.contains(">{name}<")) else panic("no {name}")
+  vec2(number(between(circle, "cx=\"", "\"")), -number(between(circle, "cy=\"", "\"")))
+}
+
+test "holes on the sheet are as far apart as the simulated joints, and as labeled" (seed: u32) {
+  var rng = random.new(seed)
+  design = Design { ..upright_walker, linkage: any_linkage(edit rng) }
+  sheet = svg(design)
+  joints = design.pose(rng.float())
+  spans = [
+    ("frame", "axle", "pivot", joints.pivot - joints.axle),
+    ("crank", "axle", "pin", joints.pin - joints.axle),
+    ("rocker", "pivot", "knee", joints.knee - joints.pivot),
+    ("leg", "pin", "knee", joints.knee - joints.pin),
+    ("leg", "pin", "foot", joints.foot - joints.pin),
+    ("leg", "knee", "foot", joints.foot - joints.knee),
+  ]
+
+  for (part, from, to, simulated) in spans {
+    drawn = (hole(sheet, part, to) - hole(sheet, part, from)).length()
+    expect drawn.is_near(F64(simulated.length()), 0.005)
+    expect between(sheet, "{from} to {to} ", " mm") == drawn.to_fixed(1)
+  }
+
+  // The foot is on the same side of the leg on paper as it is in the simulation.
+  pin = hole(sheet, "leg", "pin")
+  drawn_side = (hole(sheet, "leg", "knee") - pin).cross(hole(sheet, "leg", "foot") - pin)
+  expect drawn_side.is_near(F64((joints.knee - joints.pin).cross(joints.foot - joints.pin)), 1.0)
+}
+
+test "the sheet's unit is the millimeter" {
+  expect svg(upright_walker).contains(`width="210mm" height="279mm" viewBox="0 0 210 279"`)
+}
