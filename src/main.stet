@@ -5,6 +5,7 @@
 import cli
 import io
 import system
+import ./assembly
 import ./design { Design }
 import ./report
 import ./search { Plan, Settings }
@@ -14,7 +15,7 @@ import ./templates
 // Finds a crank-and-rod linkage whose foot follows a doodled stride.
 data Options {
   doodle: cli.File,       // the stride, as an "x y" point on each line, with y upward
-  folder: cli.File,       // where to save templates.svg
+  folder: cli.File,       // where to save templates.svg and assembly.svg
   size: StrideSize = 60,  // the stride's longer side, in millimeters
   seed: Int = 1,          // picks the random linkages that the search starts from
   cross_check: Bool,      // check every SIMD score against the plain version's
@@ -40,9 +41,10 @@ fn read_stride(doodle: Path, size: StrideSize) -> stride.Stride {
 fn deliver(chosen: Design, target: stride.Stride, tried: Int, folder: Path) {
   io.make_folders(folder)
   io.save("{folder}/templates.svg", templates.svg(chosen))
+  io.save("{folder}/assembly.svg", assembly.svg(chosen, target))
   io.with_stdout(print => {
     print(report.text(chosen, target, tried))
-    print("\nSaved templates.svg, to print at 100%.\n")
+    print("\nSaved templates.svg, to print at 100%, and assembly.svg, which shows the toy.\n")
   })
 }
 

@@ -52,6 +52,15 @@ test "the templates are for the linkage that's reported" with scenarios {
   })
 }
 
+test "the picture is of the linkage that's reported" with scenarios {
+  with_tool(() => {
+    lines = run_command("arch toy").stdout.lines().map(line => "{line}")
+    picture = read_file("toy/assembly.svg") else panic("it's saved")
+    shared = lines.filter(line => line.starts_with("The foot misses") or line.starts_with("Lay"))
+    expect shared.size == 2 and shared.all(line => picture.contains(line))
+  })
+}
+
 test "a folder that can't be made is reported" with scenarios {
   with_tool(() => {
     result = run_command("arch bad/toy")

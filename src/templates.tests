@@ -1,19 +1,13 @@
 import random
 import vectors { Vec2, vec2 }
 import ./samples { any_linkage, upright_walker }
-
-fn between(text: Str, before: Str, after: Str) -> Str {
-  (_, some(rest)) = text.cut_text(before) else panic("expected {before}")
-  rest.cut_text(after).0
-}
-
-fn number(text: Str) -> F64 { text.to_float() else panic("expected a number") }
+import ./scraping { between, to_number }
 
 // Reads the center of a hole back from the sheet, with y upward. Its name comes after its circle.
 fn hole(sheet: Str, part: Str, name: Str) -> Vec2<F64> {
   circles = between(sheet, "<g class=\"{part}\"", "</g>").split_text("<circle").list()
   circle = circles[1..].first_where(circle => circle.contains(">{name}<")) else panic("no {name}")
-  vec2(number(between(circle, "cx=\"", "\"")), -number(between(circle, "cy=\"", "\"")))
+  vec2(to_number(between(circle, "cx=\"", "\"")), -to_number(between(circle, "cy=\"", "\"")))
 }
 
 test "holes on the sheet are as far apart as the simulated joints, and as labeled" (seed: u32) {
