@@ -17,6 +17,11 @@ pub const shortest_rod = 100  // Closer holes would leave too little wood betwee
 pub const longest_rod = 1600  // This and the next let all the parts fit on one sheet.
 pub const widest_leg = 1100
 
+// The pin passes through the rocker's layer, and the pivot through the crank's. With the knee well
+// bent, the pin is over half a coupler from the rocker, which leaves 7 mm for wood and 2 for a
+// dowel.
+const shortest_coupler = 180
+
 pub type Rod = Int where shortest_rod <= it <= longest_rod
 pub type Along = Int where -longest_rod <= it <= longest_rod
 pub type Across = Int where -widest_leg <= it <= widest_leg
@@ -60,9 +65,11 @@ pub fn Dimensions.turns_freely(self) -> Bool {
   @crank < @frame and @bends_well(@frame - @crank) and @bends_well(@frame + @crank)
 }
 
-// Whether the leg fits on the sheet, with the foot's hole clear of the other two.
+// Whether the leg fits on the sheet, holds the pin clear of the rocker, and has the foot's hole
+// clear of the other two.
 pub fn Dimensions.has_workable_leg(self) -> Bool {
   max(@coupler, @foot_along) - min(0, @foot_along) <= longest_rod
+    and @coupler >= shortest_coupler
     and @pin_to_foot_squared() >= shortest_rod * shortest_rod
     and @knee_to_foot_squared() >= shortest_rod * shortest_rod
 }

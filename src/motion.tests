@@ -32,3 +32,14 @@ test "between the sampled angles too, rods keep their lengths and the knee its s
     expect ((pivot - pin).cross(knee - pin) > 0.0) == (linkage.knee_side is :left)
   }
 }
+
+test "the pin's dowel never hits the rocker, nor the crank the pivot's dowel" (seed: u32) {
+  var rng = random.new(seed)
+  linkage = any_linkage(edit rng)
+  for direction in crank_directions {
+    Pose { pivot, pin, knee, .. } = pose(linkage, direction)
+    expect (knee - pivot).cross(pin - pivot).abs() / (knee - pivot).length() > 9.0
+  }
+
+  expect linkage.frame - linkage.crank > 90
+}

@@ -41,6 +41,7 @@ pub fn assembly_steps(design: Design) -> List<Text> {
   way = if tilt < 0.0 { "clockwise" } else { "counterclockwise" }
   [
     "Lay the frame level with its axle on the left, and turn it {tilt.abs().to_fixed(1)}° {way}.",
+    "Stack the frame, crank, rocker and leg from back to front, each in its own layer.",
     "Looking from the pin to the pivot, put the knee on the {design.linkage.knee_side.name}.",
     "Turn the crank {design.turn.name} to walk the stride as you drew it.",
   ]

@@ -27,7 +27,7 @@ pub fn svg(design: Design) -> Text {
 
   var steps = List<Html>()
   for i, step in report.assembly_steps(design) {
-    steps.push("<text x='18' y='{254 + 5 * i}'>{step}</text>\n")
+    steps.push("<text x='18' y='{251 + 5 * i}'>{step}</text>\n")
   }
 
   (width, height) = (sheet_width / 10, sheet_height / 10)
