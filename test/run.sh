@@ -15,6 +15,13 @@ diff checked out
 expect_text out 'Tried 524,288 linkages at 64 crank angles each.'
 expect_text out 'misses the stride by 0.'
 
+# The ends of --size's range, and a scribble of a million points.
+"$PROGRAM" "$example" toy --size 20 --cross-check > out
+"$PROGRAM" "$example" toy --size 150 --cross-check > out
+awk 'BEGIN { for (i = 0; i < 1000000; i++) print sin(i), cos(1.7 * i) }' > scribble
+"$PROGRAM" scribble toy --cross-check > out
+expect_text out 'Saved templates.svg'
+
 code=0
 "$PROGRAM" missing toy 2> err || code=$?
 [ "$code" = 2 ]
