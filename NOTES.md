@@ -15,3 +15,17 @@
 4. Every candidate gets exactly the score that the plain, one-at-a-time version gives it.
 5. The foot path that I'm shown is the path of the linkage on the templates, and that linkage is the
    best one that the search found.
+
+## Other rules
+- Rods are 10 to 160 mm long, and the foot is at most 110 mm to the side of the leg's other holes, so
+  that all the parts fit on one sheet. A leg's holes are at least 10 mm apart, and its pin and knee 18.
+- Parts are drawn 14 mm wide, with 4 mm holes. Dowels clear the other parts if each one is trimmed to
+  the layers from one of its parts to the other.
+- The axle, pin, pivot and knee stay 15 mm above the foot's lowest point, at the sampled angles.
+- A doodle needs 3 points or more, not all in one place. It may be flat, or cross itself.
+- A doodle's point is skipped if it's within 2% of the doodle's size of the last one kept, so that a
+  shaky hand doesn't count as distance. The stride that's shown and scored is what's left.
+- The best linkage is saved however badly it fits. The report gives the miss.
+- The same doodle, size and seed give the same toy on any number of cores.
+- Each file is replaced whole, the templates first. If a run fails between the two, the picture is an
+  earlier run's.
