@@ -117,11 +117,6 @@ pub proof fn closes_without_flipping(linkage: Linkage, x: Int, y: Int, n: Int) {
   claim reach_squared(linkage, x, y, n) > square((linkage.coupler - linkage.rocker) * n)
 
   knee_stays_bent(linkage, x, y, n)
-  spec coupler = linkage.coupler * n
-  spec rocker = linkage.rocker * n
-  prove coupler * rocker > 0
-  prove square((linkage.coupler + linkage.rocker) * n) == square(coupler + rocker)
-  prove square((linkage.coupler - linkage.rocker) * n) == square(coupler - rocker)
 }
 
 // The cosine of the knee's angle stays within 6/7, so it's over 30 degrees from straight or folded.
@@ -136,8 +131,6 @@ pub proof fn knee_stays_bent(linkage: Linkage, x: Int, y: Int, n: Int) {
   reach_has_limits(linkage.frame * n, linkage.crank * n, x, y)
   bends_well_at_any_scale(linkage.coupler, linkage.rocker, linkage.frame - linkage.crank, n)
   bends_well_at_any_scale(linkage.coupler, linkage.rocker, linkage.frame + linkage.crank, n)
-  prove (linkage.frame - linkage.crank) * n == linkage.frame * n - linkage.crank * n
-  prove (linkage.frame + linkage.crank) * n == linkage.frame * n + linkage.crank * n
 }
 
 // The pin is nearest to the pivot, and farthest from it, when the crank lies along the frame.
@@ -145,10 +138,6 @@ proof fn reach_has_limits(frame: Int, crank: Int, x: Int, y: Int) {
   require 0 < crank < frame, square(x) + square(y) <= square(crank)
 
   claim square(frame - crank) <= square(frame - x) + square(y) <= square(frame + crank)
-
-  prove -crank <= x <= crank
-  prove frame * x >= -frame * crank
-  prove square(frame - crank) <= square(frame - x)
 }
 
 proof fn bends_well_at_any_scale(coupler: Int, rocker: Int, reach: Int, n: Int) {
@@ -157,6 +146,7 @@ proof fn bends_well_at_any_scale(coupler: Int, rocker: Int, reach: Int, n: Int) 
   claim 7 * (square(coupler * n) + square(rocker * n) - square(reach * n)).abs()
     <= 12 * (coupler * n) * (rocker * n)
 
+  // Scaling multiplies the margin at each end of the knee's range by n squared.
   spec excess = square(coupler) + square(rocker) - square(reach)
   prove square(n) * (12 * coupler * rocker - 7 * excess) >= 0
   prove square(n) * (12 * coupler * rocker + 7 * excess) >= 0
