@@ -4,7 +4,6 @@
 // same share of the way round the stride, and counts in proportion to the chord's length. The frame
 // is moved and tilted to bring the pairs together, and the root mean square of their gaps is the
 // miss.
-import arrays
 import vectors { vec2 }
 import ./linkage { Linkage }
 import ./motion { Pose, angle_count, crank_directions, millimeters }
@@ -42,8 +41,8 @@ pub fn score(candidate: Candidate, stride: Stride) -> F32 {
 data Chord { middle: Point, length: F32 }
 
 pub fn measure(candidate: Candidate, stride: Stride) -> Fit {
-  poses = arrays.map(crank_directions, direction => motion.pose(candidate.linkage, direction))
-  chords: [Chord; angle_count] = arrays.filled_by(i => {
+  poses = crank_directions.map(direction => motion.pose(candidate.linkage, direction))
+  chords = List.filled_by(angle_count, i => {
     (from, to) = (poses[i].foot, poses[(i + 1) % angle_count].foot)
     Chord { middle: (from + to) * 0.5, length: (to - from).length() }
   })
@@ -71,17 +70,18 @@ pub fn measure(candidate: Candidate, stride: Stride) -> Fit {
 }
 
 fn pair_with_marks(
-  chords: [Chord; angle_count],
+  chords: [Chord],
   perimeter: F32,
   candidate: Candidate,
   stride: Stride,
-) -> [Point; angle_count] {
+) -> List<Point> {
   marks_per_millimeter = F32(mark_count) / perimeter
-  var targets = [stride.marks[0]; angle_count], walked = F32(0)
-  for i, chord in chords {
+  var targets = List<Point>(), walked = F32(0)
+  for chord in chords {
     marks = ((walked + chord.length * 0.5) * marks_per_millimeter).to_int()
       else panic("the foot moves, so its path has a length")
-    targets[i] = stride.marks[(candidate.start + candidate.turn.step * marks).floor_mod(mark_count)]
+    mark = (candidate.start + candidate.turn.step * marks).floor_mod(mark_count)
+    targets.push(stride.marks[mark])
     walked += chord.length
   }
 
@@ -89,7 +89,7 @@ fn pair_with_marks(
 }
 
 // The rotation that minimizes the squared gaps has a closed form (the Procrustes problem).
-fn best_tilt(chords: [Chord; angle_count], center: Point, targets: [Point; angle_count]) -> Point {
+fn best_tilt(chords: [Chord], center: Point, targets: [Point]) -> Point {
   var sum = vec2(F32(0), F32(0))
   for i, chord in chords {
     arm = chord.middle - center
@@ -99,7 +99,7 @@ fn best_tilt(chords: [Chord; angle_count], center: Point, targets: [Point; angle
   sum / sum.length()
 }
 
-fn clears_ground(linkage: Linkage, poses: [Pose; angle_count], placement: Placement) -> Bool {
+fn clears_ground(linkage: Linkage, poses: [Pose], placement: Placement) -> Bool {
   var lowest_foot = F32.infinity(), lowest_knee = F32.infinity()
   for pose in poses {
     lowest_foot = min(lowest_foot, placement.place(pose.foot).y)

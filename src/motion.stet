@@ -1,6 +1,5 @@
 // Where a linkage's joints are as its crank turns. The axle is at (0, 0), with the pivot to its
 // right.
-import arrays
 import math { tau }
 import vectors { vec2 }
 import ./linkage { Linkage }
@@ -9,8 +8,8 @@ import ./stride { Point }
 pub const angle_count = 64
 
 // The crank's direction at each angle that the search tries, going counterclockwise.
-pub const crank_directions: [Point; angle_count] =
-  arrays.filled_by(step => crank_direction(F64(step) / F64(angle_count)))
+pub const crank_directions: List<Point> =
+  List.filled_by(angle_count, step => crank_direction(F64(step) / F64(angle_count)))
 
 pub data Pose { axle: Point, pivot: Point, pin: Point, knee: Point, foot: Point }
 

@@ -1,5 +1,4 @@
 // Reads a doodle, and turns it into the stride that the foot should follow.
-import arrays
 import vectors { Vec2, vec2 }
 
 // A position in millimeters, with y upward.
@@ -37,7 +36,9 @@ pub fn from_doodle(doodle: Str, size: StrideSize) -> Stride {
   var center = Vec2.zero<F64>()
   for mark in marks { center += mark / F64(mark_count) }
 
-  Stride { marks: arrays.map(marks, mark => ((mark - center) * F64(size)).to_f32()) }
+  var stride = Stride { marks: [Vec2.zero<F32>(); mark_count] }
+  for i, mark in marks { stride.marks[i] = ((mark - center) * F64(size)).to_f32() }
+  stride
 }
 
 fn parse_points(doodle: Str) -> List<Vec2<F64>> {
