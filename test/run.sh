@@ -15,6 +15,22 @@ diff checked out
 expect_text out 'Tried 524,288 linkages at 64 crank angles each.'
 expect_text out 'misses the stride by 0.'
 
+# A toymaker may have noted a size and a seed, so these go on giving the same report and drawings,
+# on any number of cores.
+expect_checksum() {
+  expected=$1
+  shift
+  for cores in 1 3 16; do
+    STET_CORES=$cores "$PROGRAM" "$example" toy "$@" > out
+    found=$(cat out toy/templates.svg toy/assembly.svg | cksum)
+    [ "$found" = "$expected" ] || { echo "'$*' on $cores cores now gives: $(cat out)"; exit 1; }
+  done
+}
+
+expect_checksum '2526955885 39677'
+expect_checksum '1077733261 37351' --size 20 --seed -7
+expect_checksum '2034222701 41728' --size 150 --seed 9223372036854775807
+
 # The ends of --size's range, and a scribble of a million points.
 "$PROGRAM" "$example" toy --size 20 --cross-check > out
 "$PROGRAM" "$example" toy --size 150 --cross-check > out
