@@ -57,6 +57,16 @@ pub fn any_candidate(edit rng: random.Rng) -> Candidate {
   }
 }
 
+// They all have the same knee side and turn, as a batch's do.
+pub fn any_candidates(edit rng: random.Rng, count: Size) -> List<Candidate> {
+  kind = any_candidate(edit rng)
+  List.filled_by(count, _ => Candidate {
+    linkage: Dimensions { ..any_linkage(edit rng), knee_side: kind.linkage.knee_side },
+    turn: kind.turn,
+    start: rng.below(mark_count),
+  })
+}
+
 // A flat push along the ground, and an arch back.
 pub const arch = "0 0\n2 2\n5 3\n8 2\n10 0\n"
 

@@ -4,9 +4,10 @@
 // differential evolution. After each round only the most promising pools go on, for longer.
 import parallel
 import random
-import ./batch
+import ./batch { Batch }
 import ./fit { Candidate, Turn }
 import ./linkage { Across, Along, Dimensions, Linkage, Rod, Side }
+import ./scoring { Scratch }
 import ./stride { Stride, mark_count }
 
 const pool_size = 32
@@ -50,7 +51,8 @@ pub fn run(stride: Stride, plan: Plan, settings: Settings) -> Outcome {
     pools.sort_by(pool => pool.members[0].score)
     pools.truncate(round.pools)
     pools.parallel_each((_, edit pool) => {
-      for _ in 0..round.generations { pool.evolve(stride, settings) }
+      var scratch = Scratch()
+      for _ in 0..round.generations { pool.evolve(stride, settings, edit scratch) }
     })
 
     tried += pools.size * round.generations * pool_size
@@ -60,8 +62,17 @@ pub fn run(stride: Stride, plan: Plan, settings: Settings) -> Outcome {
   Outcome { best: leaders.min_by(leader => leader.score), tried }
 }
 
-fn score_all(candidates: [Candidate], stride: Stride, settings: Settings) -> List<Scored> {
-  scores = batch.scores(candidates, stride)
+fn score_all(
+  candidates: [Candidate],
+  stride: Stride,
+  settings: Settings,
+  edit scratch: Scratch,
+) -> List<Scored> {
+  var scores = List<F32>()
+  for chunk in candidates.chunks(batch.capacity) {
+    scores.extend(scoring.scores(Batch.of(chunk), stride, edit scratch))
+  }
+
   if settings.cross_check {
     for i, candidate in candidates {
       if scores[i].bits() != fit.score(candidate, stride).bits() {
@@ -82,7 +93,8 @@ fn survey(index: Int, draws: Size, stride: Stride, settings: Settings) -> Pool {
     start: rng.below(mark_count),
   })
 
-  var members = score_all(candidates, stride, settings)
+  var scratch = Scratch()
+  var members = score_all(candidates, stride, settings, edit scratch)
   members.sort_by(member => member.score)
   members.truncate(pool_size)
   Pool { rng, members }
@@ -106,9 +118,9 @@ fn random_linkage(edit rng: random.Rng, knee_side: Side) -> Linkage {
 }
 
 // Each member is replaced by its child if that scores as well, so a pool never loses its best.
-fn Pool.evolve(edit self, stride: Stride, settings: Settings) {
+fn Pool.evolve(edit self, stride: Stride, settings: Settings, edit scratch: Scratch) {
   children = @members.map(member => breed(edit @rng, member.candidate, @members))
-  for i, child in score_all(children, stride, settings) {
+  for i, child in score_all(children, stride, settings, edit scratch) {
     if child.score <= @members[i].score { @members[i] = child }
   }
 

@@ -1,0 +1,338 @@
+// Scores many candidates at once, one in each SIMD lane.
+//
+// Each lane rounds just where motion.stet and fit.stet do, so the scores agree to the last bit. A
+// negation or a halving rounds nothing, so those are moved about freely, and a `mul_add` only ever
+// halves. Regrouping a sum or fusing any other multiply here alone would break that.
+import ./batch { Batch }
+import ./fit { ground_clearance }
+import ./motion { angle_count, crank_directions }
+import ./stride { Point, Stride, mark_count }
+
+const lanes = 16
+
+type Row = [F32; lanes]
+
+const zeros: Row = [0.0; lanes]
+
+data Points { x: Row = zeros, y: Row = zeros }
+
+type Mark = u32 where it < mark_count
+
+// What one pass round the turn leaves for the next, at one crank angle. A turn's samples and the
+// stride just fill the fastest cache, so working a value out again is quicker than adding a field.
+data Sample {
+  knee: Points = Points {},
+  foot: Points = Points {},
+  length: Row = zeros,  // of the chord from this foot to the next
+  marks: [Mark; lanes] = [0; lanes],
+  targets: [Point; lanes] = [Point { x: 0.0, y: 0.0 }; lanes],
+}
+
+// How many samples each stage of a lookup runs ahead of the next, so that neither has to wait.
+const lead = 3
+
+// The sample after the last angle's repeats the first, and the rest are room to run ahead into.
+const sample_count = angle_count + 2 * lead
+
+// Working space, whose contents don't matter from one call to the next. It's a List since loops
+// over an array are unrolled, and then outgrow the instruction cache.
+pub type Scratch { samples: List<Sample> } where samples.size == sample_count
+
+pub fn Scratch.new() -> Scratch { Scratch { samples: List.filled(sample_count, Sample {}) } }
+
+// The linkages' lengths in millimeters, in the forms that each angle needs.
+data Rods {
+  frame: Row = zeros,
+  crank: Row = zeros,
+  coupler_squared: Row = zeros,
+  half_excess: Row = zeros,  // of the coupler's square over the rocker's
+  foot_along: Row = zeros,   // as a share of the coupler
+  foot_across: Row = zeros,
+}
+
+// Where the knee is, in shares of the line from the pin to the pivot, on either side of it.
+data Crossings { along: Row = zeros, across: Row = zeros }
+
+data Placements { center: Points, tilt: Points }
+
+fn plain_scores(candidates: Batch, stride: Stride) -> batch.Row {
+  var all = [F32.infinity(); batch.capacity]
+  for lane in 0..candidates.size { all[lane] = fit.score(candidates.candidate(lane), stride) }
+  all
+}
+
+// Spare lanes score infinity.
+pub simd fn scores(candidates: Batch, stride: Stride, edit scratch: Scratch) -> batch.Row {
+  tested claim same as plain_scores except [scratch]
+
+  edit samples = scratch.samples[..]
+  var all = [F32.infinity(); batch.capacity], first: Size = 0
+  while first < candidates.size and first <= batch.capacity - lanes {
+    rods = Rods(candidates, first)
+    solve_joints(rods, candidates.knee_side.sign, edit samples)
+    (perimeter, center) = measure_chords(edit samples)
+    var walk = Walk(candidates, first, perimeter)
+    placements = Placements { center, tilt: pair_and_tilt(edit walk, center, stride, edit samples) }
+    row = placed_scores(rods, samples, perimeter, placements)
+    all[first..first + lanes].copy_from(row)
+    first += lanes
+  }
+
+  all[candidates.size..].fill(F32.infinity())
+  all
+}
+
+inline fn Rods.new(candidates: Batch, first: Size) -> Rods {
+  require first + lanes <= batch.capacity
+
+  [frame, crank, coupler, rocker, foot_along, foot_across, _] = candidates.rows
+  var rods = Rods {}
+  for k in 0..lanes {
+    (near, far) = (coupler[first + k] / 10.0, rocker[first + k] / 10.0)
+    rods.frame[k] = frame[first + k] / 10.0
+    rods.crank[k] = crank[first + k] / 10.0
+    rods.coupler_squared[k] = near * near
+    rods.half_excess[k] = 0.5 * (near * near - far * far)
+    rods.foot_along[k] = foot_along[first + k] / 10.0 / near
+    rods.foot_across[k] = foot_across[first + k] / 10.0 / near
+  }
+
+  rods
+}
+
+// The pin is as far from the pivot at an angle as at its mirror image across the frame, so the two
+// share a division and a square root. Those are slow, and are started two angles and one ahead.
+inline fn solve_joints(rods: Rods, side: F32, edit samples: [Sample]) {
+  require samples.size == sample_count
+
+  directions = crank_directions[..angle_count]
+  var crossings = rods.crossings(rods.inverse_reach(directions[0]))
+  var inverse = rods.inverse_reach(directions[1])
+  for i in 0..angle_count / 2 + 1 {
+    next_inverse = rods.inverse_reach(directions[i + 2])
+    next_crossings = rods.crossings(inverse)
+
+    (direction, mirrored) = (directions[i], directions[(angle_count - i) % angle_count])
+    var pin = Points {}, leg = Points {}, mirrored_pin = Points {}, mirrored_leg = Points {}
+    for k in 0..lanes {
+      (x, y) = (direction.x * rods.crank[k], direction.y * rods.crank[k])
+      (reach, along, across) = (rods.frame[k] - x, crossings.along[k], side * crossings.across[k])
+      (pin.x[k], pin.y[k]) = (x, y)
+      (leg.x[k], leg.y[k]) = (reach * along + y * across, reach * across - y * along)
+      (mirrored_pin.x[k], mirrored_pin.y[k]) = (mirrored.x * rods.crank[k], -y)
+      mirrored_leg.x[k] = reach * along - y * across
+      mirrored_leg.y[k] = reach * across + y * along
+    }
+
+    // Half a turn is its own mirror image, and there the second of these is the one to keep.
+    samples[angle_count - i].set_joints(rods, mirrored_pin, mirrored_leg)
+    samples[i].set_joints(rods, pin, leg)
+    (crossings, inverse) = (next_crossings, next_inverse)
+  }
+}
+
+// Returns one over the squared distance from the pin to the pivot.
+inline fn Rods.inverse_reach(self, direction: Point) -> Row {
+  var inverse = zeros
+  for k in 0..lanes {
+    (x, y) = (@frame[k] - direction.x * @crank[k], direction.y * @crank[k])
+    inverse[k] = 1.0 / (x * x + y * y)
+  }
+
+  inverse
+}
+
+inline fn Rods.crossings(self, inverse_reach: Row) -> Crossings {
+  var crossings = Crossings {}
+  for k in 0..lanes {
+    along = 0.5 + @half_excess[k] * inverse_reach[k]
+    crossings.along[k] = along
+    crossings.across[k] = (@coupler_squared[k] * inverse_reach[k] - along * along).sqrt()
+  }
+
+  crossings
+}
+
+inline fn Sample.set_joints(edit self, rods: Rods, pin: Points, leg: Points) {
+  var knee = Points {}, foot = Points {}
+  for k in 0..lanes {
+    (knee.x[k], knee.y[k]) = (pin.x[k] + leg.x[k], pin.y[k] + leg.y[k])
+    foot.x[k] = pin.x[k] + leg.x[k] * rods.foot_along[k] - leg.y[k] * rods.foot_across[k]
+    foot.y[k] = pin.y[k] + leg.y[k] * rods.foot_along[k] + leg.x[k] * rods.foot_across[k]
+  }
+
+  @knee = knee
+  @foot = foot
+}
+
+// Returns each path's perimeter and center.
+inline fn measure_chords(edit samples: [Sample]) -> (Row, Points) {
+  require samples.size == sample_count
+
+  var perimeter = zeros, twice_moment = Points {}, center = Points {}
+  for i in 0..angle_count {
+    (from, to) = (samples[i].foot, samples[i + 1].foot)
+    var length = zeros
+    for k in 0..lanes {
+      (x, y) = (to.x[k] - from.x[k], to.y[k] - from.y[k])
+      length[k] = (x * x + y * y).sqrt()
+      perimeter[k] += length[k]
+      twice_moment.x[k] += (from.x[k] + to.x[k]) * length[k]
+      twice_moment.y[k] += (from.y[k] + to.y[k]) * length[k]
+    }
+
+    samples[i].length = length
+  }
+
+  for k in 0..lanes {
+    center.x[k] = twice_moment.x[k] * 0.5 / perimeter[k]
+    center.y[k] = twice_moment.y[k] * 0.5 / perimeter[k]
+  }
+
+  (perimeter, center)
+}
+
+// Goes round the stride in step with each foot. `marks_per_millimeter` is negative to go backward.
+data Walk {
+  start: [i32; lanes] = [0; lanes],
+  marks_per_millimeter: Row = zeros,
+  walked: Row = zeros,
+}
+
+inline fn Walk.new(candidates: Batch, first: Size, perimeter: Row) -> Walk {
+  require first + lanes <= batch.capacity
+
+  [_, _, _, _, _, _, start] = candidates.rows
+  marks_per_turn = F32(candidates.turn.step * mark_count)
+  var walk = Walk {}
+  for k in 0..lanes {
+    walk.start[k] = i32(start[first + k].to_int_clamped(0, mark_count))
+    walk.marks_per_millimeter[k] = marks_per_turn / perimeter[k]
+  }
+
+  walk
+}
+
+// Passes over the next chord, and returns the mark for its middle.
+inline fn Walk.next(edit self, length: Row) -> [Mark; lanes] {
+  var marks: [Mark; lanes] = [0; lanes]
+  for k in 0..lanes {
+    // A chord's middle is within the perimeter, so the limits only spare the lane a branch.
+    ahead = (length[k].mul_add(0.5, @walked[k]) * @marks_per_millimeter[k]).to_int_clamped(
+      -mark_count,
+      mark_count,
+    )
+    marks[k] = u32.wrap(@start[k] +% i32(ahead)) & (mark_count - 1)  // The loop wraps round.
+    @walked[k] += length[k]
+  }
+
+  marks
+}
+
+inline fn Sample.look_up_targets(edit self, stride: Stride) {
+  for k in 0..lanes { @targets[k] = stride.marks[Int(@marks[k])] }
+}
+
+// Finds each chord's target, and returns the best tilts. Targets are looked up a lane at a time,
+// which costs least while the vector units are busy with the tilts.
+inline fn pair_and_tilt(
+  edit walk: Walk,
+  center: Points,
+  stride: Stride,
+  edit samples: [Sample],
+) -> Points {
+  require samples.size == sample_count
+
+  for i in 0..2 * lead { samples[i].marks = walk.next(samples[i].length) }
+  for i in 0..lead { samples[i].look_up_targets(stride) }
+
+  var sum = Points {}
+  for i in 0..angle_count {
+    samples[i + 2 * lead].marks = walk.next(samples[i + 2 * lead].length)
+    samples[i + lead].look_up_targets(stride)
+
+    arm = arms(samples[i].foot, samples[i + 1].foot, center)
+    (targets, length) = (samples[i].targets, samples[i].length)
+    for k in 0..lanes {
+      sum.x[k] += (arm.x[k] * targets[k].x + arm.y[k] * targets[k].y) * length[k]
+      sum.y[k] += (arm.x[k] * targets[k].y - arm.y[k] * targets[k].x) * length[k]
+    }
+  }
+
+  var tilt = Points {}
+  for k in 0..lanes {
+    size = (sum.x[k] * sum.x[k] + sum.y[k] * sum.y[k]).sqrt()
+    (tilt.x[k], tilt.y[k]) = (sum.x[k] / size, sum.y[k] / size)
+  }
+
+  tilt
+}
+
+// Returns the steps from the paths' centers to the middles of these chords.
+inline fn arms(from: Points, to: Points, center: Points) -> Points {
+  var arm = Points {}
+  for k in 0..lanes {
+    arm.x[k] = (from.x[k] + to.x[k]).mul_add(0.5, -center.x[k])
+    arm.y[k] = (from.y[k] + to.y[k]).mul_add(0.5, -center.y[k])
+  }
+
+  arm
+}
+
+// Returns the misses, with infinity in each lane where a joint comes too near the ground.
+inline fn placed_scores(
+  rods: Rods,
+  samples: [Sample],
+  perimeter: Row,
+  placements: Placements,
+) -> Row {
+  require samples.size == sample_count
+
+  Placements { center, tilt } = placements
+  var squares = zeros, lowest_foot = [F32.infinity(); lanes], lowest_knee = [F32.infinity(); lanes]
+  for i in 0..angle_count {
+    arm = arms(samples[i].foot, samples[i + 1].foot, center)
+    (targets, length) = (samples[i].targets, samples[i].length)
+    for k in 0..lanes {
+      x = arm.x[k] * tilt.x[k] - arm.y[k] * tilt.y[k] - targets[k].x
+      y = arm.x[k] * tilt.y[k] + arm.y[k] * tilt.x[k] - targets[k].y
+      squares[k] += (x * x + y * y) * length[k]
+    }
+
+    lowest_foot = lower(lowest_foot, placements.heights(samples[i].foot))
+    lowest_knee = lower(lowest_knee, placements.heights(samples[i].knee))
+  }
+
+  (axle, pivot) = (placements.heights(Points {}), placements.heights(Points { x: rods.frame }))
+  var score = zeros
+  for k in 0..lanes {
+    lowest_allowed = lowest_foot[k] + ground_clearance
+    is_clear = (lowest_knee[k] >= lowest_allowed)
+      & (axle[k] - rods.crank[k] >= lowest_allowed)
+      & (pivot[k] >= lowest_allowed)
+    miss = (squares[k] / perimeter[k]).sqrt()
+    score[k] = if is_clear { miss } else { F32.infinity() }
+  }
+
+  score
+}
+
+inline fn Placements.heights(self, points: Points) -> Row {
+  var height = zeros
+  for k in 0..lanes {
+    height[k] =
+      (points.x[k] - @center.x[k]) * @tilt.y[k] + (points.y[k] - @center.y[k]) * @tilt.x[k]
+  }
+
+  height
+}
+
+// This is quicker than `min`, which looks for NaNs. If a tilt is NaN, the axle isn't clear anyway.
+inline fn lower(a: Row, b: Row) -> Row {
+  var low = zeros
+  for k in 0..lanes {
+    low[k] = if a[k] < b[k] { a[k] } else { b[k] }
+  }
+
+  low
+}

@@ -1,0 +1,48 @@
+import random
+import ./fit { Candidate }
+import ./samples { any_candidates, any_doodle, arch }
+
+fn expect_same_bits(candidates: [Candidate], target: Stride, edit scratch: Scratch) {
+  found = scores(Batch.of(candidates), target, edit scratch)
+  expect found[..candidates.size].map(score => score.bits())
+    == candidates.map(candidate => fit.score(candidate, target).bits())
+  expect found[candidates.size..].all(score => score == F32.infinity())
+}
+
+test "scores have the plain version's bits, for any doodle" (seed: u32, size: stride.StrideSize) {
+  var rng = random.new(seed), scratch = Scratch()
+  target = stride.from_doodle(any_doodle(edit rng), size)
+  expect_same_bits(any_candidates(edit rng, 24), target, edit scratch)
+}
+
+test "batches that are empty, short, full or spill over, with scratch space that's been used" {
+  var rng = random.new(1), scratch = Scratch()
+  target = stride.from_doodle(arch, 60)
+  for size in [1, 15, 16, 17, 32, 2] {
+    expect_same_bits(any_candidates(edit rng, size), target, edit scratch)
+  }
+
+  empty = Batch { knee_side: :left, turn: :clockwise }
+  expect scores(empty, target, edit scratch).all(score => score == F32.infinity())
+}
+
+// Otherwise the tests above might only compare infinities.
+test "the sample candidates include both some that clear the ground and some that don't" {
+  var rng = random.new(1), clear = 0
+  for _ in 0..4 {
+    all = plain_scores(Batch.of(any_candidates(edit rng, 25)), stride.from_doodle(arch, 60))
+    clear += all.count(score => score.is_finite())
+  }
+
+  expect 20 < clear < 80
+}
+
+test "mirrored angles put the pin exactly as far from the pivot" {
+  for i in 1..angle_count / 2 {
+    (direction, mirrored) = (crank_directions[i], crank_directions[angle_count - i])
+    expect mirrored.y == -direction.y
+
+    // At a quarter turn the two differ, by far too little to change the frame's length.
+    expect mirrored.x == direction.x or max(mirrored.x.abs(), direction.x.abs()) < 1e-15
+  }
+}
