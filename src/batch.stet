@@ -1,6 +1,6 @@
 // Up to 32 candidates of one kind, laid out so that each takes a SIMD lane.
 import ./fit { Candidate, Turn }
-import ./linkage { Dimensions, Side }
+import ./linkage { Dimensions, Side, longest_rod, shortest_coupler, shortest_rod, widest_leg }
 
 pub const capacity = 32
 pub const number_count = 7
@@ -61,4 +61,46 @@ pub fn Batch.candidate(self, lane: Size) -> Candidate {
 fn whole(number: F32) -> Int {
   if number.to_int() is some(integer) and F32(integer) == number { return integer }
   panic("a candidate's numbers are whole")
+}
+
+// Whether `Linkage.of` would accept these lengths, worked out with no branch so that it suits a
+// lane. While they're in range, every step is exact or keeps its sign.
+pub inline fn is_linkage(
+  frame: F32,
+  crank: F32,
+  coupler: F32,
+  rocker: F32,
+  along: F32,
+  across: F32,
+) -> Bool {
+  (shortest, longest) = (F32(shortest_rod), F32(longest_rod))
+  is_in_range = (shortest <= crank)
+    & (crank < frame)
+    & (frame <= longest)
+    & (F32(shortest_coupler) <= coupler)
+    & (shortest <= rocker)
+    & (rocker <= longest)
+    & (across.abs() <= F32(widest_leg))
+
+  // The knee is most folded when the pin is nearest, and straightest when it's farthest.
+  (nearest, farthest) = (frame - crank, frame + crank)
+  (squares, limit) = (coupler.mul_add(coupler, rocker * rocker), 12.0 * coupler * rocker)
+  excess = larger(nearest.mul_add(-nearest, squares), farthest.mul_add(farthest, -squares))
+  turns_freely = excess.mul_add(7.0, -limit) <= 0.0
+
+  past_knee = along - coupler
+  to_foot =
+    smaller(along.mul_add(along, across * across), past_knee.mul_add(past_knee, across * across))
+  has_workable_leg =
+    (larger(coupler, along) - smaller(along, 0.0) <= longest) & (to_foot >= shortest * shortest)
+  is_in_range & turns_freely & has_workable_leg
+}
+
+// These are quicker than `min` and `max`, which look for NaNs.
+pub inline fn smaller(a: F32, b: F32) -> F32 {
+  if a < b { a } else { b }
+}
+
+inline fn larger(a: F32, b: F32) -> F32 {
+  if a > b { a } else { b }
 }

@@ -1,8 +1,7 @@
 // The chosen linkage, standing over the stride. Everything that's shown or printed comes from here.
-import ./fit { Placement, Turn }
+import ./fit { Placement, Scored, Turn }
 import ./linkage { Linkage }
 import ./motion { Pose }
-import ./search { Scored }
 import ./stride { Point, Stride }
 
 // Paths are drawn at more angles than the search tries, so that what happens between those shows.

@@ -23,6 +23,8 @@ pub table Turn     | step: i32 {
 // `start` is the mark that's paired with the foot when the crank points at the pivot.
 pub data Candidate { linkage: Linkage, turn: Turn, start: Mark }
 
+pub data Scored { candidate: Candidate, score: F32 }
+
 // How the linkage stands over the stride. `tilt` is the direction from the axle to the pivot, and
 // `center` is the point of the untilted linkage that goes over the middle of the stride.
 pub data Placement { center: Point, tilt: Point }

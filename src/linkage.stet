@@ -20,7 +20,7 @@ pub const widest_leg = 1100
 // The pin passes through the rocker's layer, and the pivot through the crank's. With the knee well
 // bent, the pin is over half a coupler from the rocker, which leaves 7 mm for wood and 2 for a
 // dowel.
-const shortest_coupler = 180
+pub const shortest_coupler = 180
 
 pub type Rod = Int where shortest_rod <= it <= longest_rod
 pub type Along = Int where -longest_rod <= it <= longest_rod

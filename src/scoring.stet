@@ -36,9 +36,9 @@ const sample_count = angle_count + 2 * lead
 
 // Working space, whose contents don't matter from one call to the next. It's a List since loops
 // over an array are unrolled, and then outgrow the instruction cache.
-pub type Scratch { samples: List<Sample> } where samples.size == sample_count
+type Scratch { samples: List<Sample> } where samples.size == sample_count
 
-pub fn Scratch.new() -> Scratch { Scratch { samples: List.filled(sample_count, Sample {}) } }
+fn Scratch.new() -> Scratch { Scratch { samples: List.filled(sample_count, Sample {}) } }
 
 // The linkages' lengths in millimeters, in the forms that each angle needs.
 data Rods {
@@ -55,6 +55,27 @@ data Crossings { along: Row = zeros, across: Row = zeros }
 
 data Placements { center: Points, tilt: Points }
 
+// Scores batches against one stride. With `cross_check`, the plain version scores every candidate
+// too, and any difference is a panic.
+pub type Judge { stride: read Stride, cross_check: Bool, scratch: Scratch }
+
+pub fn Judge.new(stride: Stride, cross_check: Bool) -> Judge {
+  Judge { stride, cross_check, scratch: Scratch() }
+}
+
+pub fn Judge.scores(edit self, candidates: Batch) -> batch.Row {
+  found = scores(candidates, @stride, edit @scratch)
+  if @cross_check {
+    for lane, expected in plain_scores(candidates, @stride) {
+      if found[lane].bits() != expected.bits() {
+        panic("a SIMD score differs from the plain version's")
+      }
+    }
+  }
+
+  found
+}
+
 fn plain_scores(candidates: Batch, stride: Stride) -> batch.Row {
   var all = [F32.infinity(); batch.capacity]
   for lane in 0..candidates.size { all[lane] = fit.score(candidates.candidate(lane), stride) }
@@ -62,7 +83,7 @@ fn plain_scores(candidates: Batch, stride: Stride) -> batch.Row {
 }
 
 // Spare lanes score infinity.
-pub simd fn scores(candidates: Batch, stride: Stride, edit scratch: Scratch) -> batch.Row {
+simd fn scores(candidates: Batch, stride: Stride, edit scratch: Scratch) -> batch.Row {
   tested claim same as plain_scores except [scratch]
 
   edit samples = scratch.samples[..]
@@ -327,12 +348,10 @@ inline fn Placements.heights(self, points: Points) -> Row {
   height
 }
 
-// This is quicker than `min`, which looks for NaNs. If a tilt is NaN, the axle isn't clear anyway.
+// This may drop a NaN, but those come from the tilt, and then the axle isn't clear either.
 inline fn lower(a: Row, b: Row) -> Row {
   var low = zeros
-  for k in 0..lanes {
-    low[k] = if a[k] < b[k] { a[k] } else { b[k] }
-  }
+  for k in 0..lanes { low[k] = batch.smaller(a[k], b[k]) }
 
   low
 }

@@ -1,3 +1,5 @@
+import random
+import ./plain_search
 import ./samples { any_doodle, arch }
 
 const checked = Settings { seed: 1, cross_check: true }
@@ -41,9 +43,14 @@ test "dropping pools and breeding never lose the best candidate" (seed: u32) {
   expect best_of(target, bred, settings).score <= found.score
 }
 
-test "a step between starting marks goes the shorter way round" {
-  from = Candidate { linkage: samples.walker, turn: :clockwise, start: 2040 }
-  step = Step.between(from, Candidate { ..from, start: 8 })
-  expect step.start == 16
-  expect step.apply(from, 75) == Candidate { ..from, start: 4 }
+test "the outcome is the plain search's" (seed: Int, size: stride.StrideSize) {
+  var rng = random.new(seed)
+  target = stride.from_doodle(any_doodle(edit rng), size)
+  plan = Plan {
+    pools: rng.between(1, 5),
+    draws: rng.between(32, 50),
+    rounds: [Round { pools: 3, generations: 1 }, Round { pools: 1, generations: 2 }],
+  }
+
+  expect run(target, plan, Settings { seed }) == plain_search.run(target, plan, seed)
 }
