@@ -4,6 +4,7 @@ import ./linkage { Dimensions, Side, longest_rod, shortest_coupler, shortest_rod
 
 pub const capacity = 32
 pub const number_count = 7
+pub const start_row = number_count - 1
 
 // One number of each candidate. The numbers are whole, and small enough for a float to hold
 // exactly.

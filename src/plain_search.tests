@@ -49,7 +49,7 @@ pub fn survey(index: Int, draws: Size, stride: Stride, seed: Int) -> Pool {
   Pool { rng, members }
 }
 
-fn random_linkage(edit rng: random.Rng, knee_side: Side) -> Linkage {
+pub fn random_linkage(edit rng: random.Rng, knee_side: Side) -> Linkage {
   loop {
     frame = rng.between(linkage.shortest_rod + 1, linkage.longest_rod)
     dimensions = Dimensions {

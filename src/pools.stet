@@ -1,6 +1,6 @@
 // Refines a pool of candidates by differential evolution, with each member in a SIMD lane.
 import random
-import ./batch { Batch, Row, number_count, zeros }
+import ./batch { Batch, Row, number_count, start_row, zeros }
 import ./fit { Scored }
 import ./scoring { Judge }
 import ./stride { mark_count }
@@ -74,8 +74,6 @@ data Brood {
 }
 
 type Rows = [Row; number_count]
-
-const start_row = number_count - 1
 
 simd fn Brood.breed(edit self, members: Batch, choices: Choices) {
   rows = take_steps(members.rows, steps(members.rows, choices), choices.percent)

@@ -1,0 +1,234 @@
+// Deals random candidates to 16 pools at once, with each pool's random numbers in a SIMD lane.
+//
+// A pool draws six lengths until they make a linkage, which takes 18 tries on average, and then a
+// starting mark. The lanes repeat what `random.Rng` does, so each pool gets just the candidates
+// that it would have drawn by itself. All of them step together. In a step, a lane whose last
+// lengths made a linkage draws only its start, and the others draw new lengths.
+import masks { Lane16 }
+import random { Rng }
+import ./batch { Batch, number_count, start_row }
+import ./fit { Turn }
+import ./linkage { Side, longest_rod, shortest_rod, widest_leg }
+import ./stride { mark_count }
+
+pub const lanes = 16
+
+type Words = [u64; lanes]
+type Counts = [u32; lanes]
+type Row = [F32; lanes]
+
+const zeros: Row = [0.0; lanes]
+
+// The first six rows of a batch.
+type Lengths = [Row; start_row]
+
+// One step can finish a candidate in every lane.
+const queue_capacity = batch.capacity + lanes
+
+// The masks have a bit for each lane.
+pub type Dealer {
+  knee_side: Side,
+  turn: Turn,
+  streams: Streams,
+  lengths: Lengths = [zeros; start_row],
+  has_linkage: u16 = 0,
+  wanted: [Size; lanes],
+  wants_more: u16,
+  wants_just_one: u16 = 0,
+  final_streams: Streams,
+  queue: [[F32; queue_capacity]; number_count] = [[0.0; queue_capacity]; number_count],
+  owners: [u8; queue_capacity] = [0; queue_capacity],
+  queued: Size = 0,
+}
+
+// `owners` has the lane that each candidate is for.
+pub data Hand { candidates: Batch, owners: [u8; batch.capacity] = [0; batch.capacity] }
+
+pub fn Dealer.new(rngs: [Rng], draws: Size, knee_side: Side, turn: Turn) -> Dealer {
+  require 0 < rngs.size <= lanes, draws > 1
+
+  var streams = Streams {}
+  for lane in 0..lanes { streams.set_rng(lane, rngs[lane % rngs.size]) }
+  Dealer {
+    knee_side,
+    turn,
+    streams,
+    wanted: [draws; lanes],
+    wants_more: u16((1 << rngs.size) - 1),
+    final_streams: streams,
+  }
+}
+
+// Returns the next candidates, or none once each lane has had all of its draws.
+pub fn Dealer.deal(edit self) -> Hand? {
+  while @queued < batch.capacity and @wants_more != 0 {
+    @step_quickly()
+    if @queued < batch.capacity { @step_plainly() }
+  }
+
+  if @queued == 0 { return none }
+
+  size = min(@queued, batch.capacity)
+  var hand = Hand { candidates: Batch { knee_side: @knee_side, turn: @turn, size } }
+  for i, edit row in @queue {
+    hand.candidates.rows[i].copy_from(row[..batch.capacity])
+    row.copy_items(batch.capacity, 0, lanes)
+  }
+
+  hand.owners.copy_from(@owners[..batch.capacity])
+  @owners.copy_items(batch.capacity, 0, lanes)
+  @queued -= size
+  hand
+}
+
+// The lane's generator, as its last draw left it.
+pub fn Dealer.final_rng(self, lane: Lane16) -> Rng { @final_streams.rng(lane) }
+
+// Takes one step with the library's own generator.
+fn Dealer.step_plainly(edit self) {
+  var starts = zeros, lengths = [zeros; start_row]
+  for k in 0..lanes {
+    var rng = @streams.rng(k)
+    if has_lane(@has_linkage, k) {
+      starts[k] = F32(rng.below(mark_count))
+      if has_lane(@wants_just_one, k) { @final_streams.set_rng(k, rng) }
+    } else {
+      frame = rng.between(shortest_rod + 1, longest_rod)
+      lengths[0][k] = F32(frame)
+      lengths[1][k] = F32(rng.between(shortest_rod, frame))
+      lengths[2][k] = F32(rng.between(shortest_rod, longest_rod))
+      lengths[3][k] = F32(rng.between(shortest_rod, longest_rod))
+      lengths[4][k] = F32(rng.between(-longest_rod, longest_rod))
+      lengths[5][k] = F32(rng.between(-widest_leg, widest_leg))
+    }
+
+    @streams.set_rng(k, rng)
+  }
+
+  finished = @has_linkage & @wants_just_one
+  @finish_step(starts, lengths)
+  @wants_more &= ~finished
+  @wants_just_one &= ~finished
+}
+
+// Steps until there's a batch in the queue, but stops short of a step that has to be taken plainly.
+// That's one with a draw in doubt, or with a lane's last draw.
+simd fn Dealer.step_quickly(edit self) {
+  var streams = @streams
+  while @queued < batch.capacity and (@has_linkage & @wants_just_one) == 0 {
+    var fractions: Counts = [0; lanes], crank_counts: Counts = [0; lanes]
+    first = streams.next()
+    after_first = streams
+    starts = scaled(first, [mark_count; lanes], edit fractions)
+    frames = scaled(first, [longest_rod - shortest_rod; lanes], edit fractions)
+    for k in 0..lanes { crank_counts[k] = frames[k] + 2 }
+    lengths = [
+      plus(frames, shortest_rod + 1),
+      plus(scaled(streams.next(), crank_counts, edit fractions), shortest_rod),
+      streams.between(shortest_rod, longest_rod, edit fractions),
+      streams.between(shortest_rod, longest_rod, edit fractions),
+      streams.between(-longest_rod, longest_rod, edit fractions),
+      streams.between(-widest_leg, widest_leg, edit fractions),
+    ]
+
+    if masks.bitmask_x16(k => fractions[k] >= doubtful_fraction) != 0 { return }
+
+    streams.go_back(after_first, @has_linkage)
+    @streams = streams
+    @finish_step(plus(starts, 0), lengths)
+  }
+}
+
+// Queues the linkages that now have their starts, and finds those among the new lengths.
+inline fn Dealer.finish_step(edit self, starts: Row, lengths: Lengths) {
+  var ready = u64(@has_linkage & @wants_more)
+  while ready != 0 {
+    lane = masks.first_set_bit(ready)
+    ready = masks.clear_first_set_bit(ready)
+    for i in 0..start_row { @queue[i][@queued] = @lengths[i][lane] }
+    @queue[start_row][@queued] = starts[lane]
+    @owners[@queued] = u8(lane)
+    @queued += 1
+    @wanted[lane] -= 1
+    if @wanted[lane] == 1 { @wants_just_one |= u16(1) << lane }
+  }
+
+  [frame, crank, coupler, rocker, along, across] = lengths
+  @has_linkage = ~@has_linkage & masks.bitmask_x16(
+    k => batch.is_linkage(frame[k], crank[k], coupler[k], rocker[k], along[k], across[k])
+  )
+  for i in 0..start_row { @lengths[i] = lengths[i] }
+}
+
+inline fn has_lane(mask: u16, lane: Lane16) -> Bool { (mask >> lane) & 1 != 0 }
+
+// The state of each lane's xoshiro256**, which is the algorithm of `random.Rng`.
+data Streams {
+  a: Words = [0; lanes],
+  b: Words = [0; lanes],
+  c: Words = [0; lanes],
+  d: Words = [0; lanes],
+}
+
+fn Streams.rng(self, lane: Lane16) -> Rng {
+  Rng.from_stand_in((@a[lane], @b[lane], @c[lane], @d[lane])) else panic("it came from an Rng")
+}
+
+fn Streams.set_rng(edit self, lane: Lane16, rng: Rng) {
+  (@a[lane], @b[lane], @c[lane], @d[lane]) = rng.stand_in()
+}
+
+inline fn Streams.go_back(edit self, earlier: Streams, mask: u16) {
+  for k in 0..lanes {
+    goes_back = u64(mask) & (u64(1) << k) != 0
+    @a[k] = if goes_back { earlier.a[k] } else { @a[k] }
+    @b[k] = if goes_back { earlier.b[k] } else { @b[k] }
+    @c[k] = if goes_back { earlier.c[k] } else { @c[k] }
+    @d[k] = if goes_back { earlier.d[k] } else { @d[k] }
+  }
+}
+
+// Returns nearly the top 32 bits of each next number, which is `(b * 5).rotate_left(7) * 9`. The
+// carries from lower bits are left out, so each is up to 44 short.
+inline fn Streams.next(edit self) -> Words {
+  var tops: Words = [0; lanes]
+  for k in 0..lanes {
+    (a, b, c, d) = (@a[k], @b[k], @c[k], @d[k])
+    tops[k] = ((b >> 25) & 0xffff_ffff) * 45
+    (@a[k], @b[k], @c[k], @d[k]) =
+      (a ^ d ^ b, b ^ c ^ a, c ^ a ^ (b <<% 17), (d ^ b).rotate_left(45))
+  }
+
+  tops
+}
+
+const most_counted = 2 * longest_rod + 1
+
+// `Rng.below(count)` is the whole part of `number * count / 2^64`, and draws again if the fraction
+// is all but 0. So a top that's short gives the same answer, unless its fraction is 0 or this near
+// to 1. That's so of about one draw in 30,000.
+const doubtful_fraction = 0xffff_ffff - 45 * most_counted
+
+// Returns a number below each count. `fractions` keeps the highest so far, with 0 counting as 1.
+inline fn scaled(tops: Words, counts: Counts, edit fractions: Counts) -> Counts {
+  var products: Words = [0; lanes], numbers: Counts = [0; lanes]
+  for k in 0..lanes { products[k] = (tops[k] & 0xffff_ffff) * u64(counts[k]) }
+  for k in 0..lanes {
+    numbers[k] = u32(products[k] >> 32)
+    fractions[k] = max(fractions[k], u32.wrap(products[k]) -% 1)
+  }
+
+  numbers
+}
+
+inline fn Streams.between(edit self, low: Int, high: Int, edit fractions: Counts) -> Row {
+  require 0 <= high - low < most_counted
+
+  plus(scaled(@next(), [u32(high - low + 1); lanes], edit fractions), low)
+}
+
+inline fn plus(numbers: Counts, low: Int) -> Row {
+  var row = zeros
+  for k in 0..lanes { row[k] = F32(numbers[k]) + F32(low) }
+  row
+}

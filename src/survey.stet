@@ -1,0 +1,95 @@
+// Starts each pool from the best of its random candidates.
+import parallel
+import random
+import ./batch { Batch, Row, number_count }
+import ./dealing { Dealer }
+import ./fit { Turn }
+import ./linkage { Side }
+import ./pools { Pool, pool_size }
+import ./scoring { Judge }
+import ./stride { Stride }
+
+// The pools take turns at each knee side and each way of turning.
+const kind_count = 4
+
+pub fn start_pools(
+  count: Size,
+  draws: Size,
+  stride: Stride,
+  seed: Int,
+  cross_check: Bool,
+) -> List<Pool> {
+  require draws >= pool_size
+
+  // Each job has as many pools of one kind as there are lanes to deal to.
+  span = kind_count * dealing.lanes
+  jobs = parallel.filled_by(count.ceil_div(span) * kind_count, job => {
+    kind = job % kind_count
+    var rngs = List<random.Rng>(), judge = Judge(stride, cross_check)
+    first = job / kind_count * span
+    for index in first + kind..min(first + span, count) by kind_count {
+      rngs.push(random.stream(seed, index))
+    }
+
+    survey(rngs, draws, Side.all[kind % 2], Turn.all[kind / 2], edit judge)
+  })
+
+  List.filled_by(
+    count,
+    index => jobs[index / span * kind_count + index % kind_count][index % span / kind_count],
+  )
+}
+
+fn survey(
+  rngs: [random.Rng],
+  draws: Size,
+  knee_side: Side,
+  turn: Turn,
+  edit judge: Judge,
+) -> List<Pool> {
+  if rngs.is_empty() { return [] }
+
+  var dealer = Dealer(rngs, draws, knee_side, turn)
+  var shortlists = List.filled(rngs.size, Shortlist {})
+  while dealer.deal() is some(hand) {
+    scores = judge.scores(hand.candidates)
+    for k in 0..hand.candidates.size {
+      shortlists[hand.owners[k]].offer(hand.candidates, k, scores[k])
+    }
+  }
+
+  List.filled_by(
+    rngs.size,
+    lane => shortlists[lane].to_pool(dealer.final_rng(lane), knee_side, turn),
+  )
+}
+
+data Entry { score: F32 = 0.0, numbers: [F32; number_count] = [0.0; number_count] }
+
+// The best candidates so far, best first. Of two that tie, the earlier one is ahead.
+data Shortlist { size: Size = 0, entries: [Entry; pool_size] = [Entry {}; pool_size] }
+  where size <= pool_size
+
+inline fn Shortlist.offer(edit self, candidates: Batch, lane: Size, score: F32) {
+  if @size == pool_size and score >= @entries[pool_size - 1].score { return }
+
+  var place = min(@size, pool_size - 1)
+  @size = place + 1
+  while place > 0 and score < @entries[place - 1].score {
+    @entries[place] = @entries[place - 1]
+    place -= 1
+  }
+
+  @entries[place].score = score
+  for i in 0..number_count { @entries[place].numbers[i] = candidates.rows[i][lane] }
+}
+
+fn Shortlist.to_pool(self, rng: random.Rng, knee_side: Side, turn: Turn) -> Pool {
+  var pool = Pool { rng, members: Batch { knee_side, turn, size: @size }, scores: batch.zeros }
+  for k, entry in @entries {
+    pool.scores[k] = entry.score
+    for i, number in entry.numbers { pool.members.rows[i][k] = number }
+  }
+
+  pool
+}
