@@ -3,6 +3,7 @@
 // Each lane rounds just where motion.stet and fit.stet do, so the scores agree to the last bit. A
 // negation or a halving rounds nothing, so those are moved about freely, and a `mul_add` only ever
 // halves. Regrouping a sum or fusing any other multiply here alone would break that.
+import masks
 import ./batch { Batch }
 import ./fit { ground_clearance }
 import ./motion { angle_count, crank_directions }
@@ -44,6 +45,7 @@ fn Scratch.new() -> Scratch { Scratch { samples: List.filled(sample_count, Sampl
 data Rods {
   frame: Row = zeros,
   crank: Row = zeros,
+  rocker: Row = zeros,
   coupler_squared: Row = zeros,
   half_excess: Row = zeros,  // of the coupler's square over the rocker's
   foot_along: Row = zeros,   // as a share of the coupler
@@ -94,7 +96,7 @@ simd fn scores(candidates: Batch, stride: Stride, edit scratch: Scratch) -> batc
     (perimeter, center) = measure_chords(edit samples)
     var walk = Walk(candidates, first, perimeter)
     placements = Placements { center, tilt: pair_and_tilt(edit walk, center, stride, edit samples) }
-    row = placed_scores(rods, samples, perimeter, placements)
+    row = unless_dragging(misses(samples, perimeter, placements), rods, samples, placements)
     all[first..first + lanes].copy_from(row)
     first += lanes
   }
@@ -112,6 +114,7 @@ inline fn Rods.new(candidates: Batch, first: Size) -> Rods {
     (near, far) = (coupler[first + k] / 10.0, rocker[first + k] / 10.0)
     rods.frame[k] = frame[first + k] / 10.0
     rods.crank[k] = crank[first + k] / 10.0
+    rods.rocker[k] = far
     rods.coupler_squared[k] = near * near
     rods.half_excess[k] = 0.5 * (near * near - far * far)
     rods.foot_along[k] = foot_along[first + k] / 10.0 / near
@@ -300,17 +303,11 @@ inline fn arms(from: Points, to: Points, center: Points) -> Points {
   arm
 }
 
-// Returns the misses, with infinity in each lane where a joint comes too near the ground.
-inline fn placed_scores(
-  rods: Rods,
-  samples: [Sample],
-  perimeter: Row,
-  placements: Placements,
-) -> Row {
+inline fn misses(samples: [Sample], perimeter: Row, placements: Placements) -> Row {
   require samples.size == sample_count
 
   Placements { center, tilt } = placements
-  var squares = zeros, lowest_foot = [F32.infinity(); lanes], lowest_knee = [F32.infinity(); lanes]
+  var squares = zeros, miss = zeros
   for i in 0..angle_count {
     arm = arms(samples[i].foot, samples[i + 1].foot, center)
     (targets, length) = (samples[i].targets, samples[i].length)
@@ -319,9 +316,43 @@ inline fn placed_scores(
       y = arm.x[k] * tilt.y[k] + arm.y[k] * tilt.x[k] - targets[k].y
       squares[k] += (x * x + y * y) * length[k]
     }
+  }
 
-    lowest_foot = lower(lowest_foot, placements.heights(samples[i].foot))
-    lowest_knee = lower(lowest_knee, placements.heights(samples[i].knee))
+  for k in 0..lanes { miss[k] = (squares[k] / perimeter[k]).sqrt() }
+  miss
+}
+
+// In millimeters, and hundreds of times what rounding can move a knee off the rocker's circle.
+const knee_slack = 1.0
+
+// Whether every lane clears the ground even by a rough and cautious measure, as a refined pool's
+// usually do. A few of the feet can't be lower than all of them, nor a knee below its circle.
+inline fn all_stand_high(rods: Rods, samples: [Sample], placements: Placements) -> Bool {
+  require samples.size == sample_count
+
+  var low_foot = [F32.infinity(); lanes]
+  for i in 0..angle_count by 8 {
+    low_foot = lower(low_foot, placements.heights(samples[i].foot))
+  }
+
+  (axle, pivot) = (placements.heights(Points {}), placements.heights(Points { x: rods.frame }))
+  masks.bitmask_x16(k => {
+    lowest_allowed = low_foot[k] + ground_clearance
+    (axle[k] - rods.crank[k] >= lowest_allowed)
+      & (pivot[k] - rods.rocker[k] - knee_slack >= lowest_allowed)
+  }) == 0xffff
+}
+
+// Returns `miss`, with infinity in each lane where a joint comes too near the ground.
+inline fn unless_dragging(miss: Row, rods: Rods, samples: [Sample], placements: Placements) -> Row {
+  require samples.size == sample_count
+
+  if all_stand_high(rods, samples, placements) { return miss }
+
+  var lowest_foot = [F32.infinity(); lanes], lowest_knee = [F32.infinity(); lanes]
+  for sample in samples[..angle_count] {
+    lowest_foot = lower(lowest_foot, placements.heights(sample.foot))
+    lowest_knee = lower(lowest_knee, placements.heights(sample.knee))
   }
 
   (axle, pivot) = (placements.heights(Points {}), placements.heights(Points { x: rods.frame }))
@@ -331,8 +362,7 @@ inline fn placed_scores(
     is_clear = (lowest_knee[k] >= lowest_allowed)
       & (axle[k] - rods.crank[k] >= lowest_allowed)
       & (pivot[k] >= lowest_allowed)
-    miss = (squares[k] / perimeter[k]).sqrt()
-    score[k] = if is_clear { miss } else { F32.infinity() }
+    score[k] = if is_clear { miss[k] } else { F32.infinity() }
   }
 
   score

@@ -1,5 +1,6 @@
 import random
 import ./fit { Candidate }
+import ./linkage { Dimensions, Linkage }
 import ./samples { any_candidates, any_doodle, arch }
 
 fn expect_same_bits(candidates: [Candidate], target: Stride, edit scratch: Scratch) {
@@ -44,5 +45,23 @@ test "mirrored angles put the pin exactly as far from the pivot" {
 
     // At a quarter turn the two differ, by far too little to change the frame's length.
     expect mirrored.x == direction.x or max(mirrored.x.abs(), direction.x.abs()) < 1e-15
+  }
+}
+
+// Mixed groups nearly always have a lane that drags, and so miss the quick test of the clearance.
+test "groups of one candidate have the plain bits too, as its foot moves across the leg" (
+  seed: u32,
+) {
+  var rng = random.new(seed), scratch = Scratch()
+  target = stride.from_doodle(any_doodle(edit rng), 60)
+  candidate = any_candidates(edit rng, 1)[0]
+  for across in -linkage.widest_leg..=linkage.widest_leg by 200 {
+    if Linkage.of(Dimensions { ..candidate.linkage, foot_across: across }) is some(moved) {
+      expect_same_bits(
+        List.filled(lanes, Candidate { ..candidate, linkage: moved }),
+        target,
+        edit scratch,
+      )
+    }
   }
 }
