@@ -12,6 +12,11 @@ pub type Row = [F32; capacity]
 
 pub const zeros: Row = [0.0; capacity]
 
+type Lane = u32 where it < capacity
+pub type Lanes = [Lane; capacity]
+
+pub const first_lanes: Lanes = [0; capacity]
+
 // The rows are the frame, crank, coupler, rocker, foot_along, foot_across and start, in that order.
 // The lanes from `size` on are spare.
 pub data Batch {
@@ -62,6 +67,23 @@ pub fn Batch.candidate(self, lane: Size) -> Candidate {
 fn whole(number: F32) -> Int {
   if number.to_int() is some(integer) and F32(integer) == number { return integer }
   panic("a candidate's numbers are whole")
+}
+
+// The candidates in the first `size` of these lanes.
+pub simd fn Batch.selection(self, lanes: Lanes, size: Size) -> Batch {
+  require size <= capacity
+
+  var selection = Batch { knee_side: @knee_side, turn: @turn, size }
+  for i in 0..number_count { selection.rows[i] = picked(@rows[i], lanes) }
+  selection
+}
+
+// The lookups are from a local copy, since that makes them shuffles.
+pub inline fn picked(row: Row, lanes: Lanes) -> Row {
+  var numbers = zeros, local = zeros
+  for k in 0..capacity { local[k] = row[k] }
+  for k in 0..capacity { numbers[k] = local[Int(lanes[k])] }
+  numbers
 }
 
 // Whether `Linkage.of` would accept these lengths, worked out with no branch so that it suits a

@@ -1,7 +1,9 @@
 // Refines a pool of candidates by differential evolution, with each member in a SIMD lane.
+import masks
 import random
-import ./batch { Batch, Row, number_count, start_row, zeros }
+import ./batch { Batch, Lanes, Row, first_lanes, number_count, picked, start_row, zeros }
 import ./fit { Scored }
+import ./recall { Recall }
 import ./scoring { Judge }
 import ./stride { mark_count }
 
@@ -9,11 +11,6 @@ pub const pool_size = batch.capacity
 
 // A pool's members are drawn toward one of this many of its best.
 const leader_count = 6
-
-type Lane = u32 where it < pool_size
-type Lanes = [Lane; pool_size]
-
-const first_lanes: Lanes = [0; pool_size]
 
 // A pool has its own random numbers, so the outcome doesn't depend on how cores share the work.
 // Its members are in order, best first.
@@ -29,11 +26,17 @@ pub fn Pool.best(self) -> Scored {
 // loses its best. A child that's the same as its parent has its parent's score, and changes
 // nothing.
 pub fn Pool.evolve(edit self, generations: Size, edit judge: Judge) {
-  var brood = Brood { children: @members }
+  var children = copy @members, recall = Recall()
   for _ in 0..generations {
-    brood.breed(@members, Choices(edit @rng))
-    if brood.children.size > 0 {
-      @admit(brood, judge.scores(brood.children))
+    changed = breed(@members, Choices(edit @rng), edit children)
+    if changed == u32.max_value() {
+      // The pool is still spread out, so there would be little to recall.
+      @admit(children, judge.scores(children))
+    } else if changed != 0 {
+      var scores = copy @scores
+      recall.fill_in(children, changed, edit scores, edit judge)
+      judge.check(children, scores)
+      @admit(children, scores)
     } else if @has_converged() {
       return  // Every child from now on would be the same as its parent.
     }
@@ -66,33 +69,18 @@ fn Choices.new(edit rng: random.Rng) -> Choices {
   choices
 }
 
-// The children that differ from their parents. A member that has one finds it at its `child` lane.
-data Brood {
-  children: Batch,
-  has_child: [u32; pool_size] = [0; pool_size],
-  child: Lanes = first_lanes,
-}
-
 type Rows = [Row; number_count]
 
-simd fn Brood.breed(edit self, members: Batch, choices: Choices) {
+// Returns a bit for each child that differs from its parent.
+simd fn breed(members: Batch, choices: Choices, edit children: Batch) -> u32 {
   rows = take_steps(members.rows, steps(members.rows, choices), choices.percent)
-
-  var has_child = [u32(0); pool_size]
+  var changed: u32 = 0
   for i in 0..number_count {
-    for k in 0..pool_size { has_child[k] |= u32(rows[i][k] != members.rows[i][k]) }
+    changed |= masks.bitmask_x32(k => rows[i][k] != members.rows[i][k])
+    children.rows[i] = rows[i]
   }
 
-  var parents = first_lanes, count = 0
-  for k in 0..pool_size {
-    parents[count] = u32(k)
-    @child[k] = u32(count)
-    count += has_child[k]
-  }
-
-  @has_child = has_child
-  @children.size = count
-  for i in 0..number_count { @children.rows[i] = picked(rows[i], parents) }
+  changed
 }
 
 inline fn steps(members: Rows, choices: Choices) -> Rows {
@@ -160,21 +148,18 @@ inline fn shorter_way(marks: F32) -> F32 {
 }
 
 // Replaces the members whose children score as well, and puts them all in order again.
-simd fn Pool.admit(edit self, brood: Brood, child_scores: Row) {
-  offered = picked(child_scores, brood.child)
-  var scores = zeros, is_replaced = [u32(0); pool_size]
-  for k in 0..pool_size {
-    is_replaced[k] = brood.has_child[k] & u32(offered[k] <= @scores[k])
-    scores[k] = if is_replaced[k] != 0 { offered[k] } else { @scores[k] }
-  }
+simd fn Pool.admit(edit self, children: Batch, child_scores: Row) {
+  parent_scores = copy @scores
+  var scores = zeros
+  for k in 0..pool_size { scores[k] = batch.smaller(child_scores[k], parent_scores[k]) }
 
   order = sorted_lanes(scores)
   @scores = picked(scores, order)
   for i in 0..number_count {
-    (parents, children) = (@members.rows[i], picked(brood.children.rows[i], brood.child))
     var row = zeros
     for k in 0..pool_size {
-      row[k] = if is_replaced[k] != 0 { children[k] } else { parents[k] }
+      (child, parent) = (children.rows[i][k], @members.rows[i][k])
+      row[k] = if child_scores[k] <= parent_scores[k] { child } else { parent }
     }
 
     @members.rows[i] = picked(row, order)
@@ -193,11 +178,4 @@ inline fn sorted_lanes(scores: Row) -> Lanes {
 
   for k in 0..pool_size { order[places[k]] = u32(k) }
   order
-}
-
-inline fn picked(row: Row, lanes: Lanes) -> Row {
-  var numbers = zeros, local = zeros
-  for k in 0..pool_size { local[k] = row[k] }
-  for k in 0..pool_size { numbers[k] = local[Int(lanes[k])] }
-  numbers
 }

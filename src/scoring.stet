@@ -67,15 +67,18 @@ pub fn Judge.new(stride: Stride, cross_check: Bool) -> Judge {
 
 pub fn Judge.scores(edit self, candidates: Batch) -> batch.Row {
   found = scores(candidates, @stride, edit @scratch)
-  if @cross_check {
-    for lane, expected in plain_scores(candidates, @stride) {
-      if found[lane].bits() != expected.bits() {
-        panic("a SIMD score differs from the plain version's")
-      }
+  @check(candidates, found)
+  found
+}
+
+pub fn Judge.check(self, candidates: Batch, found: batch.Row) {
+  if not @cross_check { return }
+
+  for lane, expected in plain_scores(candidates, @stride) {
+    if found[lane].bits() != expected.bits() {
+      panic("a SIMD score differs from the plain version's")
     }
   }
-
-  found
 }
 
 fn plain_scores(candidates: Batch, stride: Stride) -> batch.Row {
