@@ -87,7 +87,7 @@ pub inline fn picked(row: Row, lanes: Lanes) -> Row {
 }
 
 // Whether `Linkage.of` would accept these lengths, worked out with no branch so that it suits a
-// lane. While they're in range, every step is exact or keeps its sign.
+// lane. While they're in range, any number that's near a limit is under 2^24, and so is exact.
 pub inline fn is_linkage(
   frame: F32,
   crank: F32,
@@ -107,13 +107,11 @@ pub inline fn is_linkage(
 
   // The knee is most folded when the pin is nearest, and straightest when it's farthest.
   (nearest, farthest) = (frame - crank, frame + crank)
-  (squares, limit) = (coupler.mul_add(coupler, rocker * rocker), 12.0 * coupler * rocker)
-  excess = larger(nearest.mul_add(-nearest, squares), farthest.mul_add(farthest, -squares))
-  turns_freely = excess.mul_add(7.0, -limit) <= 0.0
+  squares = coupler * coupler + rocker * rocker
+  excess = larger(squares - nearest * nearest, farthest * farthest - squares)
+  turns_freely = excess <= 6.0 * (2.0 * coupler * rocker - excess)  // 7 * excess could round.
 
-  past_knee = along - coupler
-  to_foot =
-    smaller(along.mul_add(along, across * across), past_knee.mul_add(past_knee, across * across))
+  to_foot = smaller(along * along, (along - coupler) * (along - coupler)) + across * across
   has_workable_leg =
     (larger(coupler, along) - smaller(along, 0.0) <= longest) & (to_foot >= shortest * shortest)
   is_in_range & turns_freely & has_workable_leg

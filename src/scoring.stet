@@ -1,8 +1,8 @@
 // Scores many candidates at once, one in each SIMD lane.
 //
 // Each lane rounds just where motion.stet and fit.stet do, so the scores agree to the last bit. A
-// negation or a halving rounds nothing, so those are moved about freely, and a `mul_add` only ever
-// halves. Regrouping a sum or fusing any other multiply here alone would break that.
+// negation or a halving rounds nothing, so those are moved about freely. Regrouping a sum or fusing
+// a multiply here alone would break that.
 import masks
 import ./batch { Batch }
 import ./fit { ground_clearance }
@@ -245,7 +245,7 @@ inline fn Walk.next(edit self, length: Row) -> [Mark; lanes] {
   var marks: [Mark; lanes] = [0; lanes]
   for k in 0..lanes {
     // A chord's middle is within the perimeter, so the limits only spare the lane a branch.
-    ahead = (length[k].mul_add(0.5, @walked[k]) * @marks_per_millimeter[k]).to_int_clamped(
+    ahead = ((@walked[k] + length[k] * 0.5) * @marks_per_millimeter[k]).to_int_clamped(
       -mark_count,
       mark_count,
     )
@@ -258,6 +258,12 @@ inline fn Walk.next(edit self, length: Row) -> [Mark; lanes] {
 
 inline fn Sample.look_up_targets(edit self, stride: Stride) {
   for k in 0..lanes { @targets[k] = stride.marks[Int(@marks[k])] }
+}
+
+inline fn Sample.target_rows(self) -> Points {
+  var rows = Points {}
+  for k in 0..lanes { (rows.x[k], rows.y[k]) = (@targets[k].x, @targets[k].y) }
+  rows
 }
 
 // Finds each chord's target, and returns the best tilts. Targets are looked up a lane at a time,
@@ -278,14 +284,15 @@ inline fn pair_and_tilt(
     samples[i + 2 * lead].marks = walk.next(samples[i + 2 * lead].length)
     samples[i + lead].look_up_targets(stride)
 
-    arm = arms(samples[i].foot, samples[i + 1].foot, center)
-    (targets, length) = (samples[i].targets, samples[i].length)
+    arm = doubled_arms(samples[i].foot, samples[i + 1].foot, center)
+    (target, length) = (samples[i].target_rows(), samples[i].length)
     for k in 0..lanes {
-      sum.x[k] += (arm.x[k] * targets[k].x + arm.y[k] * targets[k].y) * length[k]
-      sum.y[k] += (arm.x[k] * targets[k].y - arm.y[k] * targets[k].x) * length[k]
+      sum.x[k] += (arm.x[k] * target.x[k] + arm.y[k] * target.y[k]) * length[k]
+      sum.y[k] += (arm.x[k] * target.y[k] - arm.y[k] * target.x[k]) * length[k]
     }
   }
 
+  // The arms' doubling cancels out here.
   var tilt = Points {}
   for k in 0..lanes {
     size = (sum.x[k] * sum.x[k] + sum.y[k] * sum.y[k]).sqrt()
@@ -295,12 +302,12 @@ inline fn pair_and_tilt(
   tilt
 }
 
-// Returns the steps from the paths' centers to the middles of these chords.
-inline fn arms(from: Points, to: Points, center: Points) -> Points {
+// Returns twice the steps from the paths' centers to the middles of these chords.
+inline fn doubled_arms(from: Points, to: Points, center: Points) -> Points {
   var arm = Points {}
   for k in 0..lanes {
-    arm.x[k] = (from.x[k] + to.x[k]).mul_add(0.5, -center.x[k])
-    arm.y[k] = (from.y[k] + to.y[k]).mul_add(0.5, -center.y[k])
+    arm.x[k] = from.x[k] + to.x[k] - 2.0 * center.x[k]
+    arm.y[k] = from.y[k] + to.y[k] - 2.0 * center.y[k]
   }
 
   arm
@@ -312,11 +319,12 @@ inline fn misses(samples: [Sample], perimeter: Row, placements: Placements) -> R
   Placements { center, tilt } = placements
   var squares = zeros, miss = zeros
   for i in 0..angle_count {
-    arm = arms(samples[i].foot, samples[i + 1].foot, center)
-    (targets, length) = (samples[i].targets, samples[i].length)
+    arm = doubled_arms(samples[i].foot, samples[i + 1].foot, center)
+    (target, length) = (samples[i].target_rows(), samples[i].length)
     for k in 0..lanes {
-      x = arm.x[k] * tilt.x[k] - arm.y[k] * tilt.y[k] - targets[k].x
-      y = arm.x[k] * tilt.y[k] + arm.y[k] * tilt.x[k] - targets[k].y
+      (half_cosine, half_sine) = (tilt.x[k] * 0.5, tilt.y[k] * 0.5)
+      x = arm.x[k] * half_cosine - arm.y[k] * half_sine - target.x[k]
+      y = arm.x[k] * half_sine + arm.y[k] * half_cosine - target.y[k]
       squares[k] += (x * x + y * y) * length[k]
     }
   }
