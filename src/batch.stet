@@ -26,26 +26,6 @@ pub data Batch {
   size: Size = 0,
 } where size <= capacity
 
-pub fn Batch.of(candidates: [Candidate]) -> Batch {
-  require 0 < candidates.size <= capacity
-
-  var batch = Batch { knee_side: candidates[0].linkage.knee_side, turn: candidates[0].turn }
-  for Candidate { linkage, turn, start } in candidates {
-    if linkage.knee_side != batch.knee_side or turn != batch.turn {
-      panic("a batch has one kind of candidate")
-    }
-
-    Dimensions { frame, crank, coupler, rocker, foot_along, foot_across, .. } = linkage
-    for i, number in [frame, crank, coupler, rocker, foot_along, foot_across, start] {
-      batch.rows[i][batch.size] = F32(number)
-    }
-
-    batch.size += 1
-  }
-
-  batch
-}
-
 // Panics unless the lane holds a Linkage, so nothing else can be shown or printed.
 pub fn Batch.candidate(self, lane: Size) -> Candidate {
   require lane < @size

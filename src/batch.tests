@@ -1,11 +1,13 @@
 import random
+import sim
+import tasks
 import ./linkage { Across, Along, Linkage, Rod }
-import ./samples { any_candidates, any_linkage }
+import ./samples { any_candidates, any_linkage, batch_of }
 
 test "candidates come out of a batch as they went in" (seed: u32) {
   var rng = random.new(seed)
   candidates = any_candidates(edit rng, rng.between(1, capacity))
-  batch = Batch.of(candidates)
+  batch = batch_of(candidates)
   expect List.filled_by(batch.size, lane => batch.candidate(lane)) == candidates
 }
 
@@ -49,4 +51,12 @@ test "a knee that's too straight or too folded by less than a float's rounding i
   expect is_linkage(1599.0, 866.0, 1318.0, 1241.0, 0.0, 300.0)
   expect not is_linkage(1031.0, 200.0, 1590.0, 1222.0, 0.0, 300.0)
   expect is_linkage(1032.0, 200.0, 1590.0, 1222.0, 0.0, 300.0)
+}
+
+// The pin would run over the pivot.
+test "a lane that isn't a linkage can't be taken out" {
+  sim.allow_panics(1)
+  var jammed = batch_of([Candidate { linkage: samples.walker, turn: :clockwise, start: 0 }])
+  jammed.rows[1][0] = jammed.rows[0][0]
+  expect tasks.isolated(() => jammed.candidate(0)) fails tasks.StopReport { .. }
 }

@@ -1,7 +1,7 @@
 import ./fit { Candidate }
 import ./linkage { Dimensions }
 import ./plain_search
-import ./samples { any_candidates, any_doodle, arch, walker }
+import ./samples { any_candidates, any_doodle, arch, batch_of, walker }
 import ./stride { Stride }
 
 // Evolves these candidates both ways, and returns the pool if the two agree.
@@ -16,7 +16,7 @@ fn evolved(candidates: [Candidate], target: Stride, seed: Int, generations: Size
   for k, member in members { scores[k] = member.score }
   var pool = Pool {
     rng: random.new(seed),
-    members: Batch.of(members.map(member => member.candidate)),
+    members: batch_of(members.map(member => member.candidate)),
     scores,
   }
 

@@ -1,7 +1,7 @@
 import random
 import ./fit { Candidate }
 import ./linkage { Dimensions }
-import ./samples { any_candidates, arch }
+import ./samples { any_candidates, arch, batch_of }
 import ./stride
 
 const untouched = -1.0
@@ -15,7 +15,7 @@ test "wanted lanes get their plain scores, however often they've been seen" (see
     chosen = List.filled_by(capacity, _ => known[rng.below(known.size)])
     wanted = u32.wrap(rng.next())
     var scores: Row = [untouched; capacity]
-    recall.fill_in(Batch.of(chosen.map(pair => pair.0)), wanted, edit scores, edit judge)
+    recall.fill_in(batch_of(chosen.map(pair => pair.0)), wanted, edit scores, edit judge)
     for lane, (_, score) in chosen {
       expect scores[lane] == if (wanted >> lane) & 1 != 0 { score } else { untouched }
     }
@@ -29,17 +29,17 @@ test "a candidate that's been scored isn't scored again" {
   candidate = candidates.min_by(one => fit.score(one, target)) else panic("there are some")
   var recall = Recall(), first = batch.zeros, second = batch.zeros
   var judge = Judge(target, cross_check: false), other_judge = Judge(larger, cross_check: false)
-  recall.fill_in(Batch.of([candidate]), 1, edit first, edit judge)
+  recall.fill_in(batch_of([candidate]), 1, edit first, edit judge)
 
   // The other judge would give another score, if it were asked.
-  recall.fill_in(Batch.of([candidate]), 1, edit second, edit other_judge)
+  recall.fill_in(batch_of([candidate]), 1, edit second, edit other_judge)
   expect second[0] == first[0] and first[0] != fit.score(candidate, larger)
 }
 
 test "a key holds each of the numbers whole" (seed: u32) {
   var rng = random.new(seed)
   candidates = any_candidates(edit rng, capacity)
-  keys = Keys(Batch.of(candidates))
+  keys = Keys(batch_of(candidates))
   for lane, Candidate { linkage, start, .. } in candidates {
     Dimensions { frame, crank, coupler, rocker, foot_along, foot_across, .. } = linkage
     expect unpacked(keys.rods[lane]) == [frame, crank, coupler, rocker]

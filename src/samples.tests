@@ -1,5 +1,6 @@
 // Linkages and doodles that the other modules' tests share.
 import random
+import ./batch { Batch }
 import ./design { Design }
 import ./fit { Candidate, Placement }
 import ./linkage { Dimensions, Linkage, longest_rod, shortest_rod, widest_leg }
@@ -65,6 +66,26 @@ pub fn any_candidates(edit rng: random.Rng, count: Size) -> List<Candidate> {
     turn: kind.turn,
     start: rng.below(mark_count),
   })
+}
+
+pub fn batch_of(candidates: [Candidate]) -> Batch {
+  require 0 < candidates.size <= batch.capacity
+
+  var packed = Batch { knee_side: candidates[0].linkage.knee_side, turn: candidates[0].turn }
+  for Candidate { linkage, turn, start } in candidates {
+    if linkage.knee_side != packed.knee_side or turn != packed.turn {
+      panic("a batch has one kind of candidate")
+    }
+
+    Dimensions { frame, crank, coupler, rocker, foot_along, foot_across, .. } = linkage
+    for i, number in [frame, crank, coupler, rocker, foot_along, foot_across, start] {
+      packed.rows[i][packed.size] = F32(number)
+    }
+
+    packed.size += 1
+  }
+
+  packed
 }
 
 // A flat push along the ground, and an arch back.

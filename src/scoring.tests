@@ -1,10 +1,10 @@
 import random
 import ./fit { Candidate }
 import ./linkage { Dimensions, Linkage }
-import ./samples { any_candidates, any_doodle, arch }
+import ./samples { any_candidates, any_doodle, arch, batch_of }
 
 fn expect_same_bits(candidates: [Candidate], target: Stride, edit scratch: Scratch) {
-  found = scores(Batch.of(candidates), target, edit scratch)
+  found = scores(batch_of(candidates), target, edit scratch)
   expect found[..candidates.size].map(score => score.bits())
     == candidates.map(candidate => fit.score(candidate, target).bits())
   expect found[candidates.size..].all(score => score == F32.infinity())
@@ -31,7 +31,7 @@ test "batches that are empty, short, full or spill over, with scratch space that
 test "the sample candidates include both some that clear the ground and some that don't" {
   var rng = random.new(1), clear = 0
   for _ in 0..4 {
-    all = plain_scores(Batch.of(any_candidates(edit rng, 25)), stride.from_doodle(arch, 60))
+    all = plain_scores(batch_of(any_candidates(edit rng, 25)), stride.from_doodle(arch, 60))
     clear += all.count(score => score.is_finite())
   }
 
