@@ -5,6 +5,9 @@
   so how closely its points are spaced doesn't matter, and the foot may go fast or slowly.
 - The spec doesn't say where the mechanism may be. A stride is taken to be on the ground, so a
   linkage whose other joints would dip down to it is passed over, even if its foot fits better.
+- The spec doesn't say whether the half a million candidates are all different. The count includes
+  children that repeat a candidate, which are about a quarter of it. A repeat has that candidate's
+  score, and needn't be simulated again.
 
 ## Rules that must always hold
 1. The toy that I build turns all the way round. Its rods meet at every angle of the crank, and not
