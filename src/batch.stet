@@ -1,16 +1,19 @@
 // Up to 32 candidates of one kind, laid out so that each takes a SIMD lane.
 import ./fit { Candidate, Turn }
-import ./linkage { Dimensions, Side, longest_rod, shortest_coupler, shortest_rod, widest_leg }
+import ./linkage {
+  Dimensions, Linkage, Side, longest_rod, shortest_coupler, shortest_rod, widest_leg,
+}
 
 pub const capacity = 32
 pub const number_count = 7
 pub const start_row = number_count - 1
 
-// One number of each candidate. The numbers are whole, and small enough for a float to hold
-// exactly.
-pub type Row = [F32; capacity]
+// One number of each candidate.
+pub type Row = [i32; capacity]
+pub type Scores = [F32; capacity]
 
-pub const zeros: Row = [0.0; capacity]
+pub const zeros: Row = [0; capacity]
+pub const zero_scores: Scores = [0.0; capacity]
 
 type Lane = u32 where it < capacity
 pub type Lanes = [Lane; capacity]
@@ -32,21 +35,16 @@ pub fn Batch.candidate(self, lane: Size) -> Candidate {
 
   [frame, crank, coupler, rocker, foot_along, foot_across, start] = @rows
   dimensions = Dimensions {
-    frame: whole(frame[lane]),
-    crank: whole(crank[lane]),
-    coupler: whole(coupler[lane]),
-    rocker: whole(rocker[lane]),
-    foot_along: whole(foot_along[lane]),
-    foot_across: whole(foot_across[lane]),
+    frame: frame[lane],
+    crank: crank[lane],
+    coupler: coupler[lane],
+    rocker: rocker[lane],
+    foot_along: foot_along[lane],
+    foot_across: foot_across[lane],
     knee_side: @knee_side,
   }
 
-  Candidate { linkage: dimensions, turn: @turn, start: whole(start[lane]) }
-}
-
-fn whole(number: F32) -> Int {
-  if number.to_int() is some(integer) and F32(integer) == number { return integer }
-  panic("a candidate's numbers are whole")
+  Candidate { linkage: dimensions, turn: @turn, start: start[lane] }
 }
 
 // The candidates in the first `size` of these lanes.
@@ -59,49 +57,73 @@ pub simd fn Batch.selection(self, lanes: Lanes, size: Size) -> Batch {
 }
 
 // The lookups are from a local copy, since that makes them shuffles.
-pub inline fn picked(row: Row, lanes: Lanes) -> Row {
-  var numbers = zeros, local = zeros
+pub inline fn picked<T: Plain>(row: [T; capacity], lanes: Lanes) -> [T; capacity] {
+  var numbers = [row[0]; capacity], local = [row[0]; capacity]
   for k in 0..capacity { local[k] = row[k] }
   for k in 0..capacity { numbers[k] = local[Int(lanes[k])] }
   numbers
 }
 
-// Whether `Linkage.of` would accept these lengths, worked out with no branch so that it suits a
-// lane. While they're in range, any number that's near a limit is under 2^24, and so is exact.
-pub inline fn is_linkage(
-  frame: F32,
-  crank: F32,
-  coupler: F32,
-  rocker: F32,
-  along: F32,
-  across: F32,
+// Whether these are the lengths of a Linkage, whose rules are the same for either knee side.
+pub spec fn make_linkage(
+  frame: Int,
+  crank: Int,
+  coupler: Int,
+  rocker: Int,
+  along: Int,
+  across: Int,
 ) -> Bool {
-  (shortest, longest) = (F32(shortest_rod), F32(longest_rod))
-  is_in_range = (shortest <= crank)
+  opaque
+
+  shortest_rod <= frame <= longest_rod
+    and shortest_rod <= crank <= longest_rod
+    and shortest_rod <= coupler <= longest_rod
+    and shortest_rod <= rocker <= longest_rod
+    and -longest_rod <= along <= longest_rod
+    and -widest_leg <= across <= widest_leg
+    and Linkage.of(Dimensions {
+      frame,
+      crank,
+      coupler,
+      rocker,
+      foot_along: along,
+      foot_across: across,
+      knee_side: :left,
+    }) is not none
+}
+
+// Has no branch, so that it suits a lane. The arithmetic only wraps if a length is out of range.
+pub inline fn is_linkage(
+  frame: i32,
+  crank: i32,
+  coupler: i32,
+  rocker: i32,
+  along: i32,
+  across: i32,
+) -> Bool {
+  claim result == make_linkage(frame, crank, coupler, rocker, along, across)
+
+  is_in_range = (shortest_rod <= crank)
     & (crank < frame)
-    & (frame <= longest)
-    & (F32(shortest_coupler) <= coupler)
-    & (shortest <= rocker)
-    & (rocker <= longest)
-    & (across.abs() <= F32(widest_leg))
+    & (frame <= longest_rod)
+    & (shortest_coupler <= coupler <= longest_rod)
+    & (shortest_rod <= rocker <= longest_rod)
+    & (-longest_rod <= along <= longest_rod)
+    & (-widest_leg <= across <= widest_leg)
 
   // The knee is most folded when the pin is nearest, and straightest when it's farthest.
-  (nearest, farthest) = (frame - crank, frame + crank)
-  squares = coupler * coupler + rocker * rocker
-  excess = larger(squares - nearest * nearest, farthest * farthest - squares)
-  turns_freely = excess <= 6.0 * (2.0 * coupler * rocker - excess)  // 7 * excess could round.
+  squares = square(coupler) +% square(rocker)
+  excess = max(squares -% square(frame -% crank), square(frame +% crank) -% squares)
+  turns_freely = 7 *% excess <= 12 *% (coupler *% rocker)
 
-  to_foot = smaller(along * along, (along - coupler) * (along - coupler)) + across * across
-  has_workable_leg =
-    (larger(coupler, along) - smaller(along, 0.0) <= longest) & (to_foot >= shortest * shortest)
+  to_foot = min(square(along), square(along -% coupler)) +% square(across)
+  has_workable_leg = (coupler -% along <= longest_rod) & (to_foot >= shortest_rod * shortest_rod)
   is_in_range & turns_freely & has_workable_leg
 }
 
-// These are quicker than `min` and `max`, which look for NaNs.
+inline fn square(number: i32) -> i32 { number *% number }
+
+// This is quicker than `min`, which looks for NaNs.
 pub inline fn smaller(a: F32, b: F32) -> F32 {
   if a < b { a } else { b }
-}
-
-inline fn larger(a: F32, b: F32) -> F32 {
-  if a > b { a } else { b }
 }

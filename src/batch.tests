@@ -25,7 +25,7 @@ fn as_linkage(lengths: [Int; 6]) -> Linkage? {
 
 fn expect_same_verdict(lengths: [Int; 6]) {
   [frame, crank, coupler, rocker, along, across] = lengths
-  expect is_linkage(F32(frame), F32(crank), F32(coupler), F32(rocker), F32(along), F32(across))
+  expect is_linkage(i32(frame), i32(crank), i32(coupler), i32(rocker), i32(along), i32(across))
     == (as_linkage(lengths) is not none)
 }
 
@@ -47,10 +47,10 @@ test "the foot may be just a rod's length from the pin or the knee" {
 }
 
 test "a knee that's too straight or too folded by less than a float's rounding is refused" {
-  expect not is_linkage(1600.0, 866.0, 1318.0, 1241.0, 0.0, 300.0)
-  expect is_linkage(1599.0, 866.0, 1318.0, 1241.0, 0.0, 300.0)
-  expect not is_linkage(1031.0, 200.0, 1590.0, 1222.0, 0.0, 300.0)
-  expect is_linkage(1032.0, 200.0, 1590.0, 1222.0, 0.0, 300.0)
+  expect not is_linkage(1600, 866, 1318, 1241, 0, 300)
+  expect is_linkage(1599, 866, 1318, 1241, 0, 300)
+  expect not is_linkage(1031, 200, 1590, 1222, 0, 300)
+  expect is_linkage(1032, 200, 1590, 1222, 0, 300)
 }
 
 // The pin would run over the pivot.

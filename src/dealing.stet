@@ -15,9 +15,9 @@ pub const lanes = 16
 
 type Words = [u64; lanes]
 type Counts = [u32; lanes]
-type Row = [F32; lanes]
+type Row = [i32; lanes]
 
-const zeros: Row = [0.0; lanes]
+const zeros: Row = [0; lanes]
 
 // The first six rows of a batch.
 type Lengths = [Row; start_row]
@@ -36,7 +36,7 @@ pub type Dealer {
   wants_more: u16,
   wants_just_one: u16 = 0,
   final_streams: Streams,
-  queue: [[F32; queue_capacity]; number_count] = [[0.0; queue_capacity]; number_count],
+  queue: [[i32; queue_capacity]; number_count] = [[0; queue_capacity]; number_count],
   owners: [u8; queue_capacity] = [0; queue_capacity],
   queued: Size = 0,
 }
@@ -90,16 +90,16 @@ fn Dealer.step_plainly(edit self) {
   for k in 0..lanes {
     var rng = @streams.rng(k)
     if has_lane(@has_linkage, k) {
-      starts[k] = F32(rng.below(mark_count))
+      starts[k] = i32(rng.below(mark_count))
       if has_lane(@wants_just_one, k) { @final_streams.set_rng(k, rng) }
     } else {
       frame = rng.between(shortest_rod + 1, longest_rod)
-      lengths[0][k] = F32(frame)
-      lengths[1][k] = F32(rng.between(shortest_rod, frame))
-      lengths[2][k] = F32(rng.between(shortest_rod, longest_rod))
-      lengths[3][k] = F32(rng.between(shortest_rod, longest_rod))
-      lengths[4][k] = F32(rng.between(-longest_rod, longest_rod))
-      lengths[5][k] = F32(rng.between(-widest_leg, widest_leg))
+      lengths[0][k] = i32(frame)
+      lengths[1][k] = i32(rng.between(shortest_rod, frame))
+      lengths[2][k] = i32(rng.between(shortest_rod, longest_rod))
+      lengths[3][k] = i32(rng.between(shortest_rod, longest_rod))
+      lengths[4][k] = i32(rng.between(-longest_rod, longest_rod))
+      lengths[5][k] = i32(rng.between(-widest_leg, widest_leg))
     }
 
     @streams.set_rng(k, rng)
@@ -229,6 +229,6 @@ inline fn Streams.between(edit self, low: Int, high: Int, edit fractions: Counts
 
 inline fn plus(numbers: Counts, low: Int) -> Row {
   var row = zeros
-  for k in 0..lanes { row[k] = F32(numbers[k]) + F32(low) }
+  for k in 0..lanes { row[k] = i32.wrap(numbers[k]) +% i32(low) }
   row
 }

@@ -1,8 +1,9 @@
 // Refines a pool of candidates by differential evolution, with each member in a SIMD lane.
 import masks
 import random
-import ./batch { Batch, Lanes, Row, first_lanes, number_count, picked, start_row, zeros }
+import ./batch { Batch, Lanes, Row, Scores, first_lanes, number_count, picked, start_row, zeros }
 import ./fit { Scored }
+import ./linkage { longest_rod }
 import ./recall { Recall }
 import ./scoring { Judge }
 import ./stride { mark_count }
@@ -14,7 +15,7 @@ const leader_count = 6
 
 // A pool has its own random numbers, so the outcome doesn't depend on how cores share the work.
 // Its members are in order, best first.
-pub data Pool { rng: random.Rng, members: Batch, scores: Row }
+pub data Pool { rng: random.Rng, members: Batch, scores: Scores }
 
 pub fn Pool.best_score(self) -> F32 { @scores[0] }
 
@@ -90,11 +91,11 @@ inline fn steps(members: Rows, choices: Choices) -> Rows {
     (leader, from, to) =
       (picked(parent, choices.leader), picked(parent, choices.from), picked(parent, choices.to))
     for k in 0..pool_size {
-      (ahead, aside) = (leader[k] - parent[k], to[k] - from[k])
+      (ahead, aside) = (leader[k] -% parent[k], to[k] -% from[k])
       steps[i][k] = if i == start_row {
         shorter_way(ahead) + shorter_way(aside)
       } else {
-        ahead + aside
+        ahead +% aside
       }
     }
   }
@@ -108,7 +109,7 @@ inline fn take_steps(parents: Rows, steps: Rows, first_percent: [i32; pool_size]
   loop {
     for i in 0..start_row {
       for k in 0..pool_size {
-        children[i][k] = parents[i][k] + part(steps[i][k], percent[k])
+        children[i][k] = parents[i][k] +% part(steps[i][k], percent[k])
       }
     }
 
@@ -130,7 +131,7 @@ inline fn take_steps(parents: Rows, steps: Rows, first_percent: [i32; pool_size]
   }
 
   for k in 0..pool_size {
-    children[start_row][k] = wrapped(parents[start_row][k] + part(steps[start_row][k], percent[k]))
+    children[start_row][k] = wrapped(parents[start_row][k] +% part(steps[start_row][k], percent[k]))
   }
 
   children
@@ -138,19 +139,20 @@ inline fn take_steps(parents: Rows, steps: Rows, first_percent: [i32; pool_size]
 
 // Returns `step * percent / 100` as Ints would. The factor is enough over a hundredth that rounding
 // can't lose a whole number, and too little to gain one.
-inline fn part(step: F32, percent: i32) -> F32 { (step * (F32(percent) * 0.010000005)).trunc() }
-
-// The mark that's reached by going this many marks round the loop.
-inline fn wrapped(marks: F32) -> F32 { marks - (marks / F32(mark_count)).floor() * F32(mark_count) }
-
-inline fn shorter_way(marks: F32) -> F32 {
-  wrapped(marks + F32(mark_count / 2)) - F32(mark_count / 2)
+inline fn part(step: i32, percent: i32) -> i32 {
+  // No step is longer than this, so the limits only spare the lane a branch.
+  i32((F32(step) * (F32(percent) * 0.010000005)).to_int_clamped(-4 * longest_rod, 4 * longest_rod))
 }
 
+// The mark that's reached by going this many marks round the loop.
+inline fn wrapped(marks: i32) -> i32 { marks & (mark_count - 1) }
+
+inline fn shorter_way(marks: i32) -> i32 { wrapped(marks +% mark_count / 2) - mark_count / 2 }
+
 // Replaces the members whose children score as well, and puts them all in order again.
-simd fn Pool.admit(edit self, children: Batch, child_scores: Row) {
+simd fn Pool.admit(edit self, children: Batch, child_scores: Scores) {
   parent_scores = copy @scores
-  var scores = zeros
+  var scores = batch.zero_scores
   for k in 0..pool_size { scores[k] = batch.smaller(child_scores[k], parent_scores[k]) }
 
   order = sorted_lanes(scores)
@@ -167,7 +169,7 @@ simd fn Pool.admit(edit self, children: Batch, child_scores: Row) {
 }
 
 // A stable sort, in which each lane counts the ones that go before it.
-inline fn sorted_lanes(scores: Row) -> Lanes {
+inline fn sorted_lanes(scores: Scores) -> Lanes {
   var places = [u32(0); pool_size], order = first_lanes
   for other in 0..pool_size {
     score = scores[other]

@@ -12,7 +12,7 @@ fn evolved(candidates: [Candidate], target: Stride, seed: Int, generations: Size
   var plain = plain_search.Pool { rng: random.new(seed), members }
   for _ in 0..generations { plain.evolve(target) }
 
-  var scores = zeros, judge = Judge(target, cross_check: false)
+  var scores = batch.zero_scores, judge = Judge(target, cross_check: false)
   for k, member in members { scores[k] = member.score }
   var pool = Pool {
     rng: random.new(seed),
@@ -59,16 +59,16 @@ test "so does one that converges and stops early" {
 test "part of any step is what Ints make it" {
   for percent in 0..=100 {
     for step in 0..=4 * linkage.longest_rod {
-      expect part(F32(step), i32(percent)) == F32(step * percent / 100)
+      expect part(i32(step), i32(percent)) == step * percent / 100
     }
   }
 
-  expect part(-199.0, 50) == -99.0
+  expect part(-199, 50) == -99
 }
 
 test "a step between starting marks goes the shorter way round" {
   for marks in -mark_count..mark_count {
-    step = shorter_way(F32(marks))
-    expect -1024.0 <= step < 1024.0 and wrapped(step) == F32(marks.floor_mod(mark_count))
+    step = shorter_way(i32(marks))
+    expect -1024 <= step < 1024 and wrapped(step) == marks.floor_mod(mark_count)
   }
 }

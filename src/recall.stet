@@ -1,7 +1,7 @@
 // Remembers the scores of a pool's recent children. Once a pool has drawn together, it breeds the
 // same few candidates over and over.
 import masks
-import ./batch { Batch, Row, capacity }
+import ./batch { Batch, Row, Scores, capacity }
 import ./scoring { Judge }
 
 const slot_bits = 9
@@ -25,7 +25,7 @@ pub fn Recall.fill_in(
   edit self,
   candidates: Batch,
   wanted: u32,
-  edit scores: Row,
+  edit scores: Scores,
   edit judge: Judge,
 ) {
   if @entries.is_empty() { @entries = List.filled(slot_count, Entry {}) }
@@ -71,12 +71,11 @@ simd fn Keys.new(candidates: Batch) -> Keys {
   Keys { rods: joined(a, b), rest: joined(c, d), slots }
 }
 
-// Packs two numbers from -2048 to 2047, as all of a candidate's are. The limits only spare the lane
-// a branch.
+// Packs two numbers from -2048 to 2047, as all of a candidate's are.
 inline fn pairs(high: Row, low: Row) -> [u32; capacity] {
   var packed = [u32(0); capacity]
   for k in 0..capacity {
-    packed[k] = u32(((high[k] + 2048.0) * 4096.0 + (low[k] + 2048.0)).to_int_clamped(0, 1 << 24))
+    packed[k] = u32.wrap((high[k] +% 2048) *% 4096 +% (low[k] +% 2048))
   }
 
   packed

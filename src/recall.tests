@@ -14,7 +14,7 @@ test "wanted lanes get their plain scores, however often they've been seen" (see
   for _ in 0..8 {
     chosen = List.filled_by(capacity, _ => known[rng.below(known.size)])
     wanted = u32.wrap(rng.next())
-    var scores: Row = [untouched; capacity]
+    var scores: Scores = [untouched; capacity]
     recall.fill_in(batch_of(chosen.map(pair => pair.0)), wanted, edit scores, edit judge)
     for lane, (_, score) in chosen {
       expect scores[lane] == if (wanted >> lane) & 1 != 0 { score } else { untouched }
@@ -27,7 +27,7 @@ test "a candidate that's been scored isn't scored again" {
   var rng = random.new(1)
   candidates = any_candidates(edit rng, capacity)
   candidate = candidates.min_by(one => fit.score(one, target)) else panic("there are some")
-  var recall = Recall(), first = batch.zeros, second = batch.zeros
+  var recall = Recall(), first = batch.zero_scores, second = batch.zero_scores
   var judge = Judge(target, cross_check: false), other_judge = Judge(larger, cross_check: false)
   recall.fill_in(batch_of([candidate]), 1, edit first, edit judge)
 

@@ -79,7 +79,7 @@ pub fn batch_of(candidates: [Candidate]) -> Batch {
 
     Dimensions { frame, crank, coupler, rocker, foot_along, foot_across, .. } = linkage
     for i, number in [frame, crank, coupler, rocker, foot_along, foot_across, start] {
-      packed.rows[i][packed.size] = F32(number)
+      packed.rows[i][packed.size] = i32(number)
     }
 
     packed.size += 1

@@ -65,13 +65,13 @@ pub fn Judge.new(stride: Stride, cross_check: Bool) -> Judge {
   Judge { stride, cross_check, scratch: Scratch() }
 }
 
-pub fn Judge.scores(edit self, candidates: Batch) -> batch.Row {
+pub fn Judge.scores(edit self, candidates: Batch) -> batch.Scores {
   found = scores(candidates, @stride, edit @scratch)
   @check(candidates, found)
   found
 }
 
-pub fn Judge.check(self, candidates: Batch, found: batch.Row) {
+pub fn Judge.check(self, candidates: Batch, found: batch.Scores) {
   if not @cross_check { return }
 
   for lane, expected in plain_scores(candidates, @stride) {
@@ -81,14 +81,14 @@ pub fn Judge.check(self, candidates: Batch, found: batch.Row) {
   }
 }
 
-fn plain_scores(candidates: Batch, stride: Stride) -> batch.Row {
+fn plain_scores(candidates: Batch, stride: Stride) -> batch.Scores {
   var all = [F32.infinity(); batch.capacity]
   for lane in 0..candidates.size { all[lane] = fit.score(candidates.candidate(lane), stride) }
   all
 }
 
 // Spare lanes score infinity.
-simd fn scores(candidates: Batch, stride: Stride, edit scratch: Scratch) -> batch.Row {
+simd fn scores(candidates: Batch, stride: Stride, edit scratch: Scratch) -> batch.Scores {
   tested claim same as plain_scores except [scratch]
 
   edit samples = scratch.samples[..]
@@ -114,14 +114,14 @@ inline fn Rods.new(candidates: Batch, first: Size) -> Rods {
   [frame, crank, coupler, rocker, foot_along, foot_across, _] = candidates.rows
   var rods = Rods {}
   for k in 0..lanes {
-    (near, far) = (coupler[first + k] / 10.0, rocker[first + k] / 10.0)
-    rods.frame[k] = frame[first + k] / 10.0
-    rods.crank[k] = crank[first + k] / 10.0
+    (near, far) = (F32(coupler[first + k]) / 10.0, F32(rocker[first + k]) / 10.0)
+    rods.frame[k] = F32(frame[first + k]) / 10.0
+    rods.crank[k] = F32(crank[first + k]) / 10.0
     rods.rocker[k] = far
     rods.coupler_squared[k] = near * near
     rods.half_excess[k] = 0.5 * (near * near - far * far)
-    rods.foot_along[k] = foot_along[first + k] / 10.0 / near
-    rods.foot_across[k] = foot_across[first + k] / 10.0 / near
+    rods.foot_along[k] = F32(foot_along[first + k]) / 10.0 / near
+    rods.foot_across[k] = F32(foot_across[first + k]) / 10.0 / near
   }
 
   rods
@@ -233,7 +233,7 @@ inline fn Walk.new(candidates: Batch, first: Size, perimeter: Row) -> Walk {
   marks_per_turn = F32(candidates.turn.step * mark_count)
   var walk = Walk {}
   for k in 0..lanes {
-    walk.start[k] = i32(start[first + k].to_int_clamped(0, mark_count))
+    walk.start[k] = start[first + k]
     walk.marks_per_millimeter[k] = marks_per_turn / perimeter[k]
   }
 

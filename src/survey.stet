@@ -1,7 +1,7 @@
 // Starts each pool from the best of its random candidates.
 import parallel
 import random
-import ./batch { Batch, Row, number_count }
+import ./batch { Batch, number_count }
 import ./dealing { Dealer }
 import ./fit { Turn }
 import ./linkage { Side }
@@ -64,7 +64,7 @@ fn survey(
   )
 }
 
-data Entry { score: F32 = 0.0, numbers: [F32; number_count] = [0.0; number_count] }
+data Entry { score: F32 = 0.0, numbers: [i32; number_count] = [0; number_count] }
 
 // The best candidates so far, best first. Of two that tie, the earlier one is ahead.
 data Shortlist { size: Size = 0, entries: [Entry; pool_size] = [Entry {}; pool_size] }
@@ -85,7 +85,12 @@ inline fn Shortlist.offer(edit self, candidates: Batch, lane: Size, score: F32) 
 }
 
 fn Shortlist.to_pool(self, rng: random.Rng, knee_side: Side, turn: Turn) -> Pool {
-  var pool = Pool { rng, members: Batch { knee_side, turn, size: @size }, scores: batch.zeros }
+  var pool = Pool {
+    rng,
+    members: Batch { knee_side, turn, size: @size },
+    scores: batch.zero_scores,
+  }
+
   for k, entry in @entries {
     pool.scores[k] = entry.score
     for i, number in entry.numbers { pool.members.rows[i][k] = number }
