@@ -3,6 +3,7 @@ import ./fit { Candidate, Turn }
 import ./linkage {
   Dimensions, Linkage, Side, longest_rod, shortest_coupler, shortest_rod, widest_leg,
 }
+import ./stride { mark_count }
 
 pub const capacity = 32
 pub const number_count = 7
@@ -20,19 +21,51 @@ pub type Lanes = [Lane; capacity]
 
 pub const first_lanes: Lanes = [0; capacity]
 
-// The rows are the frame, crank, coupler, rocker, foot_along, foot_across and start, in that order.
-// The lanes from `size` on are spare.
-pub data Batch {
-  knee_side: Side,
-  turn: Turn,
-  rows: [Row; number_count] = [zeros; number_count],
-  size: Size = 0,
-} where size <= capacity
+// The frame, crank, coupler, rocker, foot_along, foot_across and start, in that order.
+pub type Rows = [Row; number_count]
 
-// Panics unless the lane holds a Linkage, so nothing else can be shown or printed.
+// The lanes from `size` on are spare.
+pub type Batch {
+  pub readonly knee_side: Side,
+  pub readonly turn: Turn,
+  pub readonly rows: Rows,
+  pub readonly size: Size,
+} where size <= capacity
+  // Only a Batch can be scored, so only a Linkage is ever simulated.
+  claim every lane in 0..@size { holds_candidate(@rows, lane) }
+
+pub spec fn holds_candidate(rows: Rows, lane: Int) -> Bool {
+  0 <= lane < capacity
+    and make_linkage(
+      rows[0][lane],
+      rows[1][lane],
+      rows[2][lane],
+      rows[3][lane],
+      rows[4][lane],
+      rows[5][lane],
+    )
+    and 0 <= rows[start_row][lane] < mark_count
+}
+
+pub inline fn Batch.new(knee_side: Side, turn: Turn, rows: Rows, size: Size) -> Batch {
+  require size <= capacity
+  proved require every lane in 0..size { holds_candidate(rows, lane) }
+
+  Batch { knee_side, turn, rows, size }
+}
+
 pub fn Batch.candidate(self, lane: Size) -> Candidate {
   require lane < @size
+  claim never panics
 
+  proof unfold make_linkage(
+    @rows[0][lane],
+    @rows[1][lane],
+    @rows[2][lane],
+    @rows[3][lane],
+    @rows[4][lane],
+    @rows[5][lane],
+  )
   [frame, crank, coupler, rocker, foot_along, foot_across, start] = @rows
   dimensions = Dimensions {
     frame: frame[lane],
@@ -50,14 +83,21 @@ pub fn Batch.candidate(self, lane: Size) -> Candidate {
 // The candidates in the first `size` of these lanes.
 pub simd fn Batch.selection(self, lanes: Lanes, size: Size) -> Batch {
   require size <= capacity
+  proved require every k in 0..size { lanes[k] < @size }
+  claim result.size == size and result.knee_side == @knee_side and result.turn == @turn
+  claim every k in 0..size {
+    every i in 0..number_count { result.rows[i][k] == @rows[i][lanes[k]] }
+  }
 
-  var selection = Batch { knee_side: @knee_side, turn: @turn, size }
-  for i in 0..number_count { selection.rows[i] = picked(@rows[i], lanes) }
-  selection
+  var rows = [zeros; number_count]
+  for i in 0..number_count { rows[i] = picked(@rows[i], lanes) }
+  Batch(@knee_side, @turn, rows, size)
 }
 
 // The lookups are from a local copy, since that makes them shuffles.
 pub inline fn picked<T: Plain>(row: [T; capacity], lanes: Lanes) -> [T; capacity] {
+  claim every k in 0..capacity { identical(result[k], row[lanes[k]]) }
+
   var numbers = [row[0]; capacity], local = [row[0]; capacity]
   for k in 0..capacity { local[k] = row[k] }
   for k in 0..capacity { numbers[k] = local[Int(lanes[k])] }

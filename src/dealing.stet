@@ -6,7 +6,7 @@
 // lengths made a linkage draws only its start, and the others draw new lengths.
 import masks { Lane16 }
 import random { Rng }
-import ./batch { Batch, number_count, start_row }
+import ./batch { Batch, make_linkage, number_count, start_row }
 import ./fit { Turn }
 import ./linkage { Side, longest_rod, shortest_rod, widest_leg }
 import ./stride { mark_count }
@@ -25,6 +25,8 @@ type Lengths = [Row; start_row]
 // One step can finish a candidate in every lane.
 const queue_capacity = batch.capacity + lanes
 
+type Queue = [[i32; queue_capacity]; number_count]
+
 // The masks have a bit for each lane.
 pub type Dealer {
   knee_side: Side,
@@ -36,13 +38,41 @@ pub type Dealer {
   wants_more: u16,
   wants_just_one: u16 = 0,
   final_streams: Streams,
-  queue: [[i32; queue_capacity]; number_count] = [[0; queue_capacity]; number_count],
+  queue: Queue = [[0; queue_capacity]; number_count],
   owners: [u8; queue_capacity] = [0; queue_capacity],
   queued: Size = 0,
 }
+  claim every lane in 0..lanes {
+    if has_lane(@has_linkage, lane) { holds_linkage(@lengths, lane) }
+  }
+  claim @queued <= queue_capacity and every place in 0..@queued { is_queued(@queue, place) }
+
+spec fn holds_linkage(lengths: Lengths, lane: Lane16) -> Bool {
+  make_linkage(
+    lengths[0][lane],
+    lengths[1][lane],
+    lengths[2][lane],
+    lengths[3][lane],
+    lengths[4][lane],
+    lengths[5][lane],
+  )
+}
+
+spec fn is_queued(queue: Queue, at: Int) -> Bool {
+  0 <= at < queue_capacity
+    and make_linkage(
+      queue[0][at],
+      queue[1][at],
+      queue[2][at],
+      queue[3][at],
+      queue[4][at],
+      queue[5][at],
+    )
+    and 0 <= queue[start_row][at] < mark_count
+}
 
 // `owners` has the lane that each candidate is for.
-pub data Hand { candidates: Batch, owners: [u8; batch.capacity] = [0; batch.capacity] }
+pub data Hand { candidates: Batch, owners: [u8; batch.capacity] }
 
 pub fn Dealer.new(rngs: [Rng], draws: Size, knee_side: Side, turn: Turn) -> Dealer {
   require 0 < rngs.size <= lanes, draws > 1
@@ -68,17 +98,28 @@ pub fn Dealer.deal(edit self) -> Hand? {
 
   if @queued == 0 { return none }
 
+  spec waiting = @queue
   size = min(@queued, batch.capacity)
-  var hand = Hand { candidates: Batch { knee_side: @knee_side, turn: @turn, size } }
+  var rows = [batch.zeros; number_count], owners = [u8(0); batch.capacity]
   for i, edit row in @queue {
-    hand.candidates.rows[i].copy_from(row[..batch.capacity])
+    invariant every j in 0..i {
+      every k in 0..batch.capacity { rows[j][k] == waiting[j][k] }
+    }
+
+    invariant every j in 0..i {
+      every k in 0..lanes { @queue[j][k] == waiting[j][batch.capacity + k] }
+    }
+
+    invariant every j in i..number_count { @queue[j] == waiting[j] }
+
+    rows[i].copy_from(row[..batch.capacity])
     row.copy_items(batch.capacity, 0, lanes)
   }
 
-  hand.owners.copy_from(@owners[..batch.capacity])
+  owners.copy_from(@owners[..batch.capacity])
   @owners.copy_items(batch.capacity, 0, lanes)
   @queued -= size
-  hand
+  Hand { candidates: Batch(@knee_side, @turn, rows, size), owners }
 }
 
 // The lane's generator, as its last draw left it.
@@ -141,8 +182,16 @@ simd fn Dealer.step_quickly(edit self) {
 
 // Queues the linkages that now have their starts, and finds those among the new lengths.
 inline fn Dealer.finish_step(edit self, starts: Row, lengths: Lengths) {
+  proved require every lane in 0..lanes { 0 <= starts[lane] < mark_count }
+
   var ready = u64(@has_linkage & @wants_more)
   while ready != 0 {
+    invariant every k in 0..64 {
+      if has_bit(ready, k) { k < lanes and has_lane(@has_linkage, k) }
+    }
+
+    invariant @queued <= queue_capacity and every place in 0..@queued { is_queued(@queue, place) }
+
     lane = masks.first_set_bit(ready)
     ready = masks.clear_first_set_bit(ready)
     for i in 0..start_row { @queue[i][@queued] = @lengths[i][lane] }
@@ -211,6 +260,8 @@ const doubtful_fraction = 0xffff_ffff - 45 * most_counted
 
 // Returns a number below each count. `fractions` keeps the highest so far, with 0 counting as 1.
 inline fn scaled(tops: Words, counts: Counts, edit fractions: Counts) -> Counts {
+  claim every k in 0..lanes { result[k] < counts[k] or counts[k] == 0 }
+
   var products: Words = [0; lanes], numbers: Counts = [0; lanes]
   for k in 0..lanes { products[k] = (tops[k] & 0xffff_ffff) * u64(counts[k]) }
   for k in 0..lanes {

@@ -47,7 +47,8 @@ pub data Dimensions {
   knee_side: Side,
 }
 
-// Only a Linkage is ever simulated or printed.
+// Only a Linkage is ever simulated or printed. In SIMD lanes its lengths are bare numbers, and it's
+// the claim on `batch.Batch` that says they make one.
 pub type Linkage = Dimensions where it.turns_freely() and it.has_workable_leg()
 
 // Whether the knee is well bent when the pin is `reach` from the pivot. By the law of cosines, this

@@ -1,7 +1,9 @@
 // Refines a pool of candidates by differential evolution, with each member in a SIMD lane.
 import masks
 import random
-import ./batch { Batch, Lanes, Row, Scores, first_lanes, number_count, picked, start_row, zeros }
+import ./batch {
+  Batch, Lanes, Rows, Scores, holds_candidate, first_lanes, number_count, picked, start_row, zeros,
+}
 import ./fit { Scored }
 import ./linkage { longest_rod }
 import ./recall { Recall }
@@ -15,7 +17,7 @@ const leader_count = 6
 
 // A pool has its own random numbers, so the outcome doesn't depend on how cores share the work.
 // Its members are in order, best first.
-pub data Pool { rng: random.Rng, members: Batch, scores: Scores }
+pub data Pool { rng: random.Rng, members: Batch, scores: Scores } where members.size == pool_size
 
 pub fn Pool.best_score(self) -> F32 { @scores[0] }
 
@@ -27,9 +29,9 @@ pub fn Pool.best(self) -> Scored {
 // loses its best. A child that's the same as its parent has its parent's score, and changes
 // nothing.
 pub fn Pool.evolve(edit self, generations: Size, edit judge: Judge) {
-  var children = copy @members, recall = Recall()
+  var recall = Recall()
   for _ in 0..generations {
-    changed = breed(@members, Choices(edit @rng), edit children)
+    (children, changed) = breed(@members, Choices(edit @rng))
     if changed == u32.max_value() {
       // The pool is still spread out, so there would be little to recall.
       @admit(children, judge.scores(children))
@@ -70,18 +72,17 @@ fn Choices.new(edit rng: random.Rng) -> Choices {
   choices
 }
 
-type Rows = [Row; number_count]
+// Returns the children, and a bit for each one that differs from its parent.
+simd fn breed(members: Batch, choices: Choices) -> (Batch, u32) {
+  claim result.0.size == pool_size
 
-// Returns a bit for each child that differs from its parent.
-simd fn breed(members: Batch, choices: Choices, edit children: Batch) -> u32 {
   rows = take_steps(members.rows, steps(members.rows, choices), choices.percent)
   var changed: u32 = 0
   for i in 0..number_count {
     changed |= masks.bitmask_x32(k => rows[i][k] != members.rows[i][k])
-    children.rows[i] = rows[i]
   }
 
-  changed
+  (Batch(members.knee_side, members.turn, rows, pool_size), changed)
 }
 
 inline fn steps(members: Rows, choices: Choices) -> Rows {
@@ -105,6 +106,8 @@ inline fn steps(members: Rows, choices: Choices) -> Rows {
 
 // A step that leaves the family is halved. That ends at the parent, if not before.
 inline fn take_steps(parents: Rows, steps: Rows, first_percent: [i32; pool_size]) -> Rows {
+  claim every k in 0..pool_size { holds_candidate(result, k) }
+
   var percent = first_percent, children = [zeros; number_count]
   loop {
     for i in 0..start_row {
@@ -115,6 +118,19 @@ inline fn take_steps(parents: Rows, steps: Rows, first_percent: [i32; pool_size]
 
     var any_left: i32 = 0
     for k in 0..pool_size {
+      invariant if any_left == 0 {
+        every j in 0..k {
+          batch.make_linkage(
+            children[0][j],
+            children[1][j],
+            children[2][j],
+            children[3][j],
+            children[4][j],
+            children[5][j],
+          )
+        }
+      }
+
       is_linkage = batch.is_linkage(
         children[0][k],
         children[1][k],
@@ -151,21 +167,37 @@ inline fn shorter_way(marks: i32) -> i32 { wrapped(marks +% mark_count / 2) - ma
 
 // Replaces the members whose children score as well, and puts them all in order again.
 simd fn Pool.admit(edit self, children: Batch, child_scores: Scores) {
+  proved require children.size == pool_size
+
   parent_scores = copy @scores
   var scores = batch.zero_scores
   for k in 0..pool_size { scores[k] = batch.smaller(child_scores[k], parent_scores[k]) }
 
   order = sorted_lanes(scores)
   @scores = picked(scores, order)
+  var rows = [zeros; number_count]
   for i in 0..number_count {
+    invariant every j in 0..i {
+      every k in 0..pool_size {
+        rows[j][k]
+          == if child_scores[order[k]] <= parent_scores[order[k]] {
+            children.rows[j][order[k]]
+          } else {
+            @members.rows[j][order[k]]
+          }
+      }
+    }
+
     var row = zeros
     for k in 0..pool_size {
       (child, parent) = (children.rows[i][k], @members.rows[i][k])
       row[k] = if child_scores[k] <= parent_scores[k] { child } else { parent }
     }
 
-    @members.rows[i] = picked(row, order)
+    rows[i] = picked(row, order)
   }
+
+  @members = Batch(@members.knee_side, @members.turn, rows, pool_size)
 }
 
 // A stable sort, in which each lane counts the ones that go before it.

@@ -28,6 +28,8 @@ pub fn Recall.fill_in(
   edit scores: Scores,
   edit judge: Judge,
 ) {
+  proved require candidates.size == capacity
+
   if @entries.is_empty() { @entries = List.filled(slot_count, Entry {}) }
   edit entries = @entries[..slot_count]
   keys = Keys(candidates)

@@ -29,10 +29,10 @@ test "a candidate that's been scored isn't scored again" {
   candidate = candidates.min_by(one => fit.score(one, target)) else panic("there are some")
   var recall = Recall(), first = batch.zero_scores, second = batch.zero_scores
   var judge = Judge(target, cross_check: false), other_judge = Judge(larger, cross_check: false)
-  recall.fill_in(batch_of([candidate]), 1, edit first, edit judge)
+  recall.fill_in(batch_of([candidate; capacity]), 1, edit first, edit judge)
 
   // The other judge would give another score, if it were asked.
-  recall.fill_in(batch_of([candidate]), 1, edit second, edit other_judge)
+  recall.fill_in(batch_of([candidate; capacity]), 1, edit second, edit other_judge)
   expect second[0] == first[0] and first[0] != fit.score(candidate, larger)
 }
 

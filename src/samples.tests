@@ -71,21 +71,20 @@ pub fn any_candidates(edit rng: random.Rng, count: Size) -> List<Candidate> {
 pub fn batch_of(candidates: [Candidate]) -> Batch {
   require 0 < candidates.size <= batch.capacity
 
-  var packed = Batch { knee_side: candidates[0].linkage.knee_side, turn: candidates[0].turn }
-  for Candidate { linkage, turn, start } in candidates {
-    if linkage.knee_side != packed.knee_side or turn != packed.turn {
+  (knee_side, turn) = (candidates[0].linkage.knee_side, candidates[0].turn)
+  var rows = [batch.zeros; batch.number_count]
+  for lane, candidate in candidates {
+    if candidate.linkage.knee_side != knee_side or candidate.turn != turn {
       panic("a batch has one kind of candidate")
     }
 
-    Dimensions { frame, crank, coupler, rocker, foot_along, foot_across, .. } = linkage
-    for i, number in [frame, crank, coupler, rocker, foot_along, foot_across, start] {
-      packed.rows[i][packed.size] = i32(number)
+    Dimensions { frame, crank, coupler, rocker, foot_along, foot_across, .. } = candidate.linkage
+    for i, number in [frame, crank, coupler, rocker, foot_along, foot_across, candidate.start] {
+      rows[i][lane] = i32(number)
     }
-
-    packed.size += 1
   }
 
-  packed
+  Batch(knee_side, turn, rows, candidates.size)
 }
 
 // A flat push along the ground, and an arch back.

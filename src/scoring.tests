@@ -23,7 +23,7 @@ test "batches that are empty, short, full or spill over, with scratch space that
     expect_same_bits(any_candidates(edit rng, size), target, edit scratch)
   }
 
-  empty = Batch { knee_side: :left, turn: :clockwise }
+  empty = Batch(:left, :clockwise, [batch.zeros; batch.number_count], 0)
   expect scores(empty, target, edit scratch).all(score => score == F32.infinity())
 }
 

@@ -66,16 +66,27 @@ fn survey(
 
 data Entry { score: F32 = 0.0, numbers: [i32; number_count] = [0; number_count] }
 
+spec fn Entry.is_candidate(self) -> Bool {
+  batch.make_linkage(@numbers[0], @numbers[1], @numbers[2], @numbers[3], @numbers[4], @numbers[5])
+    and 0 <= @numbers[6] < stride.mark_count
+}
+
 // The best candidates so far, best first. Of two that tie, the earlier one is ahead.
-data Shortlist { size: Size = 0, entries: [Entry; pool_size] = [Entry {}; pool_size] }
+type Shortlist { size: Size = 0, entries: [Entry; pool_size] = [Entry {}; pool_size] }
   where size <= pool_size
+  claim every place in 0..@size { @entries[place].is_candidate() }
 
 inline fn Shortlist.offer(edit self, candidates: Batch, lane: Size, score: F32) {
+  proved require lane < candidates.size
+
   if @size == pool_size and score >= @entries[pool_size - 1].score { return }
 
   var place = min(@size, pool_size - 1)
   @size = place + 1
   while place > 0 and score < @entries[place - 1].score {
+    invariant place < @size
+      and every other in 0..@size { other == place or @entries[other].is_candidate() }
+
     @entries[place] = @entries[place - 1]
     place -= 1
   }
@@ -85,16 +96,17 @@ inline fn Shortlist.offer(edit self, candidates: Batch, lane: Size, score: F32) 
 }
 
 fn Shortlist.to_pool(self, rng: random.Rng, knee_side: Side, turn: Turn) -> Pool {
-  var pool = Pool {
-    rng,
-    members: Batch { knee_side, turn, size: @size },
-    scores: batch.zero_scores,
-  }
+  require @size == pool_size
 
+  var rows = [batch.zeros; number_count], scores = batch.zero_scores
   for k, entry in @entries {
-    pool.scores[k] = entry.score
-    for i, number in entry.numbers { pool.members.rows[i][k] = number }
+    invariant every j in 0..k {
+      every i in 0..number_count { rows[i][j] == @entries[j].numbers[i] }
+    }
+
+    scores[k] = entry.score
+    for i, number in entry.numbers { rows[i][k] = number }
   }
 
-  pool
+  Pool { rng, members: Batch(knee_side, turn, rows, pool_size), scores }
 }
