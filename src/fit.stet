@@ -34,10 +34,11 @@ pub fn Placement.place(self, point: Point) -> Point { (point - @center).rotate(@
 // `miss` is in millimeters.
 pub data Fit { miss: F32, placement: Placement, clears_ground: Bool }
 
-// Lower is better. A linkage that would drag on the ground scores infinity.
+// Lower is better. A linkage that would drag on the ground scores infinity, and so would one
+// whose miss couldn't be worked out, since a NaN can't be ranked.
 pub fn score(candidate: Candidate, stride: Stride) -> F32 {
   fit = measure(candidate, stride)
-  if fit.clears_ground { fit.miss } else { F32.infinity() }
+  if fit.clears_ground and not fit.miss.is_nan() { fit.miss } else { F32.infinity() }
 }
 
 data Chord { middle: Point, length: F32 }
@@ -80,8 +81,8 @@ fn pair_with_marks(
   marks_per_millimeter = F32(mark_count) / perimeter
   var targets = List<Point>(), walked = F32(0)
   for chord in chords {
-    marks = ((walked + chord.length * 0.5) * marks_per_millimeter).to_int()
-      else panic("the foot moves, so its path has a length")
+    // A chord's middle is within the perimeter. If that were 0, the miss would be a NaN anyway.
+    marks = ((walked + chord.length * 0.5) * marks_per_millimeter).to_int_clamped(0, mark_count)
     mark = (candidate.start + candidate.turn.step * marks).floor_mod(mark_count)
     targets.push(stride.marks[mark])
     walked += chord.length

@@ -32,10 +32,7 @@ type Millimeters = Decimal(1)
 pub fn length_text(tenths: Int) -> Text { Millimeters.units(tenths).text() }
 
 // Where the knee is, looking from the pin to the pivot.
-pub table Side | sign: F32 {
-  left         | 1.0
-  right        | -1.0
-}
+pub type Side = left | right
 
 pub data Dimensions {
   frame: Rod,

@@ -13,9 +13,18 @@ pub const angle_count = 64
 pub type Direction = Point
   where (it.length_squared() - 1.0).abs() <= 5e-7 and it.x.abs() <= 1.0 and it.y.abs() <= 1.0
 
+// Each direction below the frame is exactly the mirror image of one above it.
+type Directions = List<Direction>
+  where it.size == angle_count and every step in 1..angle_count / 2 {
+    it[angle_count - step].x.bits() == it[step].x.bits()
+      and it[angle_count - step].y.bits() == (-it[step].y).bits()
+  }
+
 // The crank's direction at each angle that the search tries, going counterclockwise.
-pub const crank_directions: List<Direction> =
-  List.filled_by(angle_count, step => crank_direction(F64(step) / F64(angle_count)))
+pub const crank_directions: Directions = List.filled_by(angle_count, step => {
+  nearer_way = if step <= angle_count / 2 { step } else { step - angle_count }
+  crank_direction(F64(nearer_way) / F64(angle_count))
+})
 
 pub data Pose { axle: Point, pivot: Point, pin: Point, knee: Point, foot: Point }
 
@@ -39,6 +48,8 @@ spec fn step_between(from: Point, to: Point) -> Vec2<F64> { to.to_f64() - from.t
 
 // The claims are about the floats that are worked out, rounding and all, wherever the crank points.
 pub fn pose(linkage: Linkage, direction: Direction) -> Pose {
+  claim never panics
+
   // Nothing is a NaN or an infinity, so no root was negative.
   claim is_within(result.pin, 161.0) and is_within(result.knee, 400.0)
   claim is_within(result.foot, 3200.0)
@@ -68,7 +79,8 @@ pub fn pose(linkage: Linkage, direction: Direction) -> Pose {
   pivot = vec2(millimeters(linkage.frame), 0.0)
   pin = direction * millimeters(linkage.crank)
   proof reach_bends_knee(linkage, direction)
-  leg = to_crossing(pivot - pin, coupler, millimeters(linkage.rocker), linkage.knee_side)
+  reach = vec2(pivot.x - pin.x, -pin.y)
+  leg = to_crossing(reach, coupler, millimeters(linkage.rocker), linkage.knee_side)
   foot = pin
     + leg * (millimeters(linkage.foot_along) / coupler)
     + leg.perpendicular() * (millimeters(linkage.foot_across) / coupler)

@@ -1,11 +1,12 @@
 // Scores many candidates at once, one in each SIMD lane.
 //
 // Each lane rounds just where motion.stet and fit.stet do, so the scores agree to the last bit. A
-// negation or a halving rounds nothing, so those are moved about freely. Regrouping a sum or fusing
-// a multiply here alone would break that.
-import masks
+// negation rounds nothing, so those are moved about freely. Regrouping a sum, moving a halving or
+// fusing a multiply here alone would break that.
+import masks { Lane16 }
 import ./batch { Batch }
-import ./fit { ground_clearance }
+import ./fit { Turn, ground_clearance }
+import ./linkage { Side }
 import ./motion { angle_count, crank_directions }
 import ./stride { Point, Stride, mark_count }
 
@@ -95,7 +96,7 @@ simd fn scores(candidates: Batch, stride: Stride, edit scratch: Scratch) -> batc
   var all = [F32.infinity(); batch.capacity], first: Size = 0
   while first < candidates.size and first <= batch.capacity - lanes {
     rods = Rods(candidates, first)
-    solve_joints(rods, candidates.knee_side.sign, edit samples)
+    solve_joints(rods, candidates.knee_side, edit samples)
     (perimeter, center) = measure_chords(edit samples)
     var walk = Walk(candidates, first, perimeter)
     placements = Placements { center, tilt: pair_and_tilt(edit walk, center, stride, edit samples) }
@@ -129,7 +130,7 @@ inline fn Rods.new(candidates: Batch, first: Size) -> Rods {
 
 // The pin is as far from the pivot at an angle as at its mirror image across the frame, so the two
 // share a division and a square root. Those are slow, and are started two angles and one ahead.
-inline fn solve_joints(rods: Rods, side: F32, edit samples: [Sample]) {
+inline fn solve_joints(rods: Rods, side: Side, edit samples: [Sample]) {
   require samples.size == sample_count
 
   directions = crank_directions[..angle_count]
@@ -139,14 +140,15 @@ inline fn solve_joints(rods: Rods, side: F32, edit samples: [Sample]) {
     next_inverse = rods.inverse_reach(directions[i + 2])
     next_crossings = rods.crossings(inverse)
 
-    (direction, mirrored) = (directions[i], directions[(angle_count - i) % angle_count])
+    direction = directions[i]
     var pin = Points {}, leg = Points {}, mirrored_pin = Points {}, mirrored_leg = Points {}
     for k in 0..lanes {
       (x, y) = (direction.x * rods.crank[k], direction.y * rods.crank[k])
-      (reach, along, across) = (rods.frame[k] - x, crossings.along[k], side * crossings.across[k])
+      (reach, along) = (rods.frame[k] - x, crossings.along[k])
+      across = if side is :left { crossings.across[k] } else { -crossings.across[k] }
       (pin.x[k], pin.y[k]) = (x, y)
       (leg.x[k], leg.y[k]) = (reach * along + y * across, reach * across - y * along)
-      (mirrored_pin.x[k], mirrored_pin.y[k]) = (mirrored.x * rods.crank[k], -y)
+      (mirrored_pin.x[k], mirrored_pin.y[k]) = (x, -y)
       mirrored_leg.x[k] = reach * along - y * across
       mirrored_leg.y[k] = reach * across + y * along
     }
@@ -156,6 +158,8 @@ inline fn solve_joints(rods: Rods, side: F32, edit samples: [Sample]) {
     samples[i].set_joints(rods, pin, leg)
     (crossings, inverse) = (next_crossings, next_inverse)
   }
+
+  samples[angle_count].foot = samples[0].foot
 }
 
 // Returns one over the squared distance from the pin to the pivot.
@@ -196,7 +200,7 @@ inline fn Sample.set_joints(edit self, rods: Rods, pin: Points, leg: Points) {
 inline fn measure_chords(edit samples: [Sample]) -> (Row, Points) {
   require samples.size == sample_count
 
-  var perimeter = zeros, twice_moment = Points {}, center = Points {}
+  var perimeter = zeros, moment = Points {}, center = Points {}
   for i in 0..angle_count {
     (from, to) = (samples[i].foot, samples[i + 1].foot)
     var length = zeros
@@ -204,23 +208,24 @@ inline fn measure_chords(edit samples: [Sample]) -> (Row, Points) {
       (x, y) = (to.x[k] - from.x[k], to.y[k] - from.y[k])
       length[k] = (x * x + y * y).sqrt()
       perimeter[k] += length[k]
-      twice_moment.x[k] += (from.x[k] + to.x[k]) * length[k]
-      twice_moment.y[k] += (from.y[k] + to.y[k]) * length[k]
+      moment.x[k] += (from.x[k] + to.x[k]) * 0.5 * length[k]
+      moment.y[k] += (from.y[k] + to.y[k]) * 0.5 * length[k]
     }
 
     samples[i].length = length
   }
 
   for k in 0..lanes {
-    center.x[k] = twice_moment.x[k] * 0.5 / perimeter[k]
-    center.y[k] = twice_moment.y[k] * 0.5 / perimeter[k]
+    center.x[k] = moment.x[k] / perimeter[k]
+    center.y[k] = moment.y[k] / perimeter[k]
   }
 
   (perimeter, center)
 }
 
-// Goes round the stride in step with each foot. `marks_per_millimeter` is negative to go backward.
+// Goes round the stride in step with each foot.
 data Walk {
+  turn: Turn,
   start: [i32; lanes] = [0; lanes],
   marks_per_millimeter: Row = zeros,
   walked: Row = zeros,
@@ -230,11 +235,10 @@ inline fn Walk.new(candidates: Batch, first: Size, perimeter: Row) -> Walk {
   require first + lanes <= batch.capacity
 
   [_, _, _, _, _, _, start] = candidates.rows
-  marks_per_turn = F32(candidates.turn.step * mark_count)
-  var walk = Walk {}
+  var walk = Walk { turn: candidates.turn }
   for k in 0..lanes {
     walk.start[k] = start[first + k]
-    walk.marks_per_millimeter[k] = marks_per_turn / perimeter[k]
+    walk.marks_per_millimeter[k] = F32(mark_count) / perimeter[k]
   }
 
   walk
@@ -244,12 +248,10 @@ inline fn Walk.new(candidates: Batch, first: Size, perimeter: Row) -> Walk {
 inline fn Walk.next(edit self, length: Row) -> [Mark; lanes] {
   var marks: [Mark; lanes] = [0; lanes]
   for k in 0..lanes {
-    // A chord's middle is within the perimeter, so the limits only spare the lane a branch.
-    ahead = ((@walked[k] + length[k] * 0.5) * @marks_per_millimeter[k]).to_int_clamped(
-      -mark_count,
-      mark_count,
-    )
-    marks[k] = u32.wrap(@start[k] +% i32(ahead)) & (mark_count - 1)  // The loop wraps round.
+    ahead =
+      ((@walked[k] + length[k] * 0.5) * @marks_per_millimeter[k]).to_int_clamped(0, mark_count)
+    step = if @turn is :clockwise { -i32(ahead) } else { i32(ahead) }
+    marks[k] = u32.wrap(@start[k] +% step) & (mark_count - 1)  // The loop wraps round.
     @walked[k] += length[k]
   }
 
@@ -284,7 +286,7 @@ inline fn pair_and_tilt(
     samples[i + 2 * lead].marks = walk.next(samples[i + 2 * lead].length)
     samples[i + lead].look_up_targets(stride)
 
-    arm = doubled_arms(samples[i].foot, samples[i + 1].foot, center)
+    arm = arms(samples[i].foot, samples[i + 1].foot, center)
     (target, length) = (samples[i].target_rows(), samples[i].length)
     for k in 0..lanes {
       sum.x[k] += (arm.x[k] * target.x[k] + arm.y[k] * target.y[k]) * length[k]
@@ -292,7 +294,6 @@ inline fn pair_and_tilt(
     }
   }
 
-  // The arms' doubling cancels out here.
   var tilt = Points {}
   for k in 0..lanes {
     size = (sum.x[k] * sum.x[k] + sum.y[k] * sum.y[k]).sqrt()
@@ -302,34 +303,37 @@ inline fn pair_and_tilt(
   tilt
 }
 
-// Returns twice the steps from the paths' centers to the middles of these chords.
-inline fn doubled_arms(from: Points, to: Points, center: Points) -> Points {
+// Returns the steps from the paths' centers to the middles of these chords.
+inline fn arms(from: Points, to: Points, center: Points) -> Points {
   var arm = Points {}
   for k in 0..lanes {
-    arm.x[k] = from.x[k] + to.x[k] - 2.0 * center.x[k]
-    arm.y[k] = from.y[k] + to.y[k] - 2.0 * center.y[k]
+    arm.x[k] = (from.x[k] + to.x[k]) * 0.5 - center.x[k]
+    arm.y[k] = (from.y[k] + to.y[k]) * 0.5 - center.y[k]
   }
 
   arm
 }
 
+// A miss that would be a NaN is infinite.
 inline fn misses(samples: [Sample], perimeter: Row, placements: Placements) -> Row {
   require samples.size == sample_count
 
   Placements { center, tilt } = placements
   var squares = zeros, miss = zeros
   for i in 0..angle_count {
-    arm = doubled_arms(samples[i].foot, samples[i + 1].foot, center)
+    arm = arms(samples[i].foot, samples[i + 1].foot, center)
     (target, length) = (samples[i].target_rows(), samples[i].length)
     for k in 0..lanes {
-      (half_cosine, half_sine) = (tilt.x[k] * 0.5, tilt.y[k] * 0.5)
-      x = arm.x[k] * half_cosine - arm.y[k] * half_sine - target.x[k]
-      y = arm.x[k] * half_sine + arm.y[k] * half_cosine - target.y[k]
+      x = arm.x[k] * tilt.x[k] - arm.y[k] * tilt.y[k] - target.x[k]
+      y = arm.x[k] * tilt.y[k] + arm.y[k] * tilt.x[k] - target.y[k]
       squares[k] += (x * x + y * y) * length[k]
     }
   }
 
-  for k in 0..lanes { miss[k] = (squares[k] / perimeter[k]).sqrt() }
+  for k in 0..lanes {
+    miss[k] = batch.smaller((squares[k] / perimeter[k]).sqrt(), F32.infinity())
+  }
+
   miss
 }
 
@@ -349,9 +353,20 @@ inline fn all_stand_high(rods: Rods, samples: [Sample], placements: Placements) 
   (axle, pivot) = (placements.heights(Points {}), placements.heights(Points { x: rods.frame }))
   masks.bitmask_x16(k => {
     lowest_allowed = low_foot[k] + ground_clearance
-    (axle[k] - rods.crank[k] >= lowest_allowed)
+    placements.is_ordinary(k)
+      & (axle[k] - rods.crank[k] >= lowest_allowed)
       & (pivot[k] - rods.rocker[k] - knee_slack >= lowest_allowed)
   }) == 0xffff
+}
+
+// A knee's circle only keeps its size if the tilt has a length of 1, and rounding only stays small
+// if the center is near. No real stride is known to upset either, but the proof has to be sure.
+inline fn Placements.is_ordinary(self, k: Lane16) -> Bool {
+  (@tilt.x[k] * @tilt.x[k] + @tilt.y[k] * @tilt.y[k] <= 1.001)
+    & (@tilt.x[k].abs() <= 2.0)
+    & (@tilt.y[k].abs() <= 2.0)
+    & (@center.x[k].abs() <= 4000.0)
+    & (@center.y[k].abs() <= 4000.0)
 }
 
 // Returns `miss`, with infinity in each lane where a joint comes too near the ground.
@@ -389,10 +404,9 @@ inline fn Placements.heights(self, points: Points) -> Row {
   height
 }
 
-// This may drop a NaN, but those come from the tilt, and then the axle isn't clear either.
 inline fn lower(a: Row, b: Row) -> Row {
   var low = zeros
-  for k in 0..lanes { low[k] = batch.smaller(a[k], b[k]) }
+  for k in 0..lanes { low[k] = min(a[k], b[k]) }
 
   low
 }

@@ -68,7 +68,7 @@ proof fn reach_has_limits(
   require (F64(nearest) - (F64(frame) - F64(crank))).abs() <= 0.0001
   require (F64(farthest) - (F64(frame) + F64(crank))).abs() <= 0.0001
 
-  spec reach = vec2(frame, 0.0) - direction * crank
+  spec reach = vec2(frame - direction.x * crank, -(direction.y * crank))
   claim F64(reach.length_squared()) >= F64(nearest) * F64(nearest) - 0.2
   claim F64(reach.length_squared()) <= F64(farthest) * F64(farthest) + 0.3
 
@@ -92,7 +92,8 @@ proof fn bent_between(near: F32, far: F32, nearest: F32, farthest: F32, reach_sq
 }
 
 proof fn reach_bends_knee(linkage: Linkage, direction: Direction) {
-  spec reach = vec2(millimeters(linkage.frame), 0.0) - direction * millimeters(linkage.crank)
+  spec pin = direction * millimeters(linkage.crank)
+  spec reach = vec2(millimeters(linkage.frame) - pin.x, -pin.y)
   claim is_within(reach, 321.0)
   claim is_bent(millimeters(linkage.coupler), millimeters(linkage.rocker), reach.length_squared())
 
@@ -176,12 +177,15 @@ proof fn shares_reach_crossing(reach: Point, along: F32, across: F32, near: F32,
 
 proof fn knee_closes(pin: Point, pivot: Point, leg: Point, near: F32, far: F32) {
   require is_within(pin, 161.0), is_within(pivot, 161.0), 17.9 <= near <= 160.1, 9.9 <= far <= 160.1
-  require is_crossing(leg, pivot - pin, near, far)
+
+  spec reach = vec2(pivot.x - pin.x, -pin.y)
+
+  require pivot.y == 0.0, is_crossing(leg, reach, near, far)
 
   spec knee = pin + leg
   claim ((knee - pin).length_squared() - near * near).abs() <= 0.8
   claim ((knee - pivot).length_squared() - far * far).abs() <= 0.85
-  claim ((pivot - pin).cross(knee - pin) - (pivot - pin).cross(leg)).abs() <= 0.2
+  claim ((pivot - pin).cross(knee - pin) - reach.cross(leg)).abs() <= 0.2
 }
 
 proof fn foot_is_carried(pin: Point, leg: Point, near: F32, along: F32, across: F32) {
