@@ -5,6 +5,7 @@
 // is moved and tilted to bring the pairs together, and the root mean square of their gaps is the
 // miss.
 import vectors { vec2 }
+import ./fit_model as model
 import ./linkage { Linkage }
 import ./motion { Pose, angle_count, crank_directions, millimeters }
 import ./stride { Point, Stride, mark_count }
@@ -37,38 +38,75 @@ pub data Fit { miss: F32, placement: Placement, clears_ground: Bool }
 // Lower is better. A linkage that would drag on the ground scores infinity, and so would one
 // whose miss couldn't be worked out, since a NaN can't be ranked.
 pub fn score(candidate: Candidate, stride: Stride) -> F32 {
+  claim identical(result, model.score(candidate, stride))
+
   fit = measure(candidate, stride)
   if fit.clears_ground and not fit.miss.is_nan() { fit.miss } else { F32.infinity() }
 }
 
 data Chord { middle: Point, length: F32 }
 
+spec fn are_chords(chords: [Chord], linkage: Linkage) -> Bool {
+  chords.size == angle_count and every i in 0..angle_count {
+    identical(chords[i].middle, model.middle(linkage, i))
+      and identical(chords[i].length, model.length(linkage, i))
+  }
+}
+
 pub fn measure(candidate: Candidate, stride: Stride) -> Fit {
+  claim identical(result.miss, model.miss(candidate, stride))
+  claim result.clears_ground == model.clears_ground(candidate, stride)
+  claim identical(result.placement.center, model.center(candidate.linkage))
+  claim identical(result.placement.tilt, model.tilt(candidate, stride))
+
   poses = crank_directions.map(direction => motion.pose(candidate.linkage, direction))
+  prove every i in 0..angle_count + 1 {
+    identical(poses[i % angle_count], model.pose(candidate.linkage, i))
+  } by {
+    unfold model.pose(candidate.linkage, i)
+  }
+
   chords = List.filled_by(angle_count, i => {
     (from, to) = (poses[i].foot, poses[(i + 1) % angle_count].foot)
     Chord { middle: (from + to) * 0.5, length: (to - from).length() }
   })
 
   var perimeter = F32(0), moment = vec2(F32(0), F32(0))
-  for chord in chords {
+  prove are_chords(chords, candidate.linkage)
+  for i, chord in chords {
+    invariant identical(perimeter, model.walked(candidate.linkage, i))
+    invariant identical(moment, model.moment(candidate.linkage, i))
+
     perimeter += chord.length
     moment += chord.middle * chord.length
   }
 
   center = moment / perimeter
+  prove identical(perimeter, model.perimeter(candidate.linkage))
+  prove identical(center, model.center(candidate.linkage))
   targets = pair_with_marks(chords, perimeter, candidate, stride)
-  placement = Placement { center, tilt: best_tilt(chords, center, targets) }
+  placement = Placement {
+    center,
+    tilt: best_tilt(chords, center, targets, proof_only(candidate), proof_only(stride)),
+  }
 
   var squares = F32(0)
   for i, chord in chords {
+    invariant identical(squares, model.squares(candidate, stride, i))
+
     squares += (placement.place(chord.middle) - targets[i]).length_squared() * chord.length
   }
 
   Fit {
     miss: (squares / perimeter).sqrt(),
     placement,
-    clears_ground: clears_ground(candidate.linkage, poses, placement),
+    clears_ground: clears_ground(candidate, poses, placement, proof_only(stride)),
+  }
+}
+
+spec fn are_targets(targets: [Point], candidate: Candidate, stride: Stride, count: Int) -> Bool {
+  targets.size == count and every i in 0..count {
+    identical(targets[i], stride.marks[model.mark(candidate, i)])
   }
 }
 
@@ -78,12 +116,24 @@ fn pair_with_marks(
   candidate: Candidate,
   stride: Stride,
 ) -> List<Point> {
+  proved require are_chords(chords, candidate.linkage)
+  proved require identical(perimeter, model.perimeter(candidate.linkage))
+  claim are_targets(result, candidate, stride, angle_count)
+
   marks_per_millimeter = F32(mark_count) / perimeter
   var targets = List<Point>(), walked = F32(0)
-  for chord in chords {
+  for i, chord in chords {
+    invariant identical(walked, model.walked(candidate.linkage, i))
+    invariant are_targets(targets, candidate, stride, i)
+
     // A chord's middle is within the perimeter. If that were 0, the miss would be a NaN anyway.
     marks = ((walked + chord.length * 0.5) * marks_per_millimeter).to_int_clamped(0, mark_count)
     mark = (candidate.start + candidate.turn.step * marks).floor_mod(mark_count)
+    prove mark == model.mark(candidate, i) by {
+      unfold model.mark(candidate, i)
+      cases candidate.turn
+    }
+
     targets.push(stride.marks[mark])
     walked += chord.length
   }
@@ -92,9 +142,22 @@ fn pair_with_marks(
 }
 
 // The rotation that minimizes the squared gaps has a closed form (the Procrustes problem).
-fn best_tilt(chords: [Chord], center: Point, targets: [Point]) -> Point {
+fn best_tilt(
+  chords: [Chord],
+  center: Point,
+  targets: [Point],
+  candidate: ProofOnly<Candidate>,
+  stride: ProofOnly<Stride>,
+) -> Point {
+  proved require are_chords(chords, candidate.linkage)
+    and are_targets(targets, candidate, stride, angle_count)
+  proved require identical(center, model.center(candidate.linkage))
+  claim identical(result, model.tilt(candidate, stride))
+
   var sum = vec2(F32(0), F32(0))
   for i, chord in chords {
+    invariant identical(sum, model.pull(candidate, stride, i))
+
     arm = chord.middle - center
     sum += vec2(arm.dot(targets[i]), arm.cross(targets[i])) * chord.length
   }
@@ -102,14 +165,29 @@ fn best_tilt(chords: [Chord], center: Point, targets: [Point]) -> Point {
   sum / sum.length()
 }
 
-fn clears_ground(linkage: Linkage, poses: [Pose], placement: Placement) -> Bool {
+fn clears_ground(
+  candidate: Candidate,
+  poses: [Pose],
+  placement: Placement,
+  stride: ProofOnly<Stride>,
+) -> Bool {
+  proved require poses.size == angle_count
+    and every i in 0..angle_count { identical(poses[i], model.pose(candidate.linkage, i)) }
+  proved require identical(placement.center, model.center(candidate.linkage))
+  proved require identical(placement.tilt, model.tilt(candidate, stride))
+  claim result == model.clears_ground(candidate, stride)
+
+  proof unfold model.pose(candidate.linkage, 0)
   var lowest_foot = F32.infinity(), lowest_knee = F32.infinity()
-  for pose in poses {
+  for i, pose in poses {
+    invariant identical(lowest_foot, model.lowest_foot(candidate, stride, i))
+    invariant identical(lowest_knee, model.lowest_knee(candidate, stride, i))
+
     lowest_foot = min(lowest_foot, placement.place(pose.foot).y)
     lowest_knee = min(lowest_knee, placement.place(pose.knee).y)
   }
 
-  lowest_pin = placement.place(poses[0].axle).y - millimeters(linkage.crank)
+  lowest_pin = placement.place(poses[0].axle).y - millimeters(candidate.linkage.crank)
   lowest_allowed = lowest_foot + ground_clearance
   lowest_knee >= lowest_allowed
     and lowest_pin >= lowest_allowed
