@@ -1,13 +1,17 @@
 // Scores many candidates at once, one in each SIMD lane.
 //
-// Each lane rounds just where motion.stet and fit.stet do, so the scores agree to the last bit. A
+// Each lane rounds just where motion.stet and fit.stet do, and is proved to give their bits. A
 // negation rounds nothing, so those are moved about freely. Regrouping a sum, moving a halving or
-// fusing a multiply here alone would break that.
+// fusing a multiply here alone would break the proof. `stet doc src/scoring.stet --code` prints the
+// code without it.
+part proofs/scoring
+
 import masks { Lane16 }
 import ./batch { Batch }
-import ./fit { Turn, ground_clearance }
-import ./linkage { Side }
-import ./motion { angle_count, crank_directions }
+import ./fit { Candidate, Turn, ground_clearance }
+import ./fit_model as model
+import ./linkage { Linkage, Side }
+import ./motion { Direction, angle_count, crank_directions, millimeters }
 import ./stride { Point, Stride, mark_count }
 
 const lanes = 16
@@ -15,6 +19,9 @@ const lanes = 16
 type Row = [F32; lanes]
 
 const zeros: Row = [0.0; lanes]
+
+// The candidates that are in the lanes, which only the proofs know about. Other lanes are spare.
+type Group = ProofOnly<List<Candidate>>
 
 data Points { x: Row = zeros, y: Row = zeros }
 
@@ -56,17 +63,32 @@ data Rods {
 // Where the knee is, in shares of the line from the pin to the pivot, on either side of it.
 data Crossings { along: Row = zeros, across: Row = zeros }
 
+// Where each pin is, and the step from there to its knee.
+data Legs { pin: Points, step: Points }
+
 data Placements { center: Points, tilt: Points }
+
+// Each candidate has just the score that the plain version gives it, and spare lanes have infinity.
+pub spec fn are_scores(found: batch.Scores, candidates: Batch, stride: Stride) -> Bool {
+  (every lane in 0..candidates.size {
+    identical(found[lane], model.score(candidates.candidate(lane), stride))
+  }) and every lane in candidates.size..batch.capacity { identical(found[lane], F32.infinity()) }
+}
 
 // Scores batches against one stride. With `cross_check`, the plain version scores every candidate
 // too, and any difference is a panic.
-pub type Judge { stride: read Stride, cross_check: Bool, scratch: Scratch }
+pub type Judge { pub readonly stride: read Stride, cross_check: Bool, scratch: Scratch }
 
 pub fn Judge.new(stride: Stride, cross_check: Bool) -> Judge {
+  claim identical(result.stride, stride)
+
   Judge { stride, cross_check, scratch: Scratch() }
 }
 
 pub fn Judge.scores(edit self, candidates: Batch) -> batch.Scores {
+  claim are_scores(result, candidates, @stride)
+  claim identical(@stride, old @stride)
+
   found = scores(candidates, @stride, edit @scratch)
   @check(candidates, found)
   found
@@ -83,6 +105,10 @@ pub fn Judge.check(self, candidates: Batch, found: batch.Scores) {
 }
 
 fn plain_scores(candidates: Batch, stride: Stride) -> batch.Scores {
+  claim are_scores(result, candidates, stride)
+  claim never panics
+  claim terminates
+
   var all = [F32.infinity(); batch.capacity]
   for lane in 0..candidates.size { all[lane] = fit.score(candidates.candidate(lane), stride) }
   all
@@ -90,18 +116,18 @@ fn plain_scores(candidates: Batch, stride: Stride) -> batch.Scores {
 
 // Spare lanes score infinity.
 simd fn scores(candidates: Batch, stride: Stride, edit scratch: Scratch) -> batch.Scores {
-  tested claim same as plain_scores except [scratch]
+  claim are_scores(result, candidates, stride)
+  claim same as plain_scores except [scratch]
 
   edit samples = scratch.samples[..]
   var all = [F32.infinity(); batch.capacity], first: Size = 0
   while first < candidates.size and first <= batch.capacity - lanes {
-    rods = Rods(candidates, first)
-    solve_joints(rods, candidates.knee_side, edit samples)
-    (perimeter, center) = measure_chords(edit samples)
-    var walk = Walk(candidates, first, perimeter)
-    placements = Placements { center, tilt: pair_and_tilt(edit walk, center, stride, edit samples) }
-    row = unless_dragging(misses(samples, perimeter, placements), rods, samples, placements)
-    all[first..first + lanes].copy_from(row)
+    invariant samples.size == sample_count and first % lanes == 0 and first <= batch.capacity
+    invariant every lane in 0..min(first, candidates.size) {
+      identical(all[lane], model.score(candidates.candidate(lane), stride))
+    }
+
+    all[first..first + lanes].copy_from(score_group(candidates, first, stride, edit samples))
     first += lanes
   }
 
@@ -109,12 +135,41 @@ simd fn scores(candidates: Batch, stride: Stride, edit scratch: Scratch) -> batc
   all
 }
 
-inline fn Rods.new(candidates: Batch, first: Size) -> Rods {
+inline fn score_group(
+  candidates: Batch,
+  first: Size,
+  stride: Stride,
+  edit samples: [Sample],
+) -> Row {
+  require first + lanes <= batch.capacity, first < candidates.size, samples.size == sample_count
+  claim every k in 0..min(lanes, candidates.size - first) {
+    identical(result[k], model.score(candidates.candidate(first + k), stride))
+  }
+
+  group: Group = proof_only(group_at(candidates, first))
+  rods = Rods(candidates, first, group)
+  solve_joints(rods, candidates.knee_side, edit samples, group)
+  (perimeter, center) = measure_chords(edit samples, group)
+  var walk = Walk(candidates, first, perimeter, group)
+  placements = Placements {
+    center,
+    tilt: pair_and_tilt(edit walk, center, stride, edit samples, group),
+  }
+
+  miss = misses(samples, perimeter, placements, group, proof_only(stride))
+  unless_dragging(miss, rods, samples, placements, group, proof_only(stride))
+}
+
+inline fn Rods.new(candidates: Batch, first: Size, group: Group) -> Rods {
   require first + lanes <= batch.capacity
+  proved require is_group(group, candidates, first)
+  claim has_rods(result, group)
 
   [frame, crank, coupler, rocker, foot_along, foot_across, _] = candidates.rows
   var rods = Rods {}
   for k in 0..lanes {
+    invariant every j in 0..min(k, group.size) { rods.holds(j, group[j].linkage) }
+
     (near, far) = (F32(coupler[first + k]) / 10.0, F32(rocker[first + k]) / 10.0)
     rods.frame[k] = F32(frame[first + k]) / 10.0
     rods.crank[k] = F32(crank[first + k]) / 10.0
@@ -130,32 +185,32 @@ inline fn Rods.new(candidates: Batch, first: Size) -> Rods {
 
 // The pin is as far from the pivot at an angle as at its mirror image across the frame, so the two
 // share a division and a square root. Those are slow, and are started two angles and one ahead.
-inline fn solve_joints(rods: Rods, side: Side, edit samples: [Sample]) {
+inline fn solve_joints(rods: Rods, side: Side, edit samples: [Sample], group: Group) {
   require samples.size == sample_count
+  proved require has_rods(rods, group)
+    and every candidate in group { candidate.linkage.knee_side == side }
+  claim has_joints(samples, group)
 
   directions = crank_directions[..angle_count]
   var crossings = rods.crossings(rods.inverse_reach(directions[0]))
   var inverse = rods.inverse_reach(directions[1])
   for i in 0..angle_count / 2 + 1 {
-    next_inverse = rods.inverse_reach(directions[i + 2])
-    next_crossings = rods.crossings(inverse)
-
-    direction = directions[i]
-    var pin = Points {}, leg = Points {}, mirrored_pin = Points {}, mirrored_leg = Points {}
-    for k in 0..lanes {
-      (x, y) = (direction.x * rods.crank[k], direction.y * rods.crank[k])
-      (reach, along) = (rods.frame[k] - x, crossings.along[k])
-      across = if side is :left { crossings.across[k] } else { -crossings.across[k] }
-      (pin.x[k], pin.y[k]) = (x, y)
-      (leg.x[k], leg.y[k]) = (reach * along + y * across, reach * across - y * along)
-      (mirrored_pin.x[k], mirrored_pin.y[k]) = (x, -y)
-      mirrored_leg.x[k] = reach * along - y * across
-      mirrored_leg.y[k] = reach * across + y * along
+    invariant every k in 0..lanes { crossings.holds(k, rods, crank_directions[i]) }
+    invariant every k in 0..lanes {
+      identical(inverse[k], inverse_at(rods, k, crank_directions[i + 1]))
     }
 
+    invariant every j in 0..i { samples[j].has_pose(group, j) }
+    invariant every j in angle_count - i + 1..angle_count { samples[j].has_pose(group, j) }
+
+    next_inverse = rods.inverse_reach(directions[i + 2])
+    next_crossings = rods.crossings(inverse)
+    (legs, mirrored) = rods.legs(directions[i], crossings, side)
+    proof joints_are_poses(rods, side, crossings, legs, mirrored, group, i)
+
     // Half a turn is its own mirror image, and there the second of these is the one to keep.
-    samples[angle_count - i].set_joints(rods, mirrored_pin, mirrored_leg)
-    samples[i].set_joints(rods, pin, leg)
+    samples[angle_count - i].set_joints(rods, mirrored)
+    samples[i].set_joints(rods, legs)
     (crossings, inverse) = (next_crossings, next_inverse)
   }
 
@@ -164,6 +219,8 @@ inline fn solve_joints(rods: Rods, side: Side, edit samples: [Sample]) {
 
 // Returns one over the squared distance from the pin to the pivot.
 inline fn Rods.inverse_reach(self, direction: Point) -> Row {
+  claim every k in 0..lanes { identical(result[k], inverse_at(self, k, direction)) }
+
   var inverse = zeros
   for k in 0..lanes {
     (x, y) = (@frame[k] - direction.x * @crank[k], direction.y * @crank[k])
@@ -174,6 +231,14 @@ inline fn Rods.inverse_reach(self, direction: Point) -> Row {
 }
 
 inline fn Rods.crossings(self, inverse_reach: Row) -> Crossings {
+  claim every k in 0..lanes {
+    identical(result.along[k], along_at(self, k, inverse_reach[k]))
+  }
+
+  claim every k in 0..lanes {
+    identical(result.across[k], across_at(self, k, inverse_reach[k]))
+  }
+
   var crossings = Crossings {}
   for k in 0..lanes {
     along = 0.5 + @half_excess[k] * inverse_reach[k]
@@ -184,7 +249,33 @@ inline fn Rods.crossings(self, inverse_reach: Row) -> Crossings {
   crossings
 }
 
-inline fn Sample.set_joints(edit self, rods: Rods, pin: Points, leg: Points) {
+// Returns the legs with the crank in this direction, and in its mirror image.
+inline fn Rods.legs(self, direction: Point, crossings: Crossings, side: Side) -> (Legs, Legs) {
+  claim every k in 0..lanes { result.0.holds(k, self, direction, crossings, side) }
+  claim every k in 0..lanes { result.1.mirrors(k, self, direction, crossings, side) }
+
+  is_left = side is :left
+  var pin = Points {}, step = Points {}, mirrored_pin = Points {}, mirrored_step = Points {}
+  for k in 0..lanes {
+    (x, y) = (direction.x * @crank[k], direction.y * @crank[k])
+    (reach, along, root) = (@frame[k] - x, crossings.along[k], crossings.across[k])
+    across = if is_left { root } else { -root }
+    (pin.x[k], pin.y[k]) = (x, y)
+    (step.x[k], step.y[k]) = (reach * along + y * across, reach * across - y * along)
+    (mirrored_pin.x[k], mirrored_pin.y[k]) = (x, -y)
+    mirrored_step.x[k] = reach * along - y * across
+    mirrored_step.y[k] = reach * across + y * along
+  }
+
+  (Legs { pin, step }, Legs { pin: mirrored_pin, step: mirrored_step })
+}
+
+inline fn Sample.set_joints(edit self, rods: Rods, legs: Legs) {
+  claim every k in 0..lanes {
+    identical(@knee.at(k), legs.knee(k)) and identical(@foot.at(k), legs.foot(k, rods))
+  }
+
+  (pin, leg) = (legs.pin, legs.step)
   var knee = Points {}, foot = Points {}
   for k in 0..lanes {
     (knee.x[k], knee.y[k]) = (pin.x[k] + leg.x[k], pin.y[k] + leg.y[k])
@@ -197,11 +288,23 @@ inline fn Sample.set_joints(edit self, rods: Rods, pin: Points, leg: Points) {
 }
 
 // Returns each path's perimeter and center.
-inline fn measure_chords(edit samples: [Sample]) -> (Row, Points) {
+inline fn measure_chords(edit samples: [Sample], group: Group) -> (Row, Points) {
   require samples.size == sample_count
+  proved require has_joints(samples, group)
+  claim has_joints(samples, group) and has_lengths(samples, group, angle_count)
+  claim has_perimeters(result.0, group) and has_centers(result.1, group)
 
   var perimeter = zeros, moment = Points {}, center = Points {}
   for i in 0..angle_count {
+    invariant has_joints(samples, group) and has_lengths(samples, group, i)
+    invariant every k in 0..group.size {
+      identical(perimeter[k], model.walked(group[k].linkage, i))
+    }
+
+    invariant every k in 0..group.size {
+      identical(moment.at(k), model.moment(group[k].linkage, i))
+    }
+
     (from, to) = (samples[i].foot, samples[i + 1].foot)
     var length = zeros
     for k in 0..lanes {
@@ -231,8 +334,10 @@ data Walk {
   walked: Row = zeros,
 }
 
-inline fn Walk.new(candidates: Batch, first: Size, perimeter: Row) -> Walk {
+inline fn Walk.new(candidates: Batch, first: Size, perimeter: Row, group: Group) -> Walk {
   require first + lanes <= batch.capacity
+  proved require is_group(group, candidates, first) and has_perimeters(perimeter, group)
+  claim result.is_at(group, 0)
 
   [_, _, _, _, _, _, start] = candidates.rows
   var walk = Walk { turn: candidates.turn }
@@ -245,7 +350,11 @@ inline fn Walk.new(candidates: Batch, first: Size, perimeter: Row) -> Walk {
 }
 
 // Passes over the next chord, and returns the mark for its middle.
-inline fn Walk.next(edit self, length: Row) -> [Mark; lanes] {
+inline fn Walk.next(edit self, length: Row, group: Group, chord: ProofOnly<Int>) -> [Mark; lanes] {
+  proved require chord >= 0 and group.size <= lanes
+  spec is_in_step = (old self).is_at(group, chord) and are_lengths(length, group, chord)
+  claim if is_in_step { @is_at(group, chord + 1) and are_marks(result, group, chord) }
+
   var marks: [Mark; lanes] = [0; lanes]
   for k in 0..lanes {
     ahead =
@@ -259,10 +368,14 @@ inline fn Walk.next(edit self, length: Row) -> [Mark; lanes] {
 }
 
 inline fn Sample.look_up_targets(edit self, stride: Stride) {
+  claim every k in 0..lanes { identical(@targets[k], stride.marks[@marks[k]]) }
+
   for k in 0..lanes { @targets[k] = stride.marks[Int(@marks[k])] }
 }
 
 inline fn Sample.target_rows(self) -> Points {
+  claim every k in 0..lanes { identical(result.at(k), @targets[k]) }
+
   var rows = Points {}
   for k in 0..lanes { (rows.x[k], rows.y[k]) = (@targets[k].x, @targets[k].y) }
   rows
@@ -275,15 +388,39 @@ inline fn pair_and_tilt(
   center: Points,
   stride: Stride,
   edit samples: [Sample],
+  group: Group,
 ) -> Points {
   require samples.size == sample_count
+  proved require has_joints(samples, group) and has_lengths(samples, group, angle_count)
+  proved require walk.is_at(group, 0) and has_centers(center, group)
+  claim has_joints(samples, group) and has_lengths(samples, group, angle_count)
+  claim has_targets(samples, group, stride, angle_count)
+  claim every k in 0..group.size { identical(result.at(k), model.tilt(group[k], stride)) }
 
-  for i in 0..2 * lead { samples[i].marks = walk.next(samples[i].length) }
-  for i in 0..lead { samples[i].look_up_targets(stride) }
+  for i in 0..2 * lead {
+    invariant has_joints(samples, group) and has_lengths(samples, group, angle_count)
+    invariant walk.is_at(group, i) and has_marks(samples, group, i)
+
+    samples[i].marks = walk.next(samples[i].length, group, proof_only(i))
+  }
+
+  for i in 0..lead {
+    invariant has_joints(samples, group) and has_lengths(samples, group, angle_count)
+    invariant has_marks(samples, group, 2 * lead) and has_targets(samples, group, stride, i)
+
+    samples[i].look_up_targets(stride)
+  }
 
   var sum = Points {}
   for i in 0..angle_count {
-    samples[i + 2 * lead].marks = walk.next(samples[i + 2 * lead].length)
+    invariant has_joints(samples, group) and has_lengths(samples, group, angle_count)
+    invariant i + 2 * lead > angle_count or walk.is_at(group, i + 2 * lead)
+    invariant has_marks(samples, group, min(i + 2 * lead, angle_count))
+    invariant has_targets(samples, group, stride, min(i + lead, angle_count))
+    invariant every k in 0..group.size { identical(sum.at(k), model.pull(group[k], stride, i)) }
+
+    samples[i + 2 * lead].marks =
+      walk.next(samples[i + 2 * lead].length, group, proof_only(i + 2 * lead))
     samples[i + lead].look_up_targets(stride)
 
     arm = arms(samples[i].foot, samples[i + 1].foot, center)
@@ -305,6 +442,10 @@ inline fn pair_and_tilt(
 
 // Returns the steps from the paths' centers to the middles of these chords.
 inline fn arms(from: Points, to: Points, center: Points) -> Points {
+  claim every k in 0..lanes {
+    identical(result.at(k), (from.at(k) + to.at(k)) * 0.5 - center.at(k))
+  }
+
   var arm = Points {}
   for k in 0..lanes {
     arm.x[k] = (from.x[k] + to.x[k]) * 0.5 - center.x[k]
@@ -315,19 +456,27 @@ inline fn arms(from: Points, to: Points, center: Points) -> Points {
 }
 
 // A miss that would be a NaN is infinite.
-inline fn misses(samples: [Sample], perimeter: Row, placements: Placements) -> Row {
+inline fn misses(
+  samples: [Sample],
+  perimeter: Row,
+  placements: Placements,
+  group: Group,
+  stride: ProofOnly<Stride>,
+) -> Row {
   require samples.size == sample_count
+  proved require has_joints(samples, group) and has_lengths(samples, group, angle_count)
+  proved require has_targets(samples, group, stride, angle_count)
+  proved require has_perimeters(perimeter, group) and has_placements(placements, group, stride)
+  claim has_misses(result, group, stride)
 
   Placements { center, tilt } = placements
   var squares = zeros, miss = zeros
   for i in 0..angle_count {
+    invariant every k in 0..group.size { identical(squares[k], model.squares(group[k], stride, i)) }
+
     arm = arms(samples[i].foot, samples[i + 1].foot, center)
     (target, length) = (samples[i].target_rows(), samples[i].length)
-    for k in 0..lanes {
-      x = arm.x[k] * tilt.x[k] - arm.y[k] * tilt.y[k] - target.x[k]
-      y = arm.x[k] * tilt.y[k] + arm.y[k] * tilt.x[k] - target.y[k]
-      squares[k] += (x * x + y * y) * length[k]
-    }
+    squares = plus_gaps(squares, arm, tilt, target, length)
   }
 
   for k in 0..lanes {
@@ -337,26 +486,83 @@ inline fn misses(samples: [Sample], perimeter: Row, placements: Placements) -> R
   miss
 }
 
+inline fn plus_gaps(squares: Row, arm: Points, tilt: Points, target: Points, length: Row) -> Row {
+  claim every k in 0..lanes {
+    identical(
+      result[k],
+      squares[k] + (arm.at(k).rotate(tilt.at(k)) - target.at(k)).length_squared() * length[k],
+    )
+  }
+
+  var sum = zeros
+  for k in 0..lanes {
+    x = arm.x[k] * tilt.x[k] - arm.y[k] * tilt.y[k] - target.x[k]
+    y = arm.x[k] * tilt.y[k] + arm.y[k] * tilt.x[k] - target.y[k]
+    sum[k] = squares[k] + (x * x + y * y) * length[k]
+  }
+
+  sum
+}
+
 // In millimeters, and hundreds of times what rounding can move a knee off the rocker's circle.
 const knee_slack = 1.0
 
 // Whether every lane clears the ground even by a rough and cautious measure, as a refined pool's
 // usually do. A few of the feet can't be lower than all of them, nor a knee below its circle.
-inline fn all_stand_high(rods: Rods, samples: [Sample], placements: Placements) -> Bool {
+inline fn all_stand_high(
+  rods: Rods,
+  samples: [Sample],
+  placements: Placements,
+  group: Group,
+  stride: ProofOnly<Stride>,
+) -> Bool {
   require samples.size == sample_count
+  proved require has_rods(rods, group)
+    and has_joints(samples, group)
+    and has_placements(placements, group, stride)
+  claim if result {
+    every k in 0..group.size { model.clears_ground(group[k], stride) }
+  }
 
   var low_foot = [F32.infinity(); lanes]
-  for i in 0..angle_count by 8 {
-    low_foot = lower(low_foot, placements.heights(samples[i].foot))
+  for eighth in 0..8 {
+    invariant every k in 0..group.size { is_above_lowest_foot(low_foot[k], group[k], stride) }
+
+    step = eighth * (angle_count / 8)
+    proof {
+      prove every k in 0..group.size {
+        is_above_lowest_foot(
+          model.placed(group[k], stride, model.pose(group[k].linkage, step).foot).y,
+          group[k],
+          stride,
+        )
+      } by {
+        foot_is_not_lower(group[k], stride, step, angle_count)
+      }
+    }
+
+    low_foot = lower(low_foot, placements.heights(samples[step].foot))
   }
 
   (axle, pivot) = (placements.heights(Points {}), placements.heights(Points { x: rods.frame }))
-  masks.bitmask_x16(k => {
+  prove every k in 0..group.size {
+    if stands_high(group[k], stride, low_foot[k]) { model.clears_ground(group[k], stride) }
+  } by {
+    rough_measure_is_cautious(group[k], stride, low_foot[k])
+  }
+
+  high = masks.bitmask_x16(k => {
     lowest_allowed = low_foot[k] + ground_clearance
     placements.is_ordinary(k)
       & (axle[k] - rods.crank[k] >= lowest_allowed)
       & (pivot[k] - rods.rocker[k] - knee_slack >= lowest_allowed)
-  }) == 0xffff
+  })
+
+  prove if high == 0xffff {
+    every k in 0..lanes { has_bit(u64(high), k) }
+  }
+
+  high == 0xffff
 }
 
 // A knee's circle only keeps its size if the tilt has a length of 1, and rounding only stays small
@@ -370,13 +576,33 @@ inline fn Placements.is_ordinary(self, k: Lane16) -> Bool {
 }
 
 // Returns `miss`, with infinity in each lane where a joint comes too near the ground.
-inline fn unless_dragging(miss: Row, rods: Rods, samples: [Sample], placements: Placements) -> Row {
+inline fn unless_dragging(
+  miss: Row,
+  rods: Rods,
+  samples: [Sample],
+  placements: Placements,
+  group: Group,
+  stride: ProofOnly<Stride>,
+) -> Row {
   require samples.size == sample_count
+  proved require has_rods(rods, group)
+    and has_joints(samples, group)
+    and has_placements(placements, group, stride)
+  proved require has_misses(miss, group, stride)
+  claim every k in 0..group.size { identical(result[k], model.score(group[k], stride)) }
 
-  if all_stand_high(rods, samples, placements) { return miss }
+  if all_stand_high(rods, samples, placements, group, stride) { return miss }
 
   var lowest_foot = [F32.infinity(); lanes], lowest_knee = [F32.infinity(); lanes]
-  for sample in samples[..angle_count] {
+  for i, sample in samples[..angle_count] {
+    invariant every k in 0..group.size {
+      identical(lowest_foot[k], model.lowest_foot(group[k], stride, i))
+    }
+
+    invariant every k in 0..group.size {
+      identical(lowest_knee[k], model.lowest_knee(group[k], stride, i))
+    }
+
     lowest_foot = lower(lowest_foot, placements.heights(sample.foot))
     lowest_knee = lower(lowest_knee, placements.heights(sample.knee))
   }
@@ -395,6 +621,10 @@ inline fn unless_dragging(miss: Row, rods: Rods, samples: [Sample], placements: 
 }
 
 inline fn Placements.heights(self, points: Points) -> Row {
+  claim every k in 0..lanes {
+    identical(result[k], (points.at(k) - @center.at(k)).rotate(@tilt.at(k)).y)
+  }
+
   var height = zeros
   for k in 0..lanes {
     height[k] =
@@ -405,6 +635,8 @@ inline fn Placements.heights(self, points: Points) -> Row {
 }
 
 inline fn lower(a: Row, b: Row) -> Row {
+  claim every k in 0..lanes { identical(result[k], min(a[k], b[k])) }
+
   var low = zeros
   for k in 0..lanes { low[k] = min(a[k], b[k]) }
 

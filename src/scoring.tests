@@ -41,11 +41,21 @@ test "the sample candidates include both some that clear the ground and some tha
 test "mirrored angles put the pin exactly as far from the pivot" {
   for i in 1..angle_count / 2 {
     (direction, mirrored) = (crank_directions[i], crank_directions[angle_count - i])
-    expect mirrored.y == -direction.y
-
-    // At a quarter turn the two differ, by far too little to change the frame's length.
-    expect mirrored.x == direction.x or max(mirrored.x.abs(), direction.x.abs()) < 1e-15
+    expect mirrored.y == -direction.y and mirrored.x == direction.x
   }
+}
+
+type Exponent = Int where -150 <= it <= 128
+
+// No doodle gives these, but they're where a moved halving or a dropped NaN would show.
+test "scores have the plain bits even for a stride whose numbers underflow or overflow" (
+  seed: u32,
+  exponent: Exponent,
+) {
+  var rng = random.new(seed), scratch = Scratch()
+  var target = stride.from_doodle(arch, 60)
+  for edit mark in target.marks { mark = (mark.to_f64() * F64(2).powi(exponent)).to_f32() }
+  expect_same_bits(any_candidates(edit rng, 4), target, edit scratch)
 }
 
 // Mixed groups nearly always have a lane that drags, and so miss the quick test of the clearance.
