@@ -85,9 +85,7 @@ pub simd fn Batch.selection(self, lanes: Lanes, size: Size) -> Batch {
   require size <= capacity
   proved require every k in 0..size { lanes[k] < @size }
   claim result.size == size and result.knee_side == @knee_side and result.turn == @turn
-  claim every k in 0..size {
-    every i in 0..number_count { result.rows[i][k] == @rows[i][lanes[k]] }
-  }
+  claim every k in 0..size { result.candidate(k) == @candidate(Int(lanes[k])) }
 
   var rows = [zeros; number_count]
   for i in 0..number_count { rows[i] = picked(@rows[i], lanes) }

@@ -29,8 +29,8 @@ type Queue = [[i32; queue_capacity]; number_count]
 
 // The masks have a bit for each lane.
 pub type Dealer {
-  knee_side: Side,
-  turn: Turn,
+  pub readonly knee_side: Side,
+  pub readonly turn: Turn,
   streams: Streams,
   lengths: Lengths = [zeros; start_row],
   has_linkage: u16 = 0,
@@ -91,6 +91,10 @@ pub fn Dealer.new(rngs: [Rng], draws: Size, knee_side: Side, turn: Turn) -> Deal
 
 // Returns the next candidates, or none once each lane has had all of its draws.
 pub fn Dealer.deal(edit self) -> Hand? {
+  claim if result is some(hand) {
+    hand.candidates.knee_side == @knee_side and hand.candidates.turn == @turn
+  }
+
   while @queued < batch.capacity and @wants_more != 0 {
     @step_quickly()
     if @queued < batch.capacity { @step_plainly() }

@@ -121,7 +121,7 @@ pub spec fn clears_ground(candidate: Candidate, stride: Stride) -> Bool {
 pub spec fn score(candidate: Candidate, stride: Stride) -> F32 {
   opaque
 
-  claim not result.is_nan()
+  claim result >= 0.0
 
   if clears_ground(candidate, stride) and not miss(candidate, stride).is_nan() {
     miss(candidate, stride)

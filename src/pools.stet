@@ -7,8 +7,8 @@ import ./batch {
 import ./fit { Scored }
 import ./linkage { longest_rod }
 import ./recall { Recall }
-import ./scoring { Judge }
-import ./stride { mark_count }
+import ./scoring { Judge, are_scores }
+import ./stride { Stride, mark_count }
 
 pub const pool_size = batch.capacity
 
@@ -18,6 +18,9 @@ const leader_count = 6
 // A pool has its own random numbers, so the outcome doesn't depend on how cores share the work.
 // Its members are in order, best first.
 pub data Pool { rng: random.Rng, members: Batch, scores: Scores } where members.size == pool_size
+
+// Each member has its own score, as the plain version would give it.
+pub spec fn Pool.is_scored(self, stride: Stride) -> Bool { are_scores(@scores, @members, stride) }
 
 pub fn Pool.best_score(self) -> F32 { @scores[0] }
 
@@ -29,17 +32,25 @@ pub fn Pool.best(self) -> Scored {
 // loses its best. A child that's the same as its parent has its parent's score, and changes
 // nothing.
 pub fn Pool.evolve(edit self, generations: Size, edit judge: Judge) {
+  proved require @is_scored(judge.stride)
+  claim identical(judge.stride, old judge.stride)
+  claim @is_scored(judge.stride)
+
   var recall = Recall()
   for _ in 0..generations {
+    invariant identical(judge.stride, old judge.stride) and @is_scored(judge.stride)
+    invariant recall.is_right(@members.knee_side, @members.turn, judge.stride)
+
     (children, changed) = breed(@members, Choices(edit @rng))
     if changed == u32.max_value() {
       // The pool is still spread out, so there would be little to recall.
-      @admit(children, judge.scores(children))
+      scores = judge.scores(children)
+      @admit(children, scores, proof_only(judge.stride))
     } else if changed != 0 {
       var scores = copy @scores
       recall.fill_in(children, changed, edit scores, edit judge)
       judge.check(children, scores)
-      @admit(children, scores)
+      @admit(children, scores, proof_only(judge.stride))
     } else if @has_converged() {
       return  // Every child from now on would be the same as its parent.
     }
@@ -74,11 +85,21 @@ fn Choices.new(edit rng: random.Rng) -> Choices {
 
 // Returns the children, and a bit for each one that differs from its parent.
 simd fn breed(members: Batch, choices: Choices) -> (Batch, u32) {
+  proved require members.size == pool_size
   claim result.0.size == pool_size
+    and result.0.knee_side == members.knee_side
+    and result.0.turn == members.turn
+  claim every k in 0..pool_size {
+    has_bit(u64(result.1), k) or result.0.candidate(k) == members.candidate(k)
+  }
 
   rows = take_steps(members.rows, steps(members.rows, choices), choices.percent)
   var changed: u32 = 0
   for i in 0..number_count {
+    invariant every k in 0..pool_size {
+      has_bit(u64(changed), k) or every j in 0..i { rows[j][k] == members.rows[j][k] }
+    }
+
     changed |= masks.bitmask_x32(k => rows[i][k] != members.rows[i][k])
   }
 
@@ -166,15 +187,47 @@ inline fn wrapped(marks: i32) -> i32 { marks & (mark_count - 1) }
 inline fn shorter_way(marks: i32) -> i32 { wrapped(marks +% mark_count / 2) - mark_count / 2 }
 
 // Replaces the members whose children score as well, and puts them all in order again.
-simd fn Pool.admit(edit self, children: Batch, child_scores: Scores) {
+simd fn Pool.admit(edit self, children: Batch, child_scores: Scores, stride: ProofOnly<Stride>) {
   proved require children.size == pool_size
+  proved require children.knee_side == @members.knee_side and children.turn == @members.turn
+  proved require @is_scored(stride) and are_scores(child_scores, children, stride)
+  claim @members.knee_side == children.knee_side and @members.turn == children.turn
+  claim @is_scored(stride)
 
   parent_scores = copy @scores
   var scores = batch.zero_scores
-  for k in 0..pool_size { scores[k] = batch.smaller(child_scores[k], parent_scores[k]) }
+  for k in 0..pool_size {
+    (child, parent) = (child_scores[k], parent_scores[k])
+    scores[k] = if child <= parent { child } else { parent }
+  }
 
   order = sorted_lanes(scores)
   @scores = picked(scores, order)
+  @members = survivors(@members, children, parent_scores, child_scores, order)
+}
+
+inline fn survivors(
+  parents: Batch,
+  children: Batch,
+  parent_scores: Scores,
+  child_scores: Scores,
+  order: Lanes,
+) -> Batch {
+  proved require parents.size == pool_size and children.size == pool_size
+  proved require children.knee_side == parents.knee_side and children.turn == parents.turn
+  claim result.size == pool_size
+    and result.knee_side == parents.knee_side
+    and result.turn == parents.turn
+  claim every k in 0..pool_size {
+    from = Int(order[k])
+    result.candidate(k)
+      == if child_scores[from] <= parent_scores[from] {
+        children.candidate(from)
+      } else {
+        parents.candidate(from)
+      }
+  }
+
   var rows = [zeros; number_count]
   for i in 0..number_count {
     invariant every j in 0..i {
@@ -183,21 +236,21 @@ simd fn Pool.admit(edit self, children: Batch, child_scores: Scores) {
           == if child_scores[order[k]] <= parent_scores[order[k]] {
             children.rows[j][order[k]]
           } else {
-            @members.rows[j][order[k]]
+            parents.rows[j][order[k]]
           }
       }
     }
 
     var row = zeros
     for k in 0..pool_size {
-      (child, parent) = (children.rows[i][k], @members.rows[i][k])
+      (child, parent) = (children.rows[i][k], parents.rows[i][k])
       row[k] = if child_scores[k] <= parent_scores[k] { child } else { parent }
     }
 
     rows[i] = picked(row, order)
   }
 
-  @members = Batch(@members.knee_side, @members.turn, rows, pool_size)
+  Batch(parents.knee_side, parents.turn, rows, pool_size)
 }
 
 // A stable sort, in which each lane counts the ones that go before it.

@@ -2,7 +2,11 @@
 // same few candidates over and over.
 import masks
 import ./batch { Batch, Row, Scores, capacity }
+import ./fit { Candidate, Turn }
+import ./fit_model as model
+import ./linkage { Side }
 import ./scoring { Judge }
+import ./stride { Stride }
 
 const slot_bits = 9
 const slot_count = 1 << slot_bits
@@ -17,6 +21,45 @@ data Keys { rods: [u64; capacity], rest: [u64; capacity], slots: [Slot; capacity
 // It's for one kind of candidate and one stride. A new entry replaces whatever was in its slot.
 pub type Recall { entries: List<Entry> = [] }
 
+spec fn pair(high: Int, low: Int) -> Int { (high + 2048) * 4096 + (low + 2048) }
+
+spec fn is_key_of(rods: u64, rest: u64, candidate: Candidate) -> Bool {
+  lengths = candidate.linkage
+  rods == pair(lengths.frame, lengths.crank) * (1 << 32) + pair(lengths.coupler, lengths.rocker)
+    and rest == pair(lengths.foot_along, lengths.foot_across) * (1 << 32) + pair(0, candidate.start)
+}
+
+// Any candidate of this kind that matches the entry really has its score.
+spec fn Entry.is_right(self, knee_side: Side, turn: Turn, stride: Stride) -> Bool {
+  every candidate: Candidate {
+    if candidate.linkage.knee_side == knee_side
+        and candidate.turn == turn
+        and is_key_of(@rods, @rest, candidate) {
+      identical(@score, model.score(candidate, stride))
+    }
+  }
+}
+
+pub spec fn Recall.is_right(self, knee_side: Side, turn: Turn, stride: Stride) -> Bool {
+  every entry in @entries { entry.is_right(knee_side, turn, stride) }
+}
+
+// No two candidates of one kind have the same key.
+proof fn entry_is_right(entry: Entry, scored: Candidate, stride: Stride) {
+  require is_key_of(entry.rods, entry.rest, scored),
+    identical(entry.score, model.score(scored, stride))
+
+  claim entry.is_right(scored.linkage.knee_side, scored.turn, stride)
+
+  prove every other: Candidate {
+    if other.linkage.knee_side == scored.linkage.knee_side
+        and other.turn == scored.turn
+        and is_key_of(entry.rods, entry.rest, other) {
+      other == scored
+    }
+  }
+}
+
 pub fn Recall.new() -> Recall { Recall {} }
 
 // Sets the score of each lane that has its bit in `wanted`, and has the judge score only those that
@@ -29,14 +72,43 @@ pub fn Recall.fill_in(
   edit judge: Judge,
 ) {
   proved require candidates.size == capacity
+  proved require @is_right(candidates.knee_side, candidates.turn, judge.stride)
+  claim identical(judge.stride, old judge.stride)
+  claim @is_right(candidates.knee_side, candidates.turn, judge.stride)
+
+  // A score that's recalled is the one that the plain version would work out.
+  claim every lane in 0..capacity {
+    identical(
+      scores[lane],
+      if has_bit(u64(wanted), lane) {
+        model.score(candidates.candidate(lane), judge.stride)
+      } else {
+        (old scores)[lane]
+      },
+    )
+  }
 
   if @entries.is_empty() { @entries = List.filled(slot_count, Entry {}) }
   edit entries = @entries[..slot_count]
   keys = Keys(candidates)
 
   var unknown = batch.first_lanes, count = 0, left = u64(wanted)
+  spec var from = 0
   while left != 0 {
+    invariant 0 <= count <= from <= capacity
+    invariant every k in 0..64 { has_bit(left, k) == (k >= from and has_bit(u64(wanted), k)) }
+    invariant every i in 0..count { has_bit(u64(wanted), Int(unknown[i])) }
+    invariant every k in 0..capacity {
+      if k < from and has_bit(u64(wanted), k) {
+        identical(scores[k], model.score(candidates.candidate(k), judge.stride))
+          or any i in 0..count { unknown[i] == k }
+      } else {
+        identical(scores[k], (old scores)[k])
+      }
+    }
+
     lane = masks.first_set_bit(left)
+    spec from = lane + 1
     left = masks.clear_first_set_bit(left)
     entry = entries[keys.slots[lane]]
     scores[lane] = entry.score
@@ -48,16 +120,35 @@ pub fn Recall.fill_in(
 
   found = judge.scores(candidates.selection(unknown, count))
   for i, lane in unknown[..count] {
+    invariant every entry in entries {
+      entry.is_right(candidates.knee_side, candidates.turn, judge.stride)
+    }
+
+    invariant every k in 0..capacity {
+      if has_bit(u64(wanted), k) {
+        identical(scores[k], model.score(candidates.candidate(k), judge.stride))
+          or any j in i..count { unknown[j] == k }
+      } else {
+        identical(scores[k], (old scores)[k])
+      }
+    }
+
     scores[lane] = found[i]
     entries[keys.slots[lane]] = Entry {
       rods: keys.rods[lane],
       rest: keys.rest[lane],
       score: found[i],
     }
+
+    proof entry_is_right(entries[keys.slots[lane]], candidates.candidate(Int(lane)), judge.stride)
   }
 }
 
 simd fn Keys.new(candidates: Batch) -> Keys {
+  claim every k in 0..candidates.size {
+    is_key_of(result.rods[k], result.rest[k], candidates.candidate(k))
+  }
+
   [frame, crank, coupler, rocker, along, across, start] = candidates.rows
   (a, b) = (pairs(frame, crank), pairs(coupler, rocker))
   (c, d) = (pairs(along, across), pairs(batch.zeros, start))
@@ -75,6 +166,10 @@ simd fn Keys.new(candidates: Batch) -> Keys {
 
 // Packs two numbers from -2048 to 2047, as all of a candidate's are.
 inline fn pairs(high: Row, low: Row) -> [u32; capacity] {
+  claim every k in 0..capacity {
+    if -2048 <= high[k] < 2048 and -2048 <= low[k] < 2048 { result[k] == pair(high[k], low[k]) }
+  }
+
   var packed = [u32(0); capacity]
   for k in 0..capacity {
     packed[k] = u32.wrap((high[k] +% 2048) *% 4096 +% (low[k] +% 2048))
@@ -84,6 +179,8 @@ inline fn pairs(high: Row, low: Row) -> [u32; capacity] {
 }
 
 inline fn joined(high: [u32; capacity], low: [u32; capacity]) -> [u64; capacity] {
+  claim every k in 0..capacity { result[k] == high[k] * (1 << 32) + low[k] }
+
   var words = [u64(0); capacity]
   for k in 0..capacity { words[k] = (u64(high[k]) << 32) | u64(low[k]) }
   words

@@ -3,7 +3,8 @@
 // Many small pools each start from the best of some random candidates, and refine them by
 // differential evolution. After each round only the most promising pools go on, for longer.
 import ./fit { Scored }
-import ./pools { pool_size }
+import ./fit_model as model
+import ./pools { Pool, pool_size }
 import ./scoring { Judge }
 import ./stride { Stride }
 import ./survey
@@ -32,20 +33,35 @@ pub data Settings { seed: Int, cross_check: Bool = false }
 pub data Outcome { best: Scored?, tried: Int }
 
 pub fn run(stride: Stride, plan: Plan, settings: Settings) -> Outcome {
+  // The winner's score is its own, however it was carried through the pools.
+  claim if result.best is some(winner) {
+    identical(winner.score, model.score(winner.candidate, stride))
+  }
+
   var alive =
     survey.start_pools(plan.pools, plan.draws, stride, settings.seed, settings.cross_check)
   var tried = plan.pools * plan.draws
   for round in plan.rounds {
+    invariant every pool in alive { pool.is_scored(stride) }
+
     alive.sort_by(pool => pool.best_score())
     alive.truncate(round.pools)
-    alive.parallel_each((_, edit pool) => {
-      var judge = Judge(stride, settings.cross_check)
-      pool.evolve(round.generations, edit judge)
-    })
-
+    refine(edit alive, round.generations, stride, settings.cross_check)
     tried += alive.size * round.generations * pool_size
   }
 
   leaders = alive.map(pool => pool.best()).filter(leader => leader.score.is_finite())
   Outcome { best: leaders.min_by(leader => leader.score), tried }
+}
+
+fn refine(edit alive: [Pool], generations: Size, stride: Stride, cross_check: Bool) {
+  proved require every pool in alive { pool.is_scored(stride) }
+  claim every pool in alive { pool.is_scored(stride) }
+
+  alive.parallel_each((_, edit pool) => {
+    invariant every i in 0..alive.size { alive[i].is_scored(stride) }
+
+    var judge = Judge(stride, cross_check)
+    pool.evolve(generations, edit judge)
+  })
 }

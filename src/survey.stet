@@ -3,7 +3,8 @@ import parallel
 import random
 import ./batch { Batch, number_count }
 import ./dealing { Dealer }
-import ./fit { Turn }
+import ./fit { Candidate, Turn }
+import ./fit_model as model
 import ./linkage { Side }
 import ./pools { Pool, pool_size }
 import ./scoring { Judge }
@@ -11,6 +12,9 @@ import ./stride { Stride }
 
 // The pools take turns at each knee side and each way of turning.
 const kind_count = 4
+
+// Each job has as many pools of one kind as there are lanes to deal to.
+const span = kind_count * dealing.lanes
 
 pub fn start_pools(
   count: Size,
@@ -20,24 +24,36 @@ pub fn start_pools(
   cross_check: Bool,
 ) -> List<Pool> {
   require draws >= pool_size
+  claim result.size == count and every pool in result { pool.is_scored(stride) }
 
-  // Each job has as many pools of one kind as there are lanes to deal to.
-  span = kind_count * dealing.lanes
-  jobs = parallel.filled_by(count.ceil_div(span) * kind_count, job => {
-    kind = job % kind_count
-    var rngs = List<random.Rng>(), judge = Judge(stride, cross_check)
-    first = job / kind_count * span
-    for index in first + kind..min(first + span, count) by kind_count {
-      rngs.push(random.stream(seed, index))
-    }
-
-    survey(rngs, draws, Side.all[kind % 2], Turn.all[kind / 2], edit judge)
-  })
-
+  jobs = parallel.filled_by(
+    count.ceil_div(span) * kind_count,
+    job => run_job(job, count, draws, stride, seed, cross_check),
+  )
   List.filled_by(
     count,
     index => jobs[index / span * kind_count + index % kind_count][index % span / kind_count],
   )
+}
+
+fn run_job(
+  job: Size,
+  count: Size,
+  draws: Size,
+  stride: Stride,
+  seed: Int,
+  cross_check: Bool,
+) -> List<Pool> {
+  claim every pool in result { pool.is_scored(stride) }
+
+  kind = job % kind_count
+  var rngs = List<random.Rng>(), judge = Judge(stride, cross_check)
+  first = job / kind_count * span
+  for index in first + kind..min(first + span, count) by kind_count {
+    rngs.push(random.stream(seed, index))
+  }
+
+  survey(rngs, draws, Side.all[kind % 2], Turn.all[kind / 2], edit judge)
 }
 
 fn survey(
@@ -47,14 +63,23 @@ fn survey(
   turn: Turn,
   edit judge: Judge,
 ) -> List<Pool> {
+  claim every pool in result { pool.is_scored(old judge.stride) }
+
   if rngs.is_empty() { return [] }
 
   var dealer = Dealer(rngs, draws, knee_side, turn)
   var shortlists = List.filled(rngs.size, Shortlist {})
   while dealer.deal() is some(hand) {
+    invariant identical(judge.stride, old judge.stride)
+      and dealer.knee_side == knee_side
+      and dealer.turn == turn
+    invariant every shortlist in shortlists { shortlist.is_scored(knee_side, turn, judge.stride) }
+
     scores = judge.scores(hand.candidates)
     for k in 0..hand.candidates.size {
-      shortlists[hand.owners[k]].offer(hand.candidates, k, scores[k])
+      invariant every shortlist in shortlists { shortlist.is_scored(knee_side, turn, judge.stride) }
+
+      shortlists[hand.owners[k]].offer(hand.candidates, k, scores[k], proof_only(judge.stride))
     }
   }
 
@@ -71,13 +96,43 @@ spec fn Entry.is_candidate(self) -> Bool {
     and 0 <= @numbers[6] < stride.mark_count
 }
 
+spec fn Entry.is_scored(self, knee_side: Side, turn: Turn, stride: Stride) -> Bool {
+  every candidate: Candidate {
+    lengths = candidate.linkage
+    if lengths.knee_side == knee_side
+        and candidate.turn == turn
+        and lengths.frame == @numbers[0]
+        and lengths.crank == @numbers[1]
+        and lengths.coupler == @numbers[2]
+        and lengths.rocker == @numbers[3]
+        and lengths.foot_along == @numbers[4]
+        and lengths.foot_across == @numbers[5]
+        and candidate.start == @numbers[6] {
+      identical(@score, model.score(candidate, stride))
+    }
+  }
+}
+
 // The best candidates so far, best first. Of two that tie, the earlier one is ahead.
 type Shortlist { size: Size = 0, entries: [Entry; pool_size] = [Entry {}; pool_size] }
   where size <= pool_size
   claim every place in 0..@size { @entries[place].is_candidate() }
 
-inline fn Shortlist.offer(edit self, candidates: Batch, lane: Size, score: F32) {
+spec fn Shortlist.is_scored(self, knee_side: Side, turn: Turn, stride: Stride) -> Bool {
+  every place in 0..@size { @entries[place].is_scored(knee_side, turn, stride) }
+}
+
+inline fn Shortlist.offer(
+  edit self,
+  candidates: Batch,
+  lane: Size,
+  score: F32,
+  stride: ProofOnly<Stride>,
+) {
   proved require lane < candidates.size
+    and identical(score, model.score(candidates.candidate(lane), stride))
+  proved require @is_scored(candidates.knee_side, candidates.turn, stride)
+  claim @is_scored(candidates.knee_side, candidates.turn, stride)
 
   if @size == pool_size and score >= @entries[pool_size - 1].score { return }
 
@@ -86,6 +141,9 @@ inline fn Shortlist.offer(edit self, candidates: Batch, lane: Size, score: F32) 
   while place > 0 and score < @entries[place - 1].score {
     invariant place < @size
       and every other in 0..@size { other == place or @entries[other].is_candidate() }
+    invariant every other in 0..@size {
+      other == place or @entries[other].is_scored(candidates.knee_side, candidates.turn, stride)
+    }
 
     @entries[place] = @entries[place - 1]
     place -= 1
@@ -97,12 +155,17 @@ inline fn Shortlist.offer(edit self, candidates: Batch, lane: Size, score: F32) 
 
 fn Shortlist.to_pool(self, rng: random.Rng, knee_side: Side, turn: Turn) -> Pool {
   require @size == pool_size
+  claim every stride: Stride {
+    if @is_scored(knee_side, turn, stride) { result.is_scored(stride) }
+  }
 
   var rows = [batch.zeros; number_count], scores = batch.zero_scores
   for k, entry in @entries {
     invariant every j in 0..k {
       every i in 0..number_count { rows[i][j] == @entries[j].numbers[i] }
     }
+
+    invariant every j in 0..k { identical(scores[j], @entries[j].score) }
 
     scores[k] = entry.score
     for i, number in entry.numbers { rows[i][k] = number }
