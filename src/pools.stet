@@ -5,6 +5,7 @@ import ./batch {
   Batch, Lanes, Rows, Scores, holds_candidate, first_lanes, number_count, picked, start_row, zeros,
 }
 import ./fit { Scored }
+import ./fit_model as model
 import ./linkage { longest_rod }
 import ./recall { Recall }
 import ./scoring { Judge, are_scores }
@@ -19,13 +20,24 @@ const leader_count = 6
 // Its members are in order, best first.
 pub data Pool { rng: random.Rng, members: Batch, scores: Scores } where members.size == pool_size
 
-// Each member has its own score, as the plain version would give it.
-pub spec fn Pool.is_scored(self, stride: Stride) -> Bool { are_scores(@scores, @members, stride) }
+// Each member has its own score, as the plain version would give it, and the best comes first.
+pub spec fn Pool.is_scored(self, stride: Stride) -> Bool {
+  are_scores(@scores, @members, stride) and @beats(@scores)
+}
+
+// Its best is as good as all of these.
+pub spec fn Pool.beats(self, scores: Scores) -> Bool {
+  every k in 0..pool_size { @scores[0] <= scores[k] }
+}
 
 pub fn Pool.best_score(self) -> F32 { @scores[0] }
 
 pub fn Pool.best(self) -> Scored {
   Scored { candidate: @members.candidate(0), score: @scores[0] }
+}
+
+spec fn Pool.beats_all(self, candidates: Batch, stride: Stride) -> Bool {
+  every k in 0..candidates.size { @scores[0] <= model.score(candidates.candidate(k), stride) }
 }
 
 // In each generation, each member is replaced by its child if that scores as well, so a pool never
@@ -36,10 +48,16 @@ pub fn Pool.evolve(edit self, generations: Size, edit judge: Judge) {
   claim identical(judge.stride, old judge.stride)
   claim @is_scored(judge.stride)
 
+  // The pool ends with the best that it started with or bred.
+  claim @best_score() <= (old self).best_score()
+  claim every breed returned bred { @beats_all(bred.0, judge.stride) }
+
   var recall = Recall()
   for _ in 0..generations {
     invariant identical(judge.stride, old judge.stride) and @is_scored(judge.stride)
     invariant recall.is_right(@members.knee_side, @members.turn, judge.stride)
+    invariant @best_score() <= (old self).best_score()
+    invariant every breed returned bred { @beats_all(bred.0, judge.stride) }
 
     (children, changed) = breed(@members, Choices(edit @rng))
     if changed == u32.max_value() {
@@ -192,7 +210,7 @@ simd fn Pool.admit(edit self, children: Batch, child_scores: Scores, stride: Pro
   proved require children.knee_side == @members.knee_side and children.turn == @members.turn
   proved require @is_scored(stride) and are_scores(child_scores, children, stride)
   claim @members.knee_side == children.knee_side and @members.turn == children.turn
-  claim @is_scored(stride)
+  claim @is_scored(stride) and @beats(child_scores) and @beats(old @scores)
 
   parent_scores = copy @scores
   var scores = batch.zero_scores
@@ -255,14 +273,42 @@ inline fn survivors(
 
 // A stable sort, in which each lane counts the ones that go before it.
 inline fn sorted_lanes(scores: Scores) -> Lanes {
+  proved require every k in 0..pool_size { not scores[k].is_nan() }
+  claim every k in 0..pool_size { scores[result[0]] <= scores[k] }
+
   var places = [u32(0); pool_size], order = first_lanes
+  spec best = first_lowest(scores, pool_size)
   for other in 0..pool_size {
+    invariant every k in 0..pool_size { places[k] <= other }
+    invariant places[best] == 0
+    invariant if other > best {
+      every k in 0..pool_size { k == best or places[k] > 0 }
+    }
+
     score = scores[other]
     for k in 0..pool_size {
       places[k] += u32((score < scores[k]) | ((score == scores[k]) & (u32(other) < u32(k))))
     }
   }
 
-  for k in 0..pool_size { order[places[k]] = u32(k) }
+  for k in 0..pool_size {
+    invariant k <= best or order[0] == best
+
+    order[places[k]] = u32(k)
+  }
+
   order
+}
+
+spec fn first_lowest(scores: Scores, count: Int) -> Int {
+  opaque
+
+  require 1 <= count <= pool_size, every k in 0..pool_size { not scores[k].is_nan() }
+  claim 0 <= result < count
+  claim every k in 0..result { scores[result] < scores[k] }
+  claim every k in result..count { scores[result] <= scores[k] }
+
+  if count == 1 { return 0 }
+  earlier = first_lowest(scores, count - 1)
+  if scores[count - 1] < scores[earlier] { count - 1 } else { earlier }
 }

@@ -32,34 +32,84 @@ pub data Settings { seed: Int, cross_check: Bool = false }
 // `best` is none if every candidate dragged on the ground.
 pub data Outcome { best: Scored?, tried: Int }
 
+// `best` is as good as the best of each pool, and is only none if they all drag on the ground.
+spec fn beats_all(best: Scored?, pools: [Pool]) -> Bool {
+  every pool in pools { score_of(best) <= pool.scores[0] }
+}
+
+spec fn score_of(best: Scored?) -> F32 {
+  if best is some(winner) { winner.score } else { F32.infinity() }
+}
+
+// Each of `earlier` is matched by one of `pools`.
+spec fn has_best_of(pools: [Pool], earlier: [Pool]) -> Bool {
+  every pool in earlier { survey.is_matched(pool.scores[0], pools) }
+}
+
 pub fn run(stride: Stride, plan: Plan, settings: Settings) -> Outcome {
   // The winner's score is its own, however it was carried through the pools.
   claim if result.best is some(winner) {
     identical(winner.score, model.score(winner.candidate, stride))
   }
 
+  claim if result.best is some(winner) { winner.score.is_finite() }
+
+  // No pool ever had a better one, even among those that were dropped.
+  claim every survey.start_pools returned pools { beats_all(result.best, pools) }
+  claim every refine(pools) returned _ { beats_all(result.best, pools) }
+  claim never uses Judge.scores except [survey.start_pools, refine]
+
   var alive =
     survey.start_pools(plan.pools, plan.draws, stride, settings.seed, settings.cross_check)
   var tried = plan.pools * plan.draws
   for round in plan.rounds {
     invariant every pool in alive { pool.is_scored(stride) }
+    invariant every survey.start_pools returned pools { has_best_of(alive, pools) }
+    invariant every refine(pools) returned _ { has_best_of(alive, pools) }
 
-    alive.sort_by(pool => pool.best_score())
-    alive.truncate(round.pools)
+    spec before = alive
+    keep_best(edit alive, round.pools)
     refine(edit alive, round.generations, stride, settings.cross_check)
+    prove alive.size == 0 or every pool in before { alive[0].scores[0] <= pool.scores[0] }
+
     tried += alive.size * round.generations * pool_size
   }
 
+  Outcome { best: winner_of(alive, proof_only(stride)), tried }
+}
+
+fn keep_best(edit alive: List<Pool>, count: Size) {
+  require count > 0
+  proved require every pool in alive { not pool.scores[0].is_nan() }
+  claim every pool in alive {
+    any earlier in old alive { identical(pool, earlier) }
+  }
+
+  claim every pool in old alive { alive.size > 0 and alive[0].scores[0] <= pool.scores[0] }
+
+  alive.sort_by(pool => pool.best_score())
+  alive.truncate(count)
+}
+
+fn winner_of(alive: [Pool], stride: ProofOnly<Stride>) -> Scored? {
+  proved require every pool in alive { pool.is_scored(stride) }
+  claim beats_all(result, alive)
+  claim if result is some(winner) {
+    winner.score.is_finite() and identical(winner.score, model.score(winner.candidate, stride))
+  }
+
   leaders = alive.map(pool => pool.best()).filter(leader => leader.score.is_finite())
-  Outcome { best: leaders.min_by(leader => leader.score), tried }
+  leaders.min_by(leader => leader.score)
 }
 
 fn refine(edit alive: [Pool], generations: Size, stride: Stride, cross_check: Bool) {
   proved require every pool in alive { pool.is_scored(stride) }
   claim every pool in alive { pool.is_scored(stride) }
+  claim every i in 0..alive.size { alive[i].scores[0] <= (old alive)[i].scores[0] }
 
   alive.parallel_each((_, edit pool) => {
     invariant every i in 0..alive.size { alive[i].is_scored(stride) }
+    invariant every i in 0..alive.size { alive[i].scores[0] <= (old alive)[i].scores[0] }
 
     var judge = Judge(stride, cross_check)
     pool.evolve(generations, edit judge)

@@ -26,6 +26,13 @@ pub fn start_pools(
   require draws >= pool_size
   claim result.size == count and every pool in result { pool.is_scored(stride) }
 
+  // No job's pool is left out.
+  claim every job in 0..count.ceil_div(span) * kind_count {
+    every lane, pool in run_job(job, count, draws, stride, seed, cross_check) {
+      index_of(job, lane) < count and identical(result[index_of(job, lane)], pool)
+    }
+  }
+
   jobs = parallel.filled_by(
     count.ceil_div(span) * kind_count,
     job => run_job(job, count, draws, stride, seed, cross_check),
@@ -34,6 +41,15 @@ pub fn start_pools(
     count,
     index => jobs[index / span * kind_count + index % kind_count][index % span / kind_count],
   )
+}
+
+spec fn index_of(job: Int, lane: Int) -> Int {
+  job / kind_count * span + lane * kind_count + job % kind_count
+}
+
+// The score is no better than some pool's best.
+pub spec fn is_matched(score: F32, pools: [Pool]) -> Bool {
+  any pool in pools { pool.scores[0] <= score }
 }
 
 fn run_job(
@@ -45,11 +61,21 @@ fn run_job(
   cross_check: Bool,
 ) -> List<Pool> {
   claim every pool in result { pool.is_scored(stride) }
+  claim result.size <= dealing.lanes
+    and (result.size == 0 or index_of(job, result.size - 1) < count)
+
+  // No candidate that's dealt is better than all that are kept.
+  claim every Judge.scores(_, candidates) returned scores {
+    every k in 0..candidates.size { is_matched(scores[k], result) }
+  }
 
   kind = job % kind_count
   var rngs = List<random.Rng>(), judge = Judge(stride, cross_check)
   first = job / kind_count * span
   for index in first + kind..min(first + span, count) by kind_count {
+    invariant index == index_of(job, rngs.size) and rngs.size <= dealing.lanes
+    invariant rngs.size == 0 or index_of(job, rngs.size - 1) < count
+
     rngs.push(random.stream(seed, index))
   }
 
@@ -63,7 +89,10 @@ fn survey(
   turn: Turn,
   edit judge: Judge,
 ) -> List<Pool> {
-  claim every pool in result { pool.is_scored(old judge.stride) }
+  claim result.size == rngs.size and every pool in result { pool.is_scored(old judge.stride) }
+  claim every Judge.scores(_, candidates) returned scores {
+    every k in 0..candidates.size { is_matched(scores[k], result) }
+  }
 
   if rngs.is_empty() { return [] }
 
@@ -74,9 +103,23 @@ fn survey(
       and dealer.knee_side == knee_side
       and dealer.turn == turn
     invariant every shortlist in shortlists { shortlist.is_scored(knee_side, turn, judge.stride) }
+    invariant shortlists.size == rngs.size
+    invariant every Judge.scores(_, candidates) returned scores {
+      every k in 0..candidates.size { is_listed(scores[k], shortlists) }
+    }
 
+    spec earlier = shortlists
     scores = judge.scores(hand.candidates)
     for k in 0..hand.candidates.size {
+      invariant shortlists.size == rngs.size
+      invariant every i in 0..rngs.size {
+        earlier[i].size == 0 or shortlists[i].beats(earlier[i].entries[0].score)
+      }
+
+      invariant every j in 0..k {
+        hand.owners[j] < rngs.size and shortlists[hand.owners[j]].beats(scores[j])
+      }
+
       invariant every shortlist in shortlists { shortlist.is_scored(knee_side, turn, judge.stride) }
 
       shortlists[hand.owners[k]].offer(hand.candidates, k, scores[k], proof_only(judge.stride))
@@ -119,7 +162,15 @@ type Shortlist { size: Size = 0, entries: [Entry; pool_size] = [Entry {}; pool_s
   claim every place in 0..@size { @entries[place].is_candidate() }
 
 spec fn Shortlist.is_scored(self, knee_side: Side, turn: Turn, stride: Stride) -> Bool {
-  every place in 0..@size { @entries[place].is_scored(knee_side, turn, stride) }
+  every place in 0..@size {
+    @entries[place].is_scored(knee_side, turn, stride) and @beats(@entries[place].score)
+  }
+}
+
+spec fn Shortlist.beats(self, score: F32) -> Bool { @size > 0 and @entries[0].score <= score }
+
+spec fn is_listed(score: F32, shortlists: [Shortlist]) -> Bool {
+  any i in 0..shortlists.size { shortlists[i].beats(score) }
 }
 
 inline fn Shortlist.offer(
@@ -133,6 +184,7 @@ inline fn Shortlist.offer(
     and identical(score, model.score(candidates.candidate(lane), stride))
   proved require @is_scored(candidates.knee_side, candidates.turn, stride)
   claim @is_scored(candidates.knee_side, candidates.turn, stride)
+  claim @beats(score) and (old @size == 0 or @beats((old @entries)[0].score))
 
   if @size == pool_size and score >= @entries[pool_size - 1].score { return }
 
@@ -145,6 +197,13 @@ inline fn Shortlist.offer(
       other == place or @entries[other].is_scored(candidates.knee_side, candidates.turn, stride)
     }
 
+    invariant every other in 0..place { identical(@entries[other], (old @entries)[other]) }
+    invariant place <= old @size
+      and (place > 0 or old @size == 0 or score < (old @entries)[0].score)
+    invariant every other in place + 1..@size {
+      (old @entries)[0].score <= @entries[other].score and score < @entries[other].score
+    }
+
     @entries[place] = @entries[place - 1]
     place -= 1
   }
@@ -155,6 +214,7 @@ inline fn Shortlist.offer(
 
 fn Shortlist.to_pool(self, rng: random.Rng, knee_side: Side, turn: Turn) -> Pool {
   require @size == pool_size
+  claim identical(result.scores[0], @entries[0].score)
   claim every stride: Stride {
     if @is_scored(knee_side, turn, stride) { result.is_scored(stride) }
   }
