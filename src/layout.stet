@@ -32,7 +32,7 @@ spec fn rounds_to(a: Spot, b: Spot, length: Int) -> Bool {
 }
 
 // The wood around it is at least 15 mm from each edge of the sheet.
-spec fn is_on_paper(spot: Spot) -> Bool {
+pub spec fn is_on_paper(spot: Spot) -> Bool {
   150 <= spot.x - wood_radius
     and spot.x + wood_radius <= sheet_width - 150
     and 150 <= spot.y - wood_radius
