@@ -13,6 +13,9 @@ const caption_width = 150.0
 const line_height = 6.0
 
 pub fn svg(design: Design, stride: Stride) -> Text {
+  claim before red_line(path) { design.is_foot_path(path) }
+  claim red_line called
+
   pose = design.pose(0.25)
   foot_path = design.foot_path()
   pin_path = design.full_turn().map(each_pose => each_pose.pin)
@@ -50,7 +53,7 @@ pub fn svg(design: Design, stride: Stride) -> Text {
     {parts}
     <polyline points="{closed_loop(pin_path)}" fill="none" stroke="gray" stroke-width="0.2"></polyline>
     <polyline class="stride" points="{closed_loop(stride.marks)}" fill="none" stroke="#2266cc" stroke-width="0.5" stroke-dasharray="1.5 1.5"></polyline>
-    <polyline class="foot" points="{closed_loop(foot_path)}" fill="none" stroke="#cc3322" stroke-width="0.5"></polyline>
+    {red_line(foot_path)}
     {joints}{caption}</svg>
 
     """
@@ -63,6 +66,12 @@ fn number(value: F32) -> Text { value.to_fixed(2) }
 fn closed_loop(points: [Point]) -> Text {
   around = points + points[..1]
   around.map(point => "{number(point.x)},{number(-point.y)}").join(" ")
+}
+
+fn red_line(path: [Point]) -> Html {
+  """
+    <polyline class="foot" points="{closed_loop(path)}" fill="none" stroke="#cc3322" stroke-width="0.5"></polyline>
+    """
 }
 
 fn wood(holes: [Point], color: Str) -> Html {

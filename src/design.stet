@@ -1,5 +1,6 @@
 // The chosen linkage, standing over the stride. Everything that's shown or printed comes from here.
 import ./fit { Placement, Scored, Turn }
+import ./fit_model as model
 import ./linkage { Linkage }
 import ./motion { Pose }
 import ./stride { Point, Stride }
@@ -10,6 +11,13 @@ const drawn_angles = 256
 pub data Design { linkage: Linkage, turn: Turn, placement: Placement, miss: F32 }
 
 pub fn Design.new(winner: Scored, stride: Stride) -> Design {
+  claim result.linkage == winner.candidate.linkage and result.turn == winner.candidate.turn
+  claim identical(result.miss, winner.score)
+
+  // It stands just where it was scored.
+  claim identical(result.placement.center, model.center(winner.candidate.linkage))
+  claim identical(result.placement.tilt, model.tilt(winner.candidate, stride))
+
   plain = fit.measure(winner.candidate, stride)
   if plain.miss.bits() != winner.score.bits() {
     panic("the winner's SIMD score differs from the plain version's")
@@ -39,7 +47,19 @@ pub fn Design.full_turn(self) -> List<Pose> {
   List.filled_by(drawn_angles, step => @pose(F64(step) / F64(drawn_angles)))
 }
 
-pub fn Design.foot_path(self) -> List<Point> { @full_turn().map(pose => pose.foot) }
+// Where this linkage's foot is at even steps through one turn of its crank.
+pub spec fn Design.is_foot_path(self, path: [Point]) -> Bool {
+  path.size == drawn_angles and every step in 0..drawn_angles {
+    direction = motion.crank_direction(F64(step) / F64(drawn_angles))
+    identical(path[step], @placement.place(motion.pose(@linkage, direction).foot))
+  }
+}
+
+pub fn Design.foot_path(self) -> List<Point> {
+  claim @is_foot_path(result)
+
+  @full_turn().map(pose => pose.foot)
+}
 
 // How far the frame is turned counterclockwise from level, from -180 to 180.
 pub fn Design.tilt_degrees(self) -> F32 { @placement.tilt.y.atan2(@placement.tilt.x).to_degrees() }

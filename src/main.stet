@@ -31,6 +31,10 @@ table Problem   | exit_code: u8 {
 
 type Failure { problem: Problem, message: Text }
 
+// Nothing is saved any other way.
+claim never uses files except [files.read, deliver]
+claim never uses deliver except [run]
+
 fn read_stride(doodle: Path, size: StrideSize) -> stride.Stride {
   stride.from_doodle(io.read_text(doodle), size) catch e {
     fail Failure { problem: :bad_input, message: "{e}" }
@@ -39,6 +43,22 @@ fn read_stride(doodle: Path, size: StrideSize) -> stride.Stride {
 
 // The files come first, so that a closed pipe can't stop them from being saved.
 fn deliver(chosen: Design, target: stride.Stride, tried: Int, folder: Path) {
+  // The templates, the picture and the report are all of the one design.
+  claim before templates.svg(drawn) { identical(drawn, chosen) }
+  claim before assembly.svg(drawn, _) { identical(drawn, chosen) }
+  claim before report.text(shown, _, _) { identical(shown, chosen) }
+
+  // What's saved first is the templates, and then the picture.
+  claim before io.save(_, contents, _) {
+    if io.save called {
+      any assembly.svg returned picture { contents == picture }
+    } else {
+      any templates.svg returned sheet { contents == sheet }
+    }
+  }
+
+  claim if succeeds { io.save.calls.size == 2 and report.text called }
+
   io.make_folders(folder)
   io.save("{folder}/templates.svg", templates.svg(chosen))
   io.save("{folder}/assembly.svg", assembly.svg(chosen, target))
@@ -49,6 +69,17 @@ fn deliver(chosen: Design, target: stride.Stride, tried: Int, folder: Path) {
 }
 
 fn run(options: Options, plan: Plan) {
+  // What's delivered is the search's winner.
+  claim before deliver(chosen, _, _, _) {
+    last search.run returned outcome
+      and outcome.best is some(winner)
+      and chosen.linkage == winner.candidate.linkage
+      and chosen.turn == winner.candidate.turn
+      and identical(chosen.miss, winner.score)
+  }
+
+  claim search.run.calls.size <= 1
+
   target = read_stride(options.doodle.path(), options.size)
   outcome =
     search.run(target, plan, Settings { seed: options.seed, cross_check: options.cross_check })

@@ -6,6 +6,13 @@ import ./plot { Loop }
 import ./stride { Stride }
 
 pub fn text(design: Design, stride: Stride, tried: Int) -> Text {
+  // The plots are of the stride and of this design's foot.
+  claim before plot.side_by_side(left, right) {
+    identical(left.points, stride.marks[..]) and design.is_foot_path(right.points)
+  }
+
+  claim any plot.side_by_side returned picture { result.starts_with(picture) }
+
   path = design.foot_path()
   picture = plot.side_by_side(
     Loop { title: "Your stride", points: stride.marks },
