@@ -1,5 +1,7 @@
 import random
-import ./samples { any_candidate, any_doodle }
+import sim
+import tasks
+import ./samples { any_candidate, any_doodle, arch, walker }
 
 test "the path that's shown is as near the stride as the score says" (seed: u32) {
   var rng = random.new(seed)
@@ -20,4 +22,14 @@ test "the path that's shown is as near the stride as the score says" (seed: u32)
   }
 
   expect (squares / perimeter).sqrt() <= design.miss + 0.001
+}
+
+test "a winner whose score is one bit off isn't made into a design" {
+  sim.allow_panics(1)
+  target = stride.from_doodle(arch, 60)
+  candidate = fit.Candidate { linkage: walker, turn: :clockwise, start: 0 }
+  score = F32.from_bits(fit.measure(candidate, target).miss.bits() ^ 1)
+  expect tasks.isolated(() => Design(Scored { candidate, score }, target)) fails tasks.StopReport {
+    ..,
+  }
 }

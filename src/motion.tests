@@ -43,3 +43,11 @@ test "the pin's dowel never hits the rocker, nor the crank the pivot's dowel" (s
 
   expect linkage.frame - linkage.crank > 90
 }
+
+// The proofs take a direction's length from its type, and know nothing of where it points.
+test "the crank's directions go once round, counterclockwise and evenly" {
+  for step, direction in crank_directions {
+    angle = tau * F64(step) / F64(angle_count)
+    expect (direction.to_f64() - vec2(angle.cos(), angle.sin())).length() < 1e-7
+  }
+}

@@ -1,4 +1,6 @@
 import random
+import sim
+import tasks
 import ./fit { Candidate }
 import ./linkage { Dimensions, Linkage }
 import ./samples { any_candidates, any_doodle, arch, batch_of }
@@ -47,7 +49,7 @@ test "mirrored angles put the pin exactly as far from the pivot" {
 
 type Exponent = Int where -150 <= it <= 128
 
-// No doodle gives these, but they're where a moved halving or a dropped NaN would show.
+// No doodle gives these, but the proof covers them, and the machine code has to agree.
 test "scores have the plain bits even for a stride whose numbers underflow or overflow" (
   seed: u32,
   exponent: Exponent,
@@ -74,4 +76,18 @@ test "groups of one candidate have the plain bits too, as its foot moves across 
       )
     }
   }
+}
+
+test "a cross-check stops at a score that's one bit off" {
+  sim.allow_panics(1)
+  var rng = random.new(1)
+  target = stride.from_doodle(arch, 60)
+  candidates = batch_of(any_candidates(edit rng, batch.capacity))
+  judge = Judge(target, cross_check: true)
+  var found = plain_scores(candidates, target)
+  judge.check(candidates, found)
+
+  lane = found.find_last_where(score => score.is_finite()) else panic("some clear the ground")
+  found[lane] = F32.from_bits(found[lane].bits() ^ 1)
+  expect tasks.isolated(() => judge.check(candidates, found)) fails tasks.StopReport { .. }
 }

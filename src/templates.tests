@@ -39,3 +39,11 @@ test "holes on the sheet are as far apart as the simulated joints, and as labele
 test "the sheet's unit is the millimeter" {
   expect svg(upright_walker).contains(`width="210mm" height="279mm" viewBox="0 0 210 279"`)
 }
+
+// The proofs cover the parts' holes and labels, and not the rest of the sheet.
+test "the sheet has no other holes, and no character that XML forbids" (seed: u32) {
+  var rng = random.new(seed)
+  text = svg(Design { ..upright_walker, linkage: any_linkage(edit rng) })
+  expect text.count("<circle") == 9 and text.count("<g ") == 4 and not text.contains("transform")
+  expect text.bytes.all(byte => byte >= ' ' or byte == '\n')
+}

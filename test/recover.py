@@ -28,6 +28,7 @@ def foot_path(frame, crank, coupler, rocker, foot, side, tilt_degrees):
 
 
 def path_from_templates(file):
+    """Returns the path as the crank turns counterclockwise, and whether to turn it the other way."""
     sheet = ElementTree.parse(file).getroot()
     frame, crank, rocker, leg = (
         [complex(float(hole.get("cx")), -float(hole.get("cy"))) for hole in part.iter(SVG + "circle")]
@@ -45,7 +46,12 @@ def path_from_templates(file):
         1 if "knee on the left" in words else -1,
         float(degrees) * (-1 if way == "clockwise" else 1),
     )
-    return path[::-1] if "Turn the crank clockwise" in words else path
+    return path, "Turn the crank clockwise" in words
+
+
+def path_in_picture(file):
+    line = ElementTree.parse(file).find(SVG + "polyline[@class='foot']")
+    return [complex(float(x), -float(y)) for x, y in re.findall(r"(\S+),(\S+)", line.get("points"))]
 
 
 def box(path):
@@ -79,8 +85,17 @@ for known in known_paths:
     command = [os.environ["PROGRAM"], "doodle.txt", "toy", "--size", str(size), "--cross-check"]
     subprocess.run(command, check=True, stdout=subprocess.DEVNULL)
 
-    ElementTree.parse("toy/assembly.svg")
-    built, wanted = centered(path_from_templates("toy/templates.svg")), centered(known)
+    built, is_clockwise = path_from_templates("toy/templates.svg")
+    built, wanted = centered(built), centered(known)
+
+    # The picture shows this very toy, at the same angles of its crank. The tilt that it was built
+    # to is only printed to a tenth of a degree.
+    shown = centered(path_in_picture("toy/assembly.svg"))
+    assert len(shown) == 257
+    for eighth in range(8):
+        assert abs(shown[eighth * 32] - built[eighth * STEPS // 8]) < 0.07, "the picture is another toy's"
+
+    built = built[::-1] if is_clockwise else built
     gap = max(widest_gap(built, wanted), widest_gap(wanted, built))
     print(f"a stride of {size} mm is followed to within {gap:.2f} mm")
     assert gap < 0.6
