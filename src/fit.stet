@@ -124,15 +124,11 @@ fn pair_with_marks(
   var targets = List<Point>(), walked = F32(0)
   for i, chord in chords {
     invariant identical(walked, model.walked(candidate.linkage, i))
-    invariant are_targets(targets, candidate, stride, i)
 
     // A chord's middle is within the perimeter. If that were 0, the miss would be a NaN anyway.
     marks = ((walked + chord.length * 0.5) * marks_per_millimeter).to_int_clamped(0, mark_count)
     mark = (candidate.start + candidate.turn.step * marks).floor_mod(mark_count)
-    prove mark == model.mark(candidate, i) by {
-      unfold model.mark(candidate, i)
-      cases candidate.turn
-    }
+    prove mark == model.mark(candidate, i)
 
     targets.push(stride.marks[mark])
     walked += chord.length

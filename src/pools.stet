@@ -55,7 +55,6 @@ pub fn Pool.evolve(edit self, generations: Size, edit judge: Judge) {
   var recall = Recall()
   for _ in 0..generations {
     invariant identical(judge.stride, old judge.stride) and @is_scored(judge.stride)
-    invariant recall.is_right(@members.knee_side, @members.turn, judge.stride)
     invariant @best_score() <= (old self).best_score()
     invariant every breed returned bred { @beats_all(bred.0, judge.stride) }
 
@@ -279,7 +278,6 @@ inline fn sorted_lanes(scores: Scores) -> Lanes {
   var places = [u32(0); pool_size], order = first_lanes
   spec best = first_lowest(scores, pool_size)
   for other in 0..pool_size {
-    invariant every k in 0..pool_size { places[k] <= other }
     invariant places[best] == 0
     invariant if other > best {
       every k in 0..pool_size { k == best or places[k] > 0 }

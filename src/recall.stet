@@ -50,14 +50,6 @@ proof fn entry_is_right(entry: Entry, scored: Candidate, stride: Stride) {
     identical(entry.score, model.score(scored, stride))
 
   claim entry.is_right(scored.linkage.knee_side, scored.turn, stride)
-
-  prove every other: Candidate {
-    if other.linkage.knee_side == scored.linkage.knee_side
-        and other.turn == scored.turn
-        and is_key_of(entry.rods, entry.rest, other) {
-      other == scored
-    }
-  }
 }
 
 pub fn Recall.new() -> Recall { Recall {} }
@@ -95,7 +87,6 @@ pub fn Recall.fill_in(
   var unknown = batch.first_lanes, count = 0, left = u64(wanted)
   spec var from = 0
   while left != 0 {
-    invariant 0 <= count <= from <= capacity
     invariant every k in 0..64 { has_bit(left, k) == (k >= from and has_bit(u64(wanted), k)) }
     invariant every i in 0..count { has_bit(u64(wanted), Int(unknown[i])) }
     invariant every k in 0..capacity {
@@ -120,10 +111,6 @@ pub fn Recall.fill_in(
 
   found = judge.scores(candidates.selection(unknown, count))
   for i, lane in unknown[..count] {
-    invariant every entry in entries {
-      entry.is_right(candidates.knee_side, candidates.turn, judge.stride)
-    }
-
     invariant every k in 0..capacity {
       if has_bit(u64(wanted), k) {
         identical(scores[k], model.score(candidates.candidate(k), judge.stride))

@@ -168,8 +168,6 @@ inline fn Rods.new(candidates: Batch, first: Size, group: Group) -> Rods {
   [frame, crank, coupler, rocker, foot_along, foot_across, _] = candidates.rows
   var rods = Rods {}
   for k in 0..lanes {
-    invariant every j in 0..min(k, group.size) { rods.holds(j, group[j].linkage) }
-
     (near, far) = (F32(coupler[first + k]) / 10.0, F32(rocker[first + k]) / 10.0)
     rods.frame[k] = F32(frame[first + k]) / 10.0
     rods.crank[k] = F32(crank[first + k]) / 10.0
@@ -195,6 +193,7 @@ inline fn solve_joints(rods: Rods, side: Side, edit samples: [Sample], group: Gr
   var crossings = rods.crossings(rods.inverse_reach(directions[0]))
   var inverse = rods.inverse_reach(directions[1])
   for i in 0..angle_count / 2 + 1 {
+    // The root is ready for this angle, and the division for the next.
     invariant every k in 0..lanes { crossings.holds(k, rods, crank_directions[i]) }
     invariant every k in 0..lanes {
       identical(inverse[k], inverse_at(rods, k, crank_directions[i + 1]))
@@ -398,9 +397,6 @@ inline fn pair_and_tilt(
   claim every k in 0..group.size { identical(result.at(k), model.tilt(group[k], stride)) }
 
   for i in 0..2 * lead {
-    invariant has_joints(samples, group) and has_lengths(samples, group, angle_count)
-    invariant walk.is_at(group, i) and has_marks(samples, group, i)
-
     samples[i].marks = walk.next(samples[i].length, group, proof_only(i))
   }
 
@@ -413,7 +409,6 @@ inline fn pair_and_tilt(
 
   var sum = Points {}
   for i in 0..angle_count {
-    invariant has_joints(samples, group) and has_lengths(samples, group, angle_count)
     invariant i + 2 * lead > angle_count or walk.is_at(group, i + 2 * lead)
     invariant has_marks(samples, group, min(i + 2 * lead, angle_count))
     invariant has_targets(samples, group, stride, min(i + lead, angle_count))
@@ -557,10 +552,6 @@ inline fn all_stand_high(
       & (axle[k] - rods.crank[k] >= lowest_allowed)
       & (pivot[k] - rods.rocker[k] - knee_slack >= lowest_allowed)
   })
-
-  prove if high == 0xffff {
-    every k in 0..lanes { has_bit(u64(high), k) }
-  }
 
   high == 0xffff
 }

@@ -63,14 +63,11 @@ pub fn run(stride: Stride, plan: Plan, settings: Settings) -> Outcome {
     survey.start_pools(plan.pools, plan.draws, stride, settings.seed, settings.cross_check)
   var tried = plan.pools * plan.draws
   for round in plan.rounds {
-    invariant every pool in alive { pool.is_scored(stride) }
     invariant every survey.start_pools returned pools { has_best_of(alive, pools) }
     invariant every refine(pools) returned _ { has_best_of(alive, pools) }
 
-    spec before = alive
     keep_best(edit alive, round.pools)
     refine(edit alive, round.generations, stride, settings.cross_check)
-    prove alive.size == 0 or every pool in before { alive[0].scores[0] <= pool.scores[0] }
 
     tried += alive.size * round.generations * pool_size
   }
@@ -108,9 +105,6 @@ fn refine(edit alive: [Pool], generations: Size, stride: Stride, cross_check: Bo
   claim every i in 0..alive.size { alive[i].scores[0] <= (old alive)[i].scores[0] }
 
   alive.parallel_each((_, edit pool) => {
-    invariant every i in 0..alive.size { alive[i].is_scored(stride) }
-    invariant every i in 0..alive.size { alive[i].scores[0] <= (old alive)[i].scores[0] }
-
     var judge = Judge(stride, cross_check)
     pool.evolve(generations, edit judge)
   })

@@ -73,9 +73,6 @@ fn run_job(
   var rngs = List<random.Rng>(), judge = Judge(stride, cross_check)
   first = job / kind_count * span
   for index in first + kind..min(first + span, count) by kind_count {
-    invariant index == index_of(job, rngs.size) and rngs.size <= dealing.lanes
-    invariant rngs.size == 0 or index_of(job, rngs.size - 1) < count
-
     rngs.push(random.stream(seed, index))
   }
 
@@ -99,11 +96,7 @@ fn survey(
   var dealer = Dealer(rngs, draws, knee_side, turn)
   var shortlists = List.filled(rngs.size, Shortlist {})
   while dealer.deal() is some(hand) {
-    invariant identical(judge.stride, old judge.stride)
-      and dealer.knee_side == knee_side
-      and dealer.turn == turn
     invariant every shortlist in shortlists { shortlist.is_scored(knee_side, turn, judge.stride) }
-    invariant shortlists.size == rngs.size
     invariant every Judge.scores(_, candidates) returned scores {
       every k in 0..candidates.size { is_listed(scores[k], shortlists) }
     }
@@ -111,7 +104,6 @@ fn survey(
     spec earlier = shortlists
     scores = judge.scores(hand.candidates)
     for k in 0..hand.candidates.size {
-      invariant shortlists.size == rngs.size
       invariant every i in 0..rngs.size {
         earlier[i].size == 0 or shortlists[i].beats(earlier[i].entries[0].score)
       }
@@ -191,19 +183,6 @@ inline fn Shortlist.offer(
   var place = min(@size, pool_size - 1)
   @size = place + 1
   while place > 0 and score < @entries[place - 1].score {
-    invariant place < @size
-      and every other in 0..@size { other == place or @entries[other].is_candidate() }
-    invariant every other in 0..@size {
-      other == place or @entries[other].is_scored(candidates.knee_side, candidates.turn, stride)
-    }
-
-    invariant every other in 0..place { identical(@entries[other], (old @entries)[other]) }
-    invariant place <= old @size
-      and (place > 0 or old @size == 0 or score < (old @entries)[0].score)
-    invariant every other in place + 1..@size {
-      (old @entries)[0].score <= @entries[other].score and score < @entries[other].score
-    }
-
     @entries[place] = @entries[place - 1]
     place -= 1
   }

@@ -23,12 +23,6 @@ spec fn are_shares(along: F32, across: F32, near: F32, far: F32, reach_squared: 
     and (2.0 * reach_squared * along - (reach_squared + near * near - far * far)).abs() <= 0.08
 }
 
-proof fn product_in_millimeters(a: Int, b: Int) {
-  require 0 <= a <= 3200, 0 <= b <= 3200
-
-  claim (F64(millimeters(a)) * F64(millimeters(b)) - F64(a * b) / 100.0).abs() <= 0.03
-}
-
 proof fn rule_in_floats(near: Int, far: Int, reach: Int, both: Int) {
   require 0 <= near <= 11_000_000, 0 <= far <= 11_000_000, 0 <= reach <= 11_000_000
   require 0 <= both <= 11_000_000, 7 * (near + far - reach).abs() <= 12 * both
@@ -47,10 +41,6 @@ proof fn rule_in_millimeters(near: Int, far: Int, reach: Int) {
 
   claim is_bent_at(millimeters(near), millimeters(far), millimeters(reach))
 
-  product_in_millimeters(near, near)
-  product_in_millimeters(far, far)
-  product_in_millimeters(reach, reach)
-  product_in_millimeters(near, far)
   rule_in_floats(near * near, far * far, reach * reach, near * far)
 }
 
@@ -86,9 +76,6 @@ proof fn bent_between(near: F32, far: F32, nearest: F32, farthest: F32, reach_sq
   require F64(reach_squared) <= F64(farthest) * F64(farthest) + 0.3
 
   claim is_bent(near, far, reach_squared)
-
-  prove (near - far) * (near - far) >= 0.0
-  prove near * far >= 177.0
 }
 
 proof fn reach_bends_knee(linkage: Linkage, direction: Direction) {

@@ -110,9 +110,7 @@ proof fn lane_is_pose(
   spec pin = crank_directions[step] * rods.crank[k]
   spec across = if linkage.knee_side is :left { crossings.across[k] } else { -crossings.across[k] }
   negations_move_freely(rods.frame[k] - pin.x, pin.y, crossings.along[k], across)
-  prove identical(model.pose(linkage, step), motion.pose(linkage, crank_directions[step])) by {
-    unfold model.pose(linkage, step)
-  }
+  prove identical(model.pose(linkage, step), motion.pose(linkage, crank_directions[step]))
 
   unfold motion.pose
 }
@@ -166,8 +164,6 @@ proof fn joints_are_poses(
 
   if 0 < step < angle_count / 2 {
     spec other = angle_count - step
-    prove identical(crank_directions[other].x, crank_directions[step].x)
-    prove identical(crank_directions[other].y, -crank_directions[step].y)
     prove every k in 0..group.size {
       identical(mirrored.knee(k), model.pose(group[k].linkage, other).knee)
         and identical(mirrored.foot(k, rods), model.pose(group[k].linkage, other).foot)
@@ -316,9 +312,6 @@ proof fn adding_keeps_order(low: F32, high: F32, joint: F32) {
   require not low.is_nan(), not (high < low), joint >= high + ground_clearance
 
   claim low + ground_clearance <= high + ground_clearance
-
-  prove not high.is_nan()
-  prove low <= high
 }
 
 // No foot's height is a NaN, and no knee is below the rocker's circle by as much as the slack.
@@ -352,8 +345,6 @@ proof fn pose_is_closed(linkage: Linkage, step: Int) {
   spec pose = model.pose(linkage, step)
   claim motion.is_within(pose.foot, 3200.0) and motion.is_within(pose.knee, 400.0)
   claim motion.is_rod(Point { x: millimeters(linkage.frame), y: 0.0 }, pose.knee, linkage.rocker)
-
-  unfold model.pose(linkage, step)
 }
 
 proof fn knee_is_on_its_circle(knee: Point, pivot: Point, rocker: F32, center: Point, tilt: Point) {
@@ -364,9 +355,7 @@ proof fn knee_is_on_its_circle(knee: Point, pivot: Point, rocker: F32, center: P
   claim (knee - center).rotate(tilt).y >= (pivot - center).rotate(tilt).y - rocker - knee_slack
 
   spec arm = knee - pivot
-  spec rise = arm.x * tilt.y + arm.y * tilt.x
   turning_keeps_length(arm.x, arm.y, tilt.y, tilt.x, rocker)
-  prove ((knee - center).rotate(tilt).y - (pivot - center).rotate(tilt).y - rise).abs() <= 0.1
 }
 
 // A case of the Cauchy-Schwarz inequality.
@@ -380,5 +369,4 @@ proof fn turning_keeps_length(x: F32, y: F32, a: F32, b: F32, radius: F32) {
   spec v = F64(y) + F64(radius) * F64(b)
   prove u * u + v * v >= 0.0
   prove radius * radius * (b * b + a * a) <= radius * radius + 0.2 * radius
-  prove radius * (x * a + y * b + radius + 0.4) >= 0.0
 }
