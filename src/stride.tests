@@ -1,3 +1,5 @@
+import ./bounds { Bounds }
+
 const square = "0 0\n1 0\n1 1\n0 1\n"
 
 fn is_same_loop(a: Stride, b: Stride, tolerance: F32) -> Bool {
@@ -28,6 +30,11 @@ test "a staircase of pixels counts as the slope that it stands for" {
   for i in 0..400 { staircase.add("{i} {i}\n{i + 1} {i}\n") }
   staircase.add("400 400\n")
   expect is_same_loop(from_doodle(staircase, 60), from_doodle("0 1\n0 0\n1 1", 60), 1.5)
+}
+
+test "a heel and a toe that are drawn in short steps aren't cut off" {
+  doodle = "50 0\n98.5 0\n100 0\n98.5 1\n50 20\n1.5 1\n0 0\n1.5 0\n"
+  expect Bounds(from_doodle(doodle, 150).marks).size().x.is_near(150.0, 0.2)
 }
 
 test "a doodle that isn't a loop of points is refused" {
