@@ -1,3 +1,4 @@
+import random
 import ./bounds { Bounds }
 
 const square = "0 0\n1 0\n1 1\n0 1\n"
@@ -35,6 +36,37 @@ test "a staircase of pixels counts as the slope that it stands for" {
 test "a heel and a toe that are drawn in short steps aren't cut off" {
   doodle = "50 0\n98.5 0\n100 0\n98.5 1\n50 20\n1.5 1\n0 0\n1.5 0\n"
   expect Bounds(from_doodle(doodle, 150).marks).size().x.is_near(150.0, 0.2)
+}
+
+// A wide, tall or thin loop with sharp corners, whose sides are drawn in steps of any length.
+fn any_traced_loop(edit rng: random.Rng) -> List<Point> {
+  (width, height) = (F64(rng.between(1, 100)), F64(rng.between(1, 100)))
+  corners = List.filled_by(rng.between(3, 6), _ => vec2(width * rng.float(), height * rng.float()))
+  var points = List<Point>()
+  for i, corner in corners {
+    side = corners[(i + 1) % corners.size] - corner
+    steps = rng.between(1, 150)
+    for step in 0..steps {
+      points.push((corner + side * (F64(step) / F64(steps))).to_f32())
+    }
+  }
+
+  points
+}
+
+test "however finely it's drawn, a stride has the size asked for and the doodle's proportions" (
+  seed: u32,
+  size: StrideSize,
+) {
+  var rng = random.new(seed)
+  points = any_traced_loop(edit rng)
+  marks = from_doodle(points.map(point => "{point.x} {point.y}").join("\n"), size).marks
+  drawn = Bounds(points).size()
+  wanted = drawn * (F32(size) / drawn.max_abs_component())
+
+  // Each end may fall halfway between two marks.
+  spacing = List.filled_by(mark_count - 1, i => (marks[i + 1] - marks[i]).length()).max()
+  expect spacing is some(gap) and (Bounds(marks).size() - wanted).max_abs_component() <= gap + 0.001
 }
 
 test "a doodle that isn't a loop of points is refused" {
