@@ -27,7 +27,8 @@
 - The axle, pin, pivot and knee stay 15 mm above the foot's lowest point, at the sampled angles.
 - A doodle needs 3 points or more, not all in one place. It may be flat, or cross itself.
 - A doodle's point is skipped if it's within 2% of the doodle's size of the last one kept, so that a
-  shaky hand doesn't count as distance. The stride that's shown and scored is what's left.
+  shaky hand doesn't count as distance. The outermost point on each side is always kept, so the stride
+  has the doodle's width and height. The stride that's shown and scored is what's left.
 - The best linkage is saved however badly it fits. The report gives the miss.
 - The same doodle, size and seed give the same toy on any number of cores.
 - Each file is replaced whole, the templates first. If a run fails between the two, the picture is an

@@ -70,10 +70,19 @@ fn fit_in_unit_square(points: [Vec2<F64>]) -> List<Vec2<F64>> {
   halves.map(half => (half - low) / extent)
 }
 
+// The outermost point on each side is always kept, so that the loop keeps its width and height.
 fn without_jitter(points: [Vec2<F64>]) -> List<Vec2<F64>> {
+  outermost = [
+    points.find_min_by(point => point.x),
+    points.find_max_by(point => point.x),
+    points.find_min_by(point => point.y),
+    points.find_max_by(point => point.y),
+  ]
+
   var kept: List<Vec2<F64>> = [points[0]]
-  for point in points {
-    if (point - kept[kept.size - 1]).length() >= jitter { kept.push(point) }
+  for i in 1..points.size {
+    step = points[i] - kept[kept.size - 1]
+    if step.length() >= jitter or outermost.has(i) { kept.push(points[i]) }
   }
 
   kept
