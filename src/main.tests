@@ -1,7 +1,10 @@
 // These tests run the command on a simulated machine, with a short search. The scripts in test/ run
 // the full one.
-import server/scenarios { CommandResult, read_file, run_command, start_command }
+import server/scenarios {
+  CommandResult, check_concurrent, main_host, read_file, run_command, start_command,
+}
 import ./samples { arch }
+import ./scraping { between }
 
 fn quick_main() -> u8 {
   run_command_line(Plan {
@@ -66,6 +69,29 @@ test "a folder that can't be made is reported" with scenarios {
     result = run_command("arch bad/toy")
     expect result.exit_code == 3 and result.stdout == "" and result.stderr.contains("bad")
   })
+}
+
+// The picture and the templates both say how to tilt the frame, which differs from toy to toy.
+fn tilt_in(file: Str) -> Text? {
+  drawing = try read_file(file)
+  if drawing.contains("Lay the frame") { between(drawing, "Lay the frame", "<") } else { none }
+}
+
+fn has_no_other_toys_picture() -> Bool {
+  tilt_in("toy/assembly.svg") is none or tilt_in("toy/assembly.svg") == tilt_in("toy/templates.svg")
+}
+
+test "a disk that fills up doesn't leave new templates beside the old picture" with scenarios {
+  with_tool(() => {
+    expect run_command("arch toy").exit_code == 0
+    main_host().edit_disk(disk => disk.free_bytes = 10_000)  // The picture alone needs more.
+    _ = run_command("arch toy --size 90")
+    expect has_no_other_toys_picture()
+  })
+}
+
+test "two runs at once leave the templates and the picture of one of them" with scenarios {
+  with_tool(() => check_concurrent("arch toy", "arch toy --size 90"))
 }
 
 test "a reader that goes away ends the tool with 141, after it has saved" with scenarios {
