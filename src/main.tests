@@ -1,5 +1,6 @@
 // These tests run the command on a simulated machine, with a short search. The scripts in test/ run
 // the full one.
+import tasks
 import server/scenarios {
   CommandResult, check_concurrent, main_host, read_file, run_command, start_command,
 }
@@ -92,6 +93,22 @@ test "a disk that fills up doesn't leave new templates beside the old picture" w
 
 test "two runs at once leave the templates and the picture of one of them" with scenarios {
   with_tool(() => check_concurrent("arch toy", "arch toy --size 90"))
+}
+
+test "whatever fails or overlaps, the picture is never of another toy" with scenarios {
+  with_tool(() => {
+    expect run_command("arch toy").exit_code == 0
+    commands = ["arch toy --size 30", "arch toy --size 90"][..each(1, 2)]
+    results = simulate(() => tasks.map(commands, command => run_command(command)))
+    expect tilt_in("toy/templates.svg") is not none and has_no_other_toys_picture()
+    if results.all(result => result.exit_code == 0) {
+      expect tilt_in("toy/assembly.svg") is not none
+    }
+
+    // Nothing that's left behind gets in the next run's way.
+    expect run_command("arch toy").exit_code == 0
+    expect tilt_in("toy/assembly.svg") == tilt_in("toy/templates.svg")
+  })
 }
 
 test "a reader that goes away ends the tool with 141, after it has saved" with scenarios {
