@@ -31,5 +31,6 @@
   has the doodle's width and height. The stride that's shown and scored is what's left.
 - The best linkage is saved however badly it fits. The report gives the miss.
 - The same doodle, size and seed give the same toy on any number of cores.
-- Each file is replaced whole, the templates first. If a run fails between the two, the picture is an
-  earlier run's.
+- Each file is replaced whole, and runs that share a folder take turns to save. A run that fails or is
+  killed while it saves leaves the old templates or the new, and may leave a notice in place of the
+  picture. It never leaves the picture of another toy.

@@ -12,6 +12,14 @@ const margin = 15.0
 const caption_width = 150.0
 const line_height = 6.0
 
+// Stands in for the picture while the templates are replaced.
+pub const placeholder = """
+  <svg xmlns="http://www.w3.org/2000/svg" viewBox="0 0 150 12" font-family="sans-serif" font-size="3.5">
+  <text x="5" y="7">There's no picture, since the last run didn't finish. Run it again.</text>
+  </svg>
+
+  """
+
 pub fn svg(design: Design, stride: Stride) -> Text {
   claim before red_line(path) { design.is_foot_path(path) }
   claim red_line called

@@ -41,6 +41,16 @@ fn read_stride(doodle: Path, size: StrideSize) -> stride.Stride {
   }
 }
 
+// Runs take turns, and the old picture goes before the templates change. So wherever a run stops,
+// it doesn't leave one toy's picture beside another's templates.
+fn save_drawings(sheet: Str, picture: Str, folder: Path) {
+  io.make_folders(folder)
+  _lock = io.lock("{folder}/")
+  io.save("{folder}/assembly.svg", assembly.placeholder)
+  io.save("{folder}/templates.svg", sheet)
+  io.save("{folder}/assembly.svg", picture)
+}
+
 // The files come first, so that a closed pipe can't stop them from being saved.
 fn deliver(chosen: Design, target: stride.Stride, tried: Int, folder: Path) {
   // The templates, the picture and the report are all of the one design.
@@ -48,20 +58,18 @@ fn deliver(chosen: Design, target: stride.Stride, tried: Int, folder: Path) {
   claim before assembly.svg(drawn, _) { identical(drawn, chosen) }
   claim before report.text(shown, _, _) { identical(shown, chosen) }
 
-  // What's saved first is the templates, and then the picture.
+  // What's saved first is the placeholder, then the templates, and then the picture.
   claim before io.save(_, contents, _) {
-    if io.save called {
-      any assembly.svg returned picture { contents == picture }
-    } else {
-      any templates.svg returned sheet { contents == sheet }
+    match io.save.calls.size {
+      0 => contents == assembly.placeholder
+      1 => any templates.svg returned sheet { contents == sheet }
+      else => any assembly.svg returned picture { contents == picture }
     }
   }
 
-  claim if succeeds { io.save.calls.size == 2 and report.text called }
+  claim if succeeds { io.save.calls.size == 3 and report.text called }
 
-  io.make_folders(folder)
-  io.save("{folder}/templates.svg", templates.svg(chosen))
-  io.save("{folder}/assembly.svg", assembly.svg(chosen, target))
+  save_drawings(templates.svg(chosen), assembly.svg(chosen, target), folder)
   io.with_stdout(print => {
     print(report.text(chosen, target, tried))
     print("\nSaved templates.svg, to print at 100%, and assembly.svg, which shows the toy.\n")
