@@ -2,7 +2,7 @@
 // the full one.
 import tasks
 import server/scenarios {
-  CommandResult, check_concurrent, main_host, read_file, run_command, start_command,
+  CommandResult, check_concurrent, main_host, read_file, run_command, start_command, write_file,
 }
 import ./samples { arch }
 import ./scraping { between }
@@ -62,6 +62,16 @@ test "the picture is of the linkage that's reported" with scenarios {
     picture = read_file("toy/assembly.svg") else panic("it's saved")
     shared = lines.filter(line => line.starts_with("The foot misses") or line.starts_with("Lay"))
     expect shared.size == 2 and shared.all(line => picture.contains(line))
+  })
+}
+
+test "the doodle isn't saved over" with scenarios {
+  with_tool(() => {
+    doodle = each("templates.svg", "assembly.svg")
+    write_file(doodle, arch)
+    result = run_command("{doodle} .")
+    expect read_file(doodle) == arch
+    expect result == refusal("the drawings would replace the doodle, so choose another folder")
   })
 }
 
