@@ -34,3 +34,4 @@
 - Each file is replaced whole, and runs that share a folder take turns to save. A run that fails or is
   killed while it saves leaves the old templates or the new, and may leave a notice in place of the
   picture. It never leaves the picture of another toy.
+- A run is refused as bad input if one of the files that it would save is the doodle, even by a link.

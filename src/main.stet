@@ -41,14 +41,33 @@ fn read_stride(doodle: Path, size: StrideSize) -> stride.Stride {
   }
 }
 
+fn templates_file(folder: Path) -> Path { "{folder}/templates.svg" }
+
+fn picture_file(folder: Path) -> Path { "{folder}/assembly.svg" }
+
+fn check_doodle_is_safe(doodle: Path, folder: Path) {
+  for file in [templates_file(folder), picture_file(folder)] {
+    is_doodle = io.is_same_file(doodle, file) catch e {
+      fail Failure { problem: :lost_output, message: "{e}" }
+    }
+
+    if is_doodle {
+      fail Failure {
+        problem: :bad_input,
+        message: "the drawings would replace the doodle, so choose another folder",
+      }
+    }
+  }
+}
+
 // Runs take turns, and the old picture goes before the templates change. So wherever a run stops,
 // it doesn't leave one toy's picture beside another's templates.
 fn save_drawings(sheet: Str, picture: Str, folder: Path) {
   io.make_folders(folder)
   _lock = io.lock("{folder}/")
-  io.save("{folder}/assembly.svg", assembly.placeholder)
-  io.save("{folder}/templates.svg", sheet)
-  io.save("{folder}/assembly.svg", picture)
+  io.save(picture_file(folder), assembly.placeholder)
+  io.save(templates_file(folder), sheet)
+  io.save(picture_file(folder), picture)
 }
 
 // The files come first, so that a closed pipe can't stop them from being saved.
@@ -89,6 +108,7 @@ fn run(options: Options, plan: Plan) {
   claim search.run.calls.size <= 1
 
   target = read_stride(options.doodle.path(), options.size)
+  check_doodle_is_safe(options.doodle.path(), options.folder.path())
   outcome =
     search.run(target, plan, Settings { seed: options.seed, cross_check: options.cross_check })
   winner = outcome.best else fail Failure {
