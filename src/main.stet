@@ -7,6 +7,7 @@ import io
 import system
 import ./assembly
 import ./design { Design }
+import ./fit_model as model
 import ./report
 import ./search { Plan, Settings }
 import ./stride { DoodleError, StrideSize }
@@ -96,16 +97,25 @@ fn deliver(chosen: Design, target: stride.Stride, tried: Int, folder: Path) {
 }
 
 fn run(options: Options, plan: Plan) {
-  // What's delivered is the search's winner.
-  claim before deliver(chosen, _, _, _) {
-    last search.run returned outcome
+  // The search is for the stride that was read.
+  claim before search.run(sought, _, _) {
+    last read_stride returned doodled and identical(sought, doodled)
+  }
+
+  // What's delivered is the search's winner, standing over that stride just where it was scored.
+  claim before deliver(chosen, shown, _, _) {
+    last read_stride returned doodled
+      and identical(shown, doodled)
+      and last search.run returned outcome
       and outcome.best is some(winner)
       and chosen.linkage == winner.candidate.linkage
       and chosen.turn == winner.candidate.turn
       and identical(chosen.miss, winner.score)
+      and identical(chosen.placement.center, model.center(winner.candidate.linkage))
+      and identical(chosen.placement.tilt, model.tilt(winner.candidate, doodled))
   }
 
-  claim search.run.calls.size <= 1
+  claim read_stride.calls.size <= 1 and search.run.calls.size <= 1
 
   target = read_stride(options.doodle.path(), options.size)
   check_doodle_is_safe(options.doodle.path(), options.folder.path())

@@ -36,7 +36,7 @@ pub fn Pool.best(self) -> Scored {
   Scored { candidate: @members.candidate(0), score: @scores[0] }
 }
 
-spec fn Pool.beats_all(self, candidates: Batch, stride: Stride) -> Bool {
+pub spec fn Pool.beats_all(self, candidates: Batch, stride: Stride) -> Bool {
   every k in 0..candidates.size { @scores[0] <= model.score(candidates.candidate(k), stride) }
 }
 
@@ -101,7 +101,7 @@ fn Choices.new(edit rng: random.Rng) -> Choices {
 }
 
 // Returns the children, and a bit for each one that differs from its parent.
-simd fn breed(members: Batch, choices: Choices) -> (Batch, u32) {
+pub simd fn breed(members: Batch, choices: Choices) -> (Batch, u32) {
   proved require members.size == pool_size
   claim result.0.size == pool_size
     and result.0.knee_side == members.knee_side

@@ -104,8 +104,22 @@ fn refine(edit alive: [Pool], generations: Size, stride: Stride, cross_check: Bo
   claim every pool in alive { pool.is_scored(stride) }
   claim every i in 0..alive.size { alive[i].scores[0] <= (old alive)[i].scores[0] }
 
-  alive.parallel_each((_, edit pool) => {
-    var judge = Judge(stride, cross_check)
-    pool.evolve(generations, edit judge)
-  })
+  // Each pool is left as it evolved.
+  claim every i in 0..alive.size {
+    identical(alive[i], evolved((old alive)[i], generations, stride, cross_check))
+  }
+
+  alive.parallel_each((_, edit pool) => { pool = evolved(pool, generations, stride, cross_check) })
+}
+
+fn evolved(start: Pool, generations: Size, stride: Stride, cross_check: Bool) -> Pool {
+  proved require start.is_scored(stride)
+  claim result.is_scored(stride) and result.scores[0] <= start.scores[0]
+
+  // Nothing that's bred is better than what's returned.
+  claim every pools.breed returned bred { result.beats_all(bred.0, stride) }
+
+  var pool = start, judge = Judge(stride, cross_check)
+  pool.evolve(generations, edit judge)
+  pool
 }
