@@ -106,6 +106,7 @@ test "two runs at once leave the templates and the picture of one of them" with 
 }
 
 test "whatever fails or overlaps, the picture is never of another toy" with scenarios {
+  set_time_limit(120s)
   with_tool(() => {
     expect run_command("arch toy").exit_code == 0
     commands = ["arch toy --size 30", "arch toy --size 90"][..each(1, 2)]
