@@ -1,17 +1,10 @@
 # Notes
 
 ## Open questions
-- The spec doesn't say what a doodle that runs on past its start means. It's taken as drawn, so the
-  foot is asked to double back over the overlap. Overshooting the example by 5% of the loop takes its
-  miss from 0.5 mm to about 3. The overlap could be trimmed, at the risk of trimming a loop that was
-  meant.
-- The spec doesn't say whether a stride has timing. A doodle is taken as a shape and a direction,
-  so how closely its points are spaced doesn't matter, and the foot may go fast or slowly.
-- The spec doesn't say where the mechanism may be. A stride is taken to be on the ground, so a
-  linkage whose other joints would dip down to it is passed over, even if its foot fits better.
-- The spec doesn't say whether the half a million candidates are all different. The count includes
-  children that repeat a candidate, which are about a quarter to a third of it. A repeat has that
-  candidate's score, and needn't be simulated again.
+- Should the rule for a pen that runs on be applied again to what it leaves? It's applied once, with
+  the whole doodle's bounding box, as its steps say. But what's left may have a smaller box. Of three
+  laps that each reach 4% farther, two are left, yet those two alone would be cut to one. There, rule 6
+  gives the toy for the two laps as drawn, and not the one that a file of just those laps gives.
 
 ## Rules that must always hold
 1. The toy that I build turns all the way round. Its rods meet at every angle of the crank, and not
@@ -22,6 +15,9 @@
 4. Every candidate gets exactly the score that the plain, one-at-a-time version gives it.
 5. The foot path that I'm shown is the path of the linkage on the templates, and that linkage is the
    best one that the search found.
+6. A doodle that runs on past its start gives me the toy, at the full size that I asked for, that I'd
+   have got by lifting the pen where it passed its start. Every other doodle is kept whole.
+7. Reading a doodle takes time in proportion to its points, even for millions of them.
 
 ## Other rules
 - Rods are 10 to 160 mm long, and the foot is at most 110 mm to the side of the leg's other holes, so
@@ -29,12 +25,29 @@
 - Parts are drawn 14 mm wide, with 4 mm holes. Dowels clear the other parts if each one is trimmed to
   the layers from one of its parts to the other.
 - The axle, pin, pivot and knee stay 15 mm above the foot's lowest point, at the sampled angles.
-  Between those, the knee may dip about 0.1 mm lower.
+  Between those, the knee may dip about 0.1 mm lower. A linkage that doesn't clear the ground is
+  passed over, even if its foot fits better.
+- A doodle is a shape and a direction. The spacing of its points says nothing of timing.
 - A doodle needs 3 points or more, not all in one place. It may be flat, or cross itself.
+- Whether a doodle runs on is judged as it was read, with its jitter and without its closing line.
+  "Near" is within 5% of its longer side, exactly 5% included.
+  - The pen sets off toward the first point that isn't near the start. It has been round once it has
+    had a point near each side of the bounding box, and the start counts.
+  - From that point on, a pass is a stretch of its line that stays near the start, even between two
+    points. It runs on if the point that follows it, seen from the start, is less than a right angle
+    from the way that the pen set off.
+  - The doodle ends in the first pass that runs on, at the earliest place that's closest to the start.
+    The report then says that the rest was left out.
+  - Differences of about a trillionth of the doodle's size are put down to rounding, so that 0.55 is
+    exactly 0.05 from 0.5.
 - A doodle's point is skipped if it's within 2% of the doodle's size of the last one kept, so that a
   shaky hand doesn't count as distance. The outermost point on each side is always kept, so the stride
-  has the doodle's width and height. The stride that's shown and scored is what's left.
-- The best linkage is saved however badly it fits. The report gives the miss.
+  has the doodle's width and height. Any other corner may be rounded. The stride that's shown and
+  scored is what's left.
+- The best linkage is saved however badly it fits, with exit code 0. The report warns of a poor fit if
+  the miss, as printed, is more than 5% of the stride's size.
+- The drawings say nothing of a poor fit, or of a doodle that runs on.
+- The count of linkages tried includes repeats, which are about a quarter to a third of it.
 - The same doodle, size and seed give the same toy on any number of cores.
 - Each file is replaced whole, and runs that share a folder take turns to save. A run that fails or is
   killed while it saves leaves the old templates or the new, and may leave a notice in place of the
