@@ -3,7 +3,12 @@ import ./design { Design }
 import ./linkage { length_text }
 import ./motion { angle_count }
 import ./plot { Loop }
-import ./stride { Stride }
+import ./stride { Stride, StrideSize }
+
+// A miss of more than this share of the stride's size gets a warning.
+const poor_fit_percent = 5
+
+const poor_fit_line = "That's a poor fit. Compare the two pictures before you cut any wood."
 
 pub fn text(design: Design, stride: Stride, tried: Int) -> Text {
   // The plots are of the stride and of this design's foot.
@@ -22,8 +27,7 @@ pub fn text(design: Design, stride: Stride, tried: Int) -> Text {
   rods = design.linkage
   """
     {picture}
-    Tried {tried.with_commas()} linkages at {angle_count} crank angles each.
-    {fit_sentence(design)}
+    {search_summary(design, stride, tried).join("\n")}
 
       frame   axle to pivot  {column(rods.frame)}
       crank   axle to pin    {column(rods.crank)}
@@ -37,10 +41,26 @@ pub fn text(design: Design, stride: Stride, tried: Int) -> Text {
     """
 }
 
+fn search_summary(design: Design, stride: Stride, tried: Int) -> List<Text> {
+  var lines = List<Text>()
+  lines.push("Tried {tried.with_commas()} linkages at {angle_count} crank angles each.")
+  lines.push(fit_sentence(design))
+  if is_poor_fit(design.miss, stride.size) { lines.push(poor_fit_line) }
+  lines
+}
+
+// It goes by the printed digits, so that two reports that give the same miss never disagree.
+fn is_poor_fit(miss: F32, size: StrideSize) -> Bool {
+  hundredths = miss_text(miss).replace(".", "").to_int() else panic("a winner's miss is finite")
+  hundredths > poor_fit_percent * size
+}
+
+fn miss_text(miss: F32) -> Text { miss.to_fixed(2) }
+
 fn column(tenths: Int) -> Text { "{length_text(tenths).pad_start(5)} mm" }
 
 pub fn fit_sentence(design: Design) -> Text {
-  "The foot misses the stride by {design.miss.to_fixed(2)} mm (root mean square)."
+  "The foot misses the stride by {miss_text(design.miss)} mm (root mean square)."
 }
 
 pub fn assembly_steps(design: Design) -> List<Text> {

@@ -20,3 +20,25 @@ test "the report gives each spacing, and how to put the toy together" {
 
     """
 }
+
+fn report_of_miss(miss: F32, size: StrideSize) -> Text {
+  text(Design { ..upright_walker, miss }, stride.from_doodle(arch, size), 524_288)
+}
+
+test "a poor fit is warned of just after the miss" {
+  expect report_of_miss(1.004, 20).contains("by 1.00 mm (root mean square).\n\n  frame")
+  expect report_of_miss(1.006, 20).contains("""
+    by 1.01 mm (root mean square).
+    That's a poor fit. Compare the two pictures before you cut any wood.
+
+      frame
+    """)
+}
+
+test "at every size, a fit is poor once its miss is printed as more than 5%" {
+  for size in 20..=150 {
+    limit = F32(size) / 20.0
+    expect [0.0, limit, limit + 0.00499].all(miss => not is_poor_fit(miss, size))
+    expect [limit + 0.00501, 10.0, 100.0].all(miss => is_poor_fit(miss, size))
+  }
+}

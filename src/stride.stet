@@ -9,8 +9,11 @@ pub type StrideSize = Int where 20 <= it <= 150
 
 pub const mark_count = 2048
 
-// Points at equal distances along the loop, in the order that it was drawn. Their mean is (0, 0).
-pub data Stride { marks: [Point; mark_count] }
+pub data Stride {
+  // Points at equal distances along the loop, in the order that it was drawn. Their mean is (0, 0).
+  marks: [Point; mark_count],
+  size: StrideSize,
+}
 
 pub type DoodleError = bad_line(Int) | too_few_points | no_extent
 
@@ -36,7 +39,7 @@ pub fn from_doodle(doodle: Str, size: StrideSize) -> Stride {
   var center = Vec2.zero<F64>()
   for mark in marks { center += mark / F64(mark_count) }
 
-  var stride = Stride { marks: [Vec2.zero<F32>(); mark_count] }
+  var stride = Stride { marks: [Vec2.zero<F32>(); mark_count], size }
   for i, mark in marks { stride.marks[i] = ((mark - center) * F64(size)).to_f32() }
   stride
 }
