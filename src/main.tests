@@ -65,6 +65,31 @@ test "the picture is of the linkage that's reported" with scenarios {
   })
 }
 
+test "a doodle that runs on gives the toy of its first lap, and the report says so" with scenarios {
+  with_tool(() => {
+    write_file("lifted", "{arch}0 0\n")
+    write_file("twice", arch.repeat(2))
+    notice = "Your doodle runs on past its start, so the rest was left out."
+    lifted = run_command("lifted one").stdout
+    expect not lifted.contains(notice)
+    expect run_command("twice two").stdout == lifted.replace("Tried", "{notice}\nTried")
+    for name in ["templates.svg", "assembly.svg"] {
+      expect read_file("one/{name}") is some(drawing) and read_file("two/{name}") == drawing
+    }
+  })
+}
+
+test "a poor fit is saved, and only the report warns of it" with scenarios {
+  with_tool(() => {
+    write_file("star", "0 0\n5 9\n10 0\n-1 6\n11 6\n")
+    result = run_command("star toy")
+    expect result.exit_code == 0 and result.stderr == "" and result.stdout.contains("poor fit")
+    for name in ["templates.svg", "assembly.svg"] {
+      expect read_file("toy/{name}") is some(drawing) and not drawing.contains("poor fit")
+    }
+  })
+}
+
 test "the doodle isn't saved over" with scenarios {
   with_tool(() => {
     doodle = each("templates.svg", "assembly.svg")

@@ -8,6 +8,7 @@ import ./stride { Stride, StrideSize }
 // A miss of more than this share of the stride's size gets a warning.
 const poor_fit_percent = 5
 
+const ran_on_line = "Your doodle runs on past its start, so the rest was left out."
 const poor_fit_line = "That's a poor fit. Compare the two pictures before you cut any wood."
 
 pub fn text(design: Design, stride: Stride, tried: Int) -> Text {
@@ -43,6 +44,7 @@ pub fn text(design: Design, stride: Stride, tried: Int) -> Text {
 
 fn search_summary(design: Design, stride: Stride, tried: Int) -> List<Text> {
   var lines = List<Text>()
+  if stride.ran_on { lines.push(ran_on_line) }
   lines.push("Tried {tried.with_commas()} linkages at {angle_count} crank angles each.")
   lines.push(fit_sentence(design))
   if is_poor_fit(design.miss, stride.size) { lines.push(poor_fit_line) }

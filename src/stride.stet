@@ -1,5 +1,6 @@
 // Reads a doodle, and turns it into the stride that the foot should follow.
 import vectors { Vec2, vec2 }
+import ./overlap
 
 // A position in millimeters, with y upward.
 pub type Point = Vec2<F32>
@@ -13,6 +14,7 @@ pub data Stride {
   // Points at equal distances along the loop, in the order that it was drawn. Their mean is (0, 0).
   marks: [Point; mark_count],
   size: StrideSize,
+  ran_on: Bool,  // The pen went past its start, and the rest of the doodle was left out.
 }
 
 pub type DoodleError = bad_line(Int) | too_few_points | no_extent
@@ -32,14 +34,15 @@ pub DoodleError is Shown {
 const jitter = 0.02
 
 pub fn from_doodle(doodle: Str, size: StrideSize) -> Stride {
-  points = parse_points(doodle)
+  var points = parse_points(doodle)
   if points.size < 3 { fail DoodleError.too_few_points }
 
+  ran_on = overlap.trim(edit points)
   marks = spread_evenly(without_jitter(fit_in_unit_square(points)))
   var center = Vec2.zero<F64>()
   for mark in marks { center += mark / F64(mark_count) }
 
-  var stride = Stride { marks: [Vec2.zero<F32>(); mark_count], size }
+  var stride = Stride { marks: [Vec2.zero<F32>(); mark_count], size, ran_on }
   for i, mark in marks { stride.marks[i] = ((mark - center) * F64(size)).to_f32() }
   stride
 }

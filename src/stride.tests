@@ -61,12 +61,23 @@ test "however finely it's drawn, a stride has the size asked for and the doodle'
   var rng = random.new(seed)
   points = any_traced_loop(edit rng)
   marks = from_doodle(points.map(point => "{point.x} {point.y}").join("\n"), size).marks
-  drawn = Bounds(points).size()
+
+  // A few of these loops cross their start and run on. They have the proportions of what's left.
+  var left = points.map(point => point.to_f64())
+  _ = overlap.trim(edit left)
+  drawn = Bounds(left.map(point => point.to_f32())).size()
   wanted = drawn * (F32(size) / drawn.max_abs_component())
 
   // Each end may fall halfway between two marks.
   spacing = List.filled_by(mark_count - 1, i => (marks[i + 1] - marks[i]).length()).max()
   expect spacing is some(gap) and (Bounds(marks).size() - wanted).max_abs_component() <= gap + 0.001
+}
+
+test "what's left of a doodle that runs on has the full size" {
+  lap = "64 0\n0 0\n32 40\n96 40\n128 2\n"
+  lifted = from_doodle("{lap}64 2", 150)
+  expect not lifted.ran_on and Bounds(lifted.marks).size().x.is_near(150.0, 0.2)
+  expect from_doodle("{lap}-4 2", 150) == Stride { ..lifted, ran_on: true }
 }
 
 test "a doodle that isn't a loop of points is refused" {

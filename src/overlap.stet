@@ -1,0 +1,106 @@
+// Leaves out the part of a doodle that was drawn after the pen had been round and passed its start.
+import vectors { Vec2 }
+
+// What counts as near, as a share of the whole doodle's longer side.
+const nearness = 0.05
+
+// In a doodle whose size is about 1, differences this small are put down to rounding. So a tie, a
+// right angle or exactly 5% is still that when it's written in tenths, which floats can't hold.
+const rounding = 1e-12
+
+// The doodle as seen from its start, in a unit that makes its size about 1, so that products of
+// huge or tiny coordinates stay in range.
+type Line { points: List<Vec2<F64>>, low: Vec2<F64>, high: Vec2<F64>, half_unit: F64 }
+
+// A place on a Line, which comes after `points_before` of its points.
+type Place { points_before: Size, at: Vec2<F64> }
+
+// Returns whether the doodle ran on.
+pub fn trim(edit doodle: List<Vec2<F64>>) -> Bool {
+  require doodle.size > 0
+
+  line = Line(doodle)
+  end = line.end_of_loop() else return false
+  (before, next) = (doodle[end.points_before - 1], doodle[end.points_before])
+  if end.at != line.points[end.points_before] {
+    // Rounding mustn't take it off a level or upright stroke, where it could become outermost.
+    between = doodle[0] + end.at * 2.0 * line.half_unit
+    doodle[end.points_before] = between.max(before.min(next)).min(before.max(next))
+  }
+
+  doodle.truncate(end.points_before + 1)
+  true
+}
+
+fn Line.new(doodle: [Vec2<F64>]) -> Line {
+  var low = doodle[0], high = doodle[0]
+  for point in doodle { (low, high) = (low.min(point), high.max(point)) }
+
+  // Halving comes first, since the distance between two huge numbers could overflow. The unit is a
+  // power of two, so that dividing by it doesn't round.
+  (_, exponent) = (high / 2.0 - low / 2.0).max_abs_component().frexp()
+  half_unit = F64.ldexp(0.5, exponent)
+  Line {
+    points: doodle.map(point => seen_from(doodle[0], point, half_unit)),
+    low: seen_from(doodle[0], low, half_unit),
+    high: seen_from(doodle[0], high, half_unit),
+    half_unit,
+  }
+}
+
+fn seen_from(start: Vec2<F64>, point: Vec2<F64>, half_unit: F64) -> Vec2<F64> {
+  (point / 2.0 - start / 2.0) / half_unit
+}
+
+fn Line.is_near(self, distance: F64) -> Bool {
+  distance <= nearness * (@high - @low).max_abs_component() + rounding
+}
+
+// The index of the point by which the pen has been near all four sides.
+fn Line.been_round(self) -> Size {
+  sides = [
+    @points.find_where(point => @is_near(point.x - @low.x)),
+    @points.find_where(point => @is_near(@high.x - point.x)),
+    @points.find_where(point => @is_near(point.y - @low.y)),
+    @points.find_where(point => @is_near(@high.y - point.y)),
+  ]
+
+  var latest = 0
+  for index in sides {
+    latest = max(latest, index else panic("each side has a point on it"))
+  }
+
+  latest
+}
+
+// The place that's closest to the start, in the first pass that runs on.
+fn Line.end_of_loop(self) -> Place? {
+  heading = try @points.first_where(point => not @is_near(point.length()))
+  var closest: Place? = none  // This is none between passes.
+  for i in @been_round() + 1..@points.size {
+    if @closest_before(i) is some(place) and @is_near(place.at.length()) {
+      to_beat = closest?.at.length() else F64.infinity()
+      if place.at.length() < to_beat - rounding { closest = place }
+    }
+
+    if closest is not none and not @is_near(@points[i].length()) {
+      if @points[i].dot(heading) > rounding { return closest }
+      closest = none
+    }
+  }
+
+  none
+}
+
+// Where the stroke that leads to point i is closest to the start. It's none if that's point i
+// itself, which counts as part of the next stroke.
+fn Line.closest_before(self, i: Size) -> Place? {
+  (from, to) = (@points[i - 1], @points[i])
+  stroke = to - from
+  margin = rounding * stroke.length()
+  if to.dot(stroke) <= margin { return none }
+  if from.dot(stroke) >= -margin { return Place { points_before: i - 1, at: from } }
+
+  across = stroke.perpendicular()
+  Place { points_before: i, at: across * from.dot(across) / stroke.length_squared() }
+}
