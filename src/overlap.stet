@@ -19,6 +19,13 @@ type Place { points_before: Size, at: Vec2<F64> }
 pub fn trim(edit doodle: List<Vec2<F64>>) -> Bool {
   require doodle.size > 0
 
+  // A doodle is kept whole unless it's said to run on.
+  claim result or identical(doodle, old doodle)
+
+  // Only its tail is ever lost: all that comes before its last point is just as it was drawn.
+  claim 0 < doodle.size <= (old doodle).size
+  claim every i in 0..doodle.size - 1 { identical(doodle[i], (old doodle)[i]) }
+
   line = Line(doodle)
   end = line.end_of_loop() else return false
   (before, next) = (doodle[end.points_before - 1], doodle[end.points_before])
