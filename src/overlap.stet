@@ -10,7 +10,7 @@ const rounding = 1e-12
 
 // The doodle as seen from its start, in a unit that makes its size about 1, so that products of
 // huge or tiny coordinates stay in range.
-type Line { points: List<Vec2<F64>>, low: Vec2<F64>, high: Vec2<F64>, half_unit: F64 }
+type Line { doodle: [Vec2<F64>], low: Vec2<F64>, high: Vec2<F64>, half_unit: F64 }
 
 // A place on a Line, which comes after `points_before` of its points.
 type Place { points_before: Size, at: Vec2<F64> }
@@ -29,7 +29,7 @@ pub fn trim(edit doodle: List<Vec2<F64>>) -> Bool {
   line = Line(doodle)
   end = line.end_of_loop() else return false
   (before, next) = (doodle[end.points_before - 1], doodle[end.points_before])
-  if end.at != line.points[end.points_before] {
+  if end.at != line.seen(next) {
     // Rounding mustn't take it off a level or upright stroke, where it could become outermost.
     between = doodle[0] + end.at * 2.0 * line.half_unit
     doodle[end.points_before] = between.max(before.min(next)).min(before.max(next))
@@ -48,7 +48,7 @@ fn Line.new(doodle: [Vec2<F64>]) -> Line {
   (_, exponent) = (high / 2.0 - low / 2.0).max_abs_component().frexp()
   half_unit = F64.ldexp(0.5, exponent)
   Line {
-    points: doodle.map(point => seen_from(doodle[0], point, half_unit)),
+    doodle,
     low: seen_from(doodle[0], low, half_unit),
     high: seen_from(doodle[0], high, half_unit),
     half_unit,
@@ -59,6 +59,8 @@ fn seen_from(start: Vec2<F64>, point: Vec2<F64>, half_unit: F64) -> Vec2<F64> {
   (point / 2.0 - start / 2.0) / half_unit
 }
 
+fn Line.seen(self, point: Vec2<F64>) -> Vec2<F64> { seen_from(@doodle[0], point, @half_unit) }
+
 fn Line.is_near(self, distance: F64) -> Bool {
   distance <= nearness * (@high - @low).max_abs_component() + rounding
 }
@@ -66,10 +68,10 @@ fn Line.is_near(self, distance: F64) -> Bool {
 // The index of the point by which the pen has been near all four sides.
 fn Line.been_round(self) -> Size {
   sides = [
-    @points.find_where(point => @is_near(point.x - @low.x)),
-    @points.find_where(point => @is_near(@high.x - point.x)),
-    @points.find_where(point => @is_near(point.y - @low.y)),
-    @points.find_where(point => @is_near(@high.y - point.y)),
+    @doodle.find_where(point => @is_near(@seen(point).x - @low.x)),
+    @doodle.find_where(point => @is_near(@high.x - @seen(point).x)),
+    @doodle.find_where(point => @is_near(@seen(point).y - @low.y)),
+    @doodle.find_where(point => @is_near(@high.y - @seen(point).y)),
   ]
 
   var latest = 0
@@ -82,16 +84,16 @@ fn Line.been_round(self) -> Size {
 
 // The place that's closest to the start, in the first pass that runs on.
 fn Line.end_of_loop(self) -> Place? {
-  heading = try @points.first_where(point => not @is_near(point.length()))
+  heading = @seen(try @doodle.first_where(point => not @is_near(@seen(point).length())))
   var closest: Place? = none  // This is none between passes.
-  for i in @been_round() + 1..@points.size {
+  for i in @been_round() + 1..@doodle.size {
     if @closest_before(i) is some(place) and @is_near(place.at.length()) {
       to_beat = closest?.at.length() else F64.infinity()
       if place.at.length() < to_beat - rounding { closest = place }
     }
 
-    if closest is not none and not @is_near(@points[i].length()) {
-      if @points[i].dot(heading) > rounding { return closest }
+    if closest is not none and not @is_near(@seen(@doodle[i]).length()) {
+      if @seen(@doodle[i]).dot(heading) > rounding { return closest }
       closest = none
     }
   }
@@ -102,7 +104,7 @@ fn Line.end_of_loop(self) -> Place? {
 // Where the stroke that leads to point i is closest to the start. It's none if that's point i
 // itself, which counts as part of the next stroke.
 fn Line.closest_before(self, i: Size) -> Place? {
-  (from, to) = (@points[i - 1], @points[i])
+  (from, to) = (@seen(@doodle[i - 1]), @seen(@doodle[i]))
   stroke = to - from
   margin = rounding * stroke.length()
   if to.dot(stroke) <= margin { return none }
