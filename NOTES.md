@@ -5,6 +5,10 @@
   the whole doodle's bounding box, as its steps say. But what's left may have a smaller box. Of three
   laps that each reach 4% farther, two are left, yet those two alone would be cut to one. There, rule 6
   gives the toy for the two laps as drawn, and not the one that a file of just those laps gives.
+- Should a wobble count as running on? A shaky pen that comes home at a sharp corner can step inside
+  the 5% and out again before it gets there. By the rule that pass runs on, so the doodle ends there and
+  the report says so, though the pen never passed its start. The flattest stride in bench/sitting.py
+  does this, which takes its miss from 0.40 mm to 0.41.
 
 ## Rules that must always hold
 1. The toy that I build turns all the way round. Its rods meet at every angle of the crank, and not

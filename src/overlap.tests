@@ -65,6 +65,17 @@ test "a pass counts only once the pen has been near all four sides" {
   expect left_of("0 0, 100 0, 0 40, 0 -3, 20 -8") == "0 0, 100 0, 0 40, 0 -3"
 }
 
+// These two are open questions in NOTES.md.
+test "a wobble out of the 5% on the way back counts as running on" {
+  expect left_of("0 0, 100 0, 50 9, 4.9 0.5, 5.1 0.5, 1 0") == "0 0, 100 0, 50 9, 4.9 0.5"
+}
+
+test "the rule is applied once, with the whole doodle's sides" {
+  two_laps = "0 0, 100 0, 50 40, 0 0, 104 0, 50 40, 0 0"
+  expect left_of("{two_laps}, 108 0, 50 40") == two_laps
+  expect left_of(two_laps) == "0 0, 100 0, 50 40, 0 0"
+}
+
 test "a doodle may be flat, huge or tiny" {
   expect left_of("0 0, 9 0, 0 0, 9 0") == "0 0, 9 0, 0 0"
   expect left_of("2 3, 2 3, 2 3") == "whole"
