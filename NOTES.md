@@ -1,14 +1,7 @@
 # Notes
 
 ## Open questions
-- Should the rule for a pen that runs on be applied again to what it leaves? It's applied once, with
-  the whole doodle's bounding box, as its steps say. But what's left may have a smaller box. Of three
-  laps that each reach 4% farther, two are left, yet those two alone would be cut to one. There, rule 6
-  gives the toy for the two laps as drawn, and not the one that a file of just those laps gives.
-- Should a wobble count as running on? A shaky pen that comes home at a sharp corner can step inside
-  the 5% and out again before it gets there. By the rule that pass runs on, so the doodle ends there and
-  the report says so, though the pen never passed its start. The flattest stride in bench/sitting.py
-  does this, which takes its miss from 0.40 mm to 0.41.
+None.
 
 ## Rules that must always hold
 1. The toy that I build turns all the way round. Its rods meet at every angle of the crank, and not
@@ -18,10 +11,14 @@
    that's printed, and they're all on the paper.
 4. Every candidate gets exactly the score that the plain, one-at-a-time version gives it.
 5. The foot path that I'm shown is the path of the linkage on the templates, and that linkage is the
-   best one that the search found.
+   best one that the search found within my limits.
 6. A doodle that runs on past its start gives me the toy, at the full size that I asked for, that I'd
    have got by lifting the pen where it passed its start. Every other doodle is kept whole.
 7. Reading a doodle takes time in proportion to its points, even for millions of them.
+8. The toy that I build never sweeps or bobs more than the report says, or than I allowed, at any
+   angle of the crank.
+9. Without `--room`, `--legs` or `--bob`, those options cost me nothing: not a line of the report or
+   the drawings, and no time.
 
 ## Other rules
 - Rods are 10 to 160 mm long, and the foot is at most 110 mm to the side of the leg's other holes, so
@@ -42,6 +39,8 @@
     from the way that the pen set off.
   - The doodle ends in the first pass that runs on, at the earliest place that's closest to the start.
     The report then says that the rest was left out.
+  - It's trimmed once, by the whole doodle's bounding box, even if what's left would be trimmed again
+    as a file of its own. A wobble in and out of the 5% may count as a pass.
   - Differences of about a trillionth of the doodle's size are put down to rounding, so that 0.55 is
     exactly 0.05 from 0.5.
 - A doodle's point is skipped if it's within 2% of the doodle's size of the last one kept, so that a
@@ -50,9 +49,20 @@
   scored is what's left.
 - The best linkage is saved however badly it fits, with exit code 0. The report warns of a poor fit if
   the miss, as printed, is more than 5% of the stride's size.
-- The drawings say nothing of a poor fit, or of a doodle that runs on.
+- The sweep is the smallest upright rectangle around the centers of the axle, pivot, pin, knee and foot
+  through a whole turn, plus 7 mm on every side. The bob is how far a level body rises and falls in a
+  turn, standing on the lowest foot of 2 to 6 linkages whose cranks are evenly spaced.
+  - Both are of the templates' holes, at the tilt as printed. Either may be overstated by 0.02 mm, and
+    is then rounded up: the sweep to millimeters, and the bob to tenths.
+  - A toy is within my limits when those printed figures are no more than mine.
+- If the toy that I'd get with no limits is within them, I get it, with the same count of linkages
+  tried. Otherwise a second search is steered by the limits, the count covers both, and the report gives
+  the first toy's miss. If that finds none, the run exits with 1, and prints and saves nothing.
+- The drawings say nothing of a poor fit, a doodle that runs on, the sweep, the bob or a toy that was
+  passed over. With `--legs` they end with the step that the report ends with. On the templates it's
+  clear of the parts, and at least 8 mm from the sheet's edge.
 - The count of linkages tried includes repeats, which are about a quarter to a third of it.
-- The same doodle, size and seed give the same toy on any number of cores.
+- The same doodle, size, seed and limits give the same toy on any number of cores.
 - Each file is replaced whole, and runs that share a folder take turns to save. A run that fails or is
   killed while it saves leaves the old templates or the new, and may leave a notice in place of the
   picture. It never leaves the picture of another toy.
