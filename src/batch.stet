@@ -165,3 +165,7 @@ inline fn square(number: i32) -> i32 { number *% number }
 pub inline fn smaller(a: F32, b: F32) -> F32 {
   if a < b { a } else { b }
 }
+
+pub inline fn larger(a: F32, b: F32) -> F32 {
+  if a > b { a } else { b }
+}

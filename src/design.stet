@@ -2,6 +2,7 @@
 import ./fit { Placement, Scored, Turn }
 import ./fit_model as model
 import ./linkage { Linkage }
+import ./measures { Measures }
 import ./motion { Pose }
 import ./stride { Point, Stride }
 
@@ -61,5 +62,4 @@ pub fn Design.foot_path(self) -> List<Point> {
   @full_turn().map(pose => pose.foot)
 }
 
-// How far the frame is turned counterclockwise from level, from -180 to 180.
-pub fn Design.tilt_degrees(self) -> F32 { @placement.tilt.y.atan2(@placement.tilt.x).to_degrees() }
+pub fn Design.measures(self) -> Measures { Measures(@linkage, @placement.tilt) }

@@ -32,6 +32,12 @@ pub data Placement { center: Point, tilt: Point }
 
 pub fn Placement.place(self, point: Point) -> Point { (point - @center).rotate(@tilt) }
 
+// How far the frame is turned counterclockwise from level, in tenths of a degree.
+pub fn printed_tilt(tilt: Point) -> Int {
+  degrees = tilt.y.atan2(tilt.x).to_degrees()
+  (10.0 * F64(degrees)).round().to_int() else panic("a toy with a finite miss has a tilt")
+}
+
 // `miss` is in millimeters.
 pub data Fit { miss: F32, placement: Placement, clears_ground: Bool }
 

@@ -47,7 +47,7 @@ pub spec fn is_within(point: Point, limit: F32) -> Bool {
 spec fn step_between(from: Point, to: Point) -> Vec2<F64> { to.to_f64() - from.to_f64() }
 
 // The claims are about the floats that are worked out, rounding and all, wherever the crank points.
-pub fn pose(linkage: Linkage, direction: Direction) -> Pose {
+pub inline fn pose(linkage: Linkage, direction: Direction) -> Pose {
   claim never panics
 
   // Nothing is a NaN or an infinity, so no root was negative.
@@ -98,7 +98,7 @@ pub fn pose(linkage: Linkage, direction: Direction) -> Pose {
 
 // Returns the step from the center of one circle to where it crosses another, whose center is
 // `reach` away. `side` picks one of the two crossings.
-fn to_crossing(reach: Point, near_radius: F32, far_radius: F32, side: Side) -> Point {
+inline fn to_crossing(reach: Point, near_radius: F32, far_radius: F32, side: Side) -> Point {
   proved require is_within(reach, 321.0)
   proved require is_bent(near_radius, far_radius, reach.length_squared())
   claim is_crossing(result, reach, near_radius, far_radius)

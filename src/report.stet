@@ -1,5 +1,6 @@
 // What the command prints about the design that it found.
 import ./design { Design }
+import ./fit
 import ./linkage { length_text }
 import ./motion { angle_count }
 import ./plot { Loop }
@@ -7,6 +8,8 @@ import ./stride { Stride, StrideSize }
 
 // A miss of more than this share of the stride's size gets a warning.
 const poor_fit_percent = 5
+
+type Degrees = Decimal(1)
 
 const ran_on_line = "Your doodle runs on past its start, so the rest was left out."
 const poor_fit_line = "That's a poor fit. Compare the two pictures before you cut any wood."
@@ -66,10 +69,11 @@ pub fn fit_sentence(design: Design) -> Text {
 }
 
 pub fn assembly_steps(design: Design) -> List<Text> {
-  tilt = design.tilt_degrees()
-  way = if tilt < 0.0 { "clockwise" } else { "counterclockwise" }
+  tilt = design.placement.tilt
+  degrees = Degrees.units(fit.printed_tilt(tilt).abs())
+  way = if tilt.y.atan2(tilt.x) < 0.0 { "clockwise" } else { "counterclockwise" }
   [
-    "Lay the frame level with its axle on the left, and turn it {tilt.abs().to_fixed(1)}° {way}.",
+    "Lay the frame level with its axle on the left, and turn it {degrees}° {way}.",
     "Stack the frame, crank, rocker and leg from back to front, each in its own layer.",
     "Looking from the pin to the pivot, put the knee on the {design.linkage.knee_side.name}.",
     "Turn the crank {design.turn.name} to walk the stride as you drew it.",

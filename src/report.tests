@@ -1,3 +1,4 @@
+import ./fit { Placement }
 import ./samples { arch, upright_walker }
 
 test "the report gives each spacing, and how to put the toy together" {
@@ -40,5 +41,16 @@ test "at every size, a fit is poor once its miss is printed as more than 5%" {
     limit = F32(size) / 20.0
     expect [0.0, limit, limit + 0.00499].all(miss => not is_poor_fit(miss, size))
     expect [limit + 0.00501, 10.0, 100.0].all(miss => is_poor_fit(miss, size))
+  }
+}
+
+// Every other one of these is at or beside a tie.
+test "the tilt is printed to the nearest tenth of a degree" {
+  for twentieths in -3600..=3600 {
+    tilt = motion.crank_direction(F64(twentieths) / 7200.0)
+    design = Design { ..upright_walker, placement: Placement { ..upright_walker.placement, tilt } }
+    degrees = tilt.y.atan2(tilt.x).to_degrees().abs().to_fixed(1)
+    way = if twentieths < 0 { "clockwise" } else { "counterclockwise" }
+    expect assembly_steps(design)[0].ends_with("turn it {degrees}° {way}.")
   }
 }

@@ -1,0 +1,58 @@
+// The toy as it's built, worked out from its angles in F64. It shares no code with the program, and
+// closes in on each extreme instead of allowing for what happens between samples.
+import math { tau }
+import vectors { Vec2, vec2 }
+import ./linkage { Linkage }
+
+pub data Toy { rods: Linkage, tilt_degrees: F64 }
+
+fn arm(tenths: Int, angle: F64) -> Vec2<F64> {
+  vec2(angle.cos(), angle.sin()) * (F64(tenths) / 10.0)
+}
+
+// The axle, pivot, pin, knee and foot, with the crank `angle` from the frame.
+pub fn Toy.joints(self, angle: F64) -> [Vec2<F64>; 5] {
+  tilt = @tilt_degrees.to_radians()
+  (pivot, pin) = (arm(@rods.frame, tilt), arm(@rods.crank, tilt + angle))
+  (coupler, rocker, reach) = (F64(@rods.coupler), F64(@rods.rocker), 10.0 * (pivot - pin).length())
+  opening = ((coupler * coupler + reach * reach - rocker * rocker) / (2.0 * coupler * reach)).acos()
+  heading = (pivot.y - pin.y).atan2(pivot.x - pin.x)
+    + if @rods.knee_side is :left { opening } else { -opening }
+  foot = pin + arm(@rods.foot_along, heading) + arm(@rods.foot_across, heading + tau / 4.0)
+  [vec2(0.0, 0.0), pivot, pin, pin + arm(@rods.coupler, heading), foot]
+}
+
+pub fn Toy.width(self) -> F64 { @reach(vec2(1.0, 0.0)) + @reach(vec2(-1.0, 0.0)) }
+
+pub fn Toy.height(self) -> F64 { @reach(vec2(0.0, 1.0)) + @reach(vec2(0.0, -1.0)) }
+
+fn Toy.reach(self, way: Vec2<F64>) -> F64 {
+  7.0 + highest(tau, angle => {
+    var farthest = -F64.infinity()
+    for joint in @joints(angle) { farthest = max(farthest, joint.dot(way)) }
+    farthest
+  })
+}
+
+const steps = 120
+
+fn highest(period: F64, value: fn(F64) -> F64) -> F64 {
+  step = period / F64(steps)
+  rough = List.filled_by(steps, i => value(F64(i) * step))
+  var best = rough.max() else panic("there are steps")
+  for i, middle in rough {
+    if middle <= rough[(i + 1) % steps] or middle < rough[(i + steps - 1) % steps] { continue }
+
+    var angle = F64(i) * step, peak = middle
+    for halvings in 1..=20 {
+      for near in [-step, step].map(side => angle + side / F64(1 << halvings)) {
+        found = value(near)
+        if found > peak { (angle, peak) = (near, found) }
+      }
+    }
+
+    best = max(best, peak)
+  }
+
+  best
+}
