@@ -34,6 +34,21 @@ fn Toy.reach(self, way: Vec2<F64>) -> F64 {
   })
 }
 
+pub fn Toy.bob(self, legs: Int) -> F64 {
+  apart = tau / F64(legs)
+  highest(apart, angle => @body_height(angle, legs))
+    + highest(apart, angle => -@body_height(angle, legs))
+}
+
+fn Toy.body_height(self, angle: F64, legs: Int) -> F64 {
+  var height = -F64.infinity()
+  for leg in 0..legs {
+    height = max(height, -@joints(angle + tau * F64(leg) / F64(legs))[4].y)
+  }
+
+  height
+}
+
 const steps = 120
 
 fn highest(period: F64, value: fn(F64) -> F64) -> F64 {

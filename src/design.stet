@@ -1,4 +1,5 @@
 // The chosen linkage, standing over the stride. Everything that's shown or printed comes from here.
+import ./body { Body }
 import ./fit { Placement, Scored, Turn }
 import ./fit_model as model
 import ./linkage { Linkage }
@@ -9,11 +10,11 @@ import ./stride { Point, Stride }
 // Paths are drawn at more angles than the search tries, so that what happens between those shows.
 const drawn_angles = 256
 
-pub data Design { linkage: Linkage, turn: Turn, placement: Placement, miss: F32 }
+pub data Design { linkage: Linkage, turn: Turn, placement: Placement, miss: F32, body: Body }
 
-pub fn Design.new(winner: Scored, stride: Stride) -> Design {
+pub fn Design.new(winner: Scored, stride: Stride, body: Body) -> Design {
   claim result.linkage == winner.candidate.linkage and result.turn == winner.candidate.turn
-  claim identical(result.miss, winner.score)
+  claim identical(result.miss, winner.score) and result.body == body
 
   // It stands just where it was scored.
   claim identical(result.placement.center, model.center(winner.candidate.linkage))
@@ -29,6 +30,7 @@ pub fn Design.new(winner: Scored, stride: Stride) -> Design {
     turn: winner.candidate.turn,
     placement: plain.placement,
     miss: plain.miss,
+    body,
   }
 }
 
@@ -62,4 +64,4 @@ pub fn Design.foot_path(self) -> List<Point> {
   @full_turn().map(pose => pose.foot)
 }
 
-pub fn Design.measures(self) -> Measures { Measures(@linkage, @placement.tilt) }
+pub fn Design.measures(self) -> Measures { Measures(@linkage, @placement.tilt, @body.legs) }

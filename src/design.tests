@@ -7,7 +7,7 @@ test "the path that's shown is as near the stride as the score says" (seed: u32)
   var rng = random.new(seed)
   target = stride.from_doodle(any_doodle(edit rng), 60)
   candidate = any_candidate(edit rng)
-  design = Design(Scored { candidate, score: fit.measure(candidate, target).miss }, target)
+  design = Design(Scored { candidate, score: fit.measure(candidate, target).miss }, target, Body {})
 
   // Each point's nearest mark can only be nearer than the one that it was paired with.
   path = design.foot_path()
@@ -29,7 +29,7 @@ test "a winner whose score is one bit off isn't made into a design" {
   target = stride.from_doodle(arch, 60)
   candidate = fit.Candidate { linkage: walker, turn: :clockwise, start: 0 }
   score = F32.from_bits(fit.measure(candidate, target).miss.bits() ^ 1)
-  expect tasks.isolated(() => Design(Scored { candidate, score }, target)) fails tasks.StopReport {
-    ..,
-  }
+  expect tasks.isolated(
+    () => Design(Scored { candidate, score }, target, Body {})
+  ) fails tasks.StopReport { .. }
 }

@@ -6,6 +6,7 @@ import cli
 import io
 import system
 import ./assembly
+import ./body { Body, Legs }
 import ./design { Design }
 import ./fit_model as model
 import ./report
@@ -18,11 +19,14 @@ data Options {
   doodle: cli.File,       // the stride, as an "x y" point on each line, with y upward
   folder: cli.File,       // where to save templates.svg and assembly.svg
   size: StrideSize = 60,  // the stride's longer side, in millimeters
+  legs: Legs?,            // how many linkages stand side by side, from 2 to 6
   seed: Int = 1,          // picks the random linkages that the search starts from
   cross_check: Bool,      // check every SIMD score against the plain version's
 }
 
-Options is cli.Cli { doodle as "DOODLE", folder as "FOLDER", size as "--size MM" }
+Options is cli.Cli {
+  doodle as "DOODLE", folder as "FOLDER", size as "--size MM", legs as "--legs N"
+}
 
 table Problem   | exit_code: u8 {
   nothing_found | 1
@@ -126,7 +130,7 @@ fn run(options: Options, plan: Plan) {
     message: "every linkage that was tried drags on the ground",
   }
 
-  chosen = Design(winner, target)
+  chosen = Design(winner, target, Body { legs: options.legs })
   deliver(chosen, target, outcome.tried, options.folder.path()) catch e {
     fail Failure { problem: :lost_output, message: "{e}" }
   }

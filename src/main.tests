@@ -90,6 +90,22 @@ test "a poor fit is saved, and only the report warns of it" with scenarios {
   })
 }
 
+test "legs add the bob to the report, and a step to it and both drawings" with scenarios {
+  with_tool(() => {
+    (legs, degrees) = each((2, 180), (3, 120), (4, 90), (5, 72), (6, 60))
+    step = "Make {legs} of each part, and link the cranks to turn together, {degrees}° apart."
+    alone = run_command("arch toy").stdout
+    shown = run_command("arch toy --legs {legs}").stdout
+    bob = "On {legs} legs, the body bobs by {between(shown, "bobs by ", " mm")} mm."
+    expect shown
+      == alone.replace("\n  frame", "{bob}\n\n  frame").replace("\nSaved", "{step}\n\nSaved")
+    for name in ["templates.svg", "assembly.svg"] {
+      drawing = read_file("toy/{name}") else panic("it's saved")
+      expect drawing.ends_with(">{step}</text>\n</svg>\n") and not drawing.contains("bobs")
+    }
+  })
+}
+
 test "the doodle isn't saved over" with scenarios {
   with_tool(() => {
     doodle = each("templates.svg", "assembly.svg")

@@ -1,4 +1,4 @@
-// How much room a toy sweeps, at any angle of its crank.
+// How much room a toy sweeps, and how far its body bobs, at any angle of its crank.
 //
 // The knee and the foot are taken to move steadily from one sampled angle to the next. Each linkage
 // gets enough angles that they never stray far from that, and a margin makes up for the rest. Here
@@ -7,6 +7,7 @@ import masks { Lane16 }
 import math { tau }
 import cpu/simd512
 import ./batch { larger, smaller }
+import ./body { Legs }
 import ./fit
 import ./layout { wood_radius }
 import ./linkage { Linkage }
@@ -31,21 +32,24 @@ const turns: List<List<Direction>> = List.filled_by(most_angles / fewest_angles,
   List.filled_by(count, step => crank_direction(F64(step) / F64(count)))
 })
 
-// In millimeters.
-pub data Measures { width: F32, height: F32 }
+// In millimeters. Only a toy with legs has a bob.
+pub data Measures { width: F32, height: F32, bob: F32? = none }
 
 pub fn Measures.printed_width(self) -> Int { rounded_up(@width) }
 
 pub fn Measures.printed_height(self) -> Int { rounded_up(@height) }
 
+// In tenths of a millimeter.
+pub fn Measures.printed_bob(self) -> Int? { rounded_up(10.0 * F64(try @bob)) }
+
 fn rounded_up(number: F64) -> Int { number.ceil().to_int() else panic("a toy's size is finite") }
 
 // `tilt` is a placement's. The toy is built by the assembly steps, which round it.
-pub fn Measures.new(linkage: Linkage, tilt: Point) -> Measures {
-  measure(linkage, crank_direction(F64(fit.printed_tilt(tilt)) / 3600.0))
+pub fn Measures.new(linkage: Linkage, tilt: Point, legs: Legs?) -> Measures {
+  measure(linkage, crank_direction(F64(fit.printed_tilt(tilt)) / 3600.0), legs)
 }
 
-simd fn measure(linkage: Linkage, tilt: Direction) -> Measures {
+simd fn measure(linkage: Linkage, tilt: Direction, legs: Legs?) -> Measures {
   simd512.enable()
   directions = turns[angles_needed(linkage) / fewest_angles - 1][..]
 
@@ -53,8 +57,10 @@ simd fn measure(linkage: Linkage, tilt: Direction) -> Measures {
   (crank, pivot) = (millimeters(linkage.crank), tilt * millimeters(linkage.frame))
   var across = Spans(min(-crank, pivot.x), max(crank, pivot.x))
   var upward = Spans(min(-crank, pivot.y), max(crank, pivot.y))
+  var foot_heights = [F32(0); most_angles + lanes]
   for first in 0..directions.size by lanes {
     group = directions[first..first + lanes]
+    var heights: Row = [0.0; lanes]
     for k in 0..lanes {
       pose = motion.pose(linkage, group[k])
       (knee, foot) = (pose.knee.rotate(tilt), pose.foot.rotate(tilt))
@@ -62,11 +68,58 @@ simd fn measure(linkage: Linkage, tilt: Direction) -> Measures {
       across.include(k, foot.x)
       upward.include(k, knee.y)
       upward.include(k, foot.y)
+      heights[k] = foot.y
     }
+
+    foot_heights[first..first + lanes].copy_from(heights)
+  }
+
+  foot_heights.copy_items(0, directions.size, lanes)
+  bob = if legs is some(count) {
+    bob_of(foot_heights[..directions.size + lanes], count)
+  } else {
+    none
   }
 
   border = 2.0 * (millimeters(wood_radius) + margin)
-  Measures { width: across.length() + border, height: upward.length() + border }
+  Measures { width: across.length() + border, height: upward.length() + border, bob }
+}
+
+// `heights` has one foot's height through a turn, and a row of the next turn.
+//
+// The body is lowest where the lowest foot is highest, which is usually between two angles, as one
+// foot takes over from another. Among feet that move steadily, some two of them settle that height.
+inline fn bob_of(heights: [F32], legs: Legs) -> F32 {
+  apart = (heights.size - lanes) / legs
+  var ground = Spans(F32.infinity(), -F32.infinity())
+  for first in 0..apart by lanes {
+    var low = [F32.infinity(); lanes], high = [F32.infinity(); lanes]
+    for leg in 1..legs {
+      for other in 0..leg {
+        a = heights[first + leg * apart..][..lanes + 1]
+        b = heights[first + other * apart..][..lanes + 1]
+        for k in 0..lanes {
+          low[k] = smaller(low[k], smaller(a[k], b[k]))
+          high[k] = smaller(high[k], peak_of_lower(a[k], a[k + 1], b[k], b[k + 1]))
+        }
+      }
+    }
+
+    for k in 0..lanes {
+      ground.include(k, low[k])
+      ground.include(k, high[k])
+    }
+  }
+
+  ground.length() + 2.0 * margin
+}
+
+// The highest that the lower of two feet gets, as each moves steadily from one height to another.
+inline fn peak_of_lower(a_from: F32, a_to: F32, b_from: F32, b_to: F32) -> F32 {
+  at_ends = larger(smaller(a_from, b_from), smaller(a_to, b_to))
+  (gap_from, gap_to) = (a_from - b_from, a_to - b_to)
+  level = a_from + (a_to - a_from) * (gap_from / (gap_from - gap_to))
+  if gap_from * gap_to < 0.0 { larger(at_ends, level) } else { at_ends }
 }
 
 // A point whose acceleration is at most A strays no more than A * h * h / 8 from a steady course

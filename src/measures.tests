@@ -17,22 +17,37 @@ const example: Linkage = Dimensions {
   knee_side: :right,
 }
 
-test "the example's toy needs 189 by 220 mm" {
-  measures = Measures(example, tilt_of(40.9))
+test "the example's toy needs 189 by 220 mm, and bobs by 3.1 mm on three legs" {
+  measures = Measures(example, tilt_of(40.9), 3)
   expect (measures.printed_width(), measures.printed_height()) == (189, 220)
+  expect measures.printed_bob() == 31
 }
 
-test "the sweep is rounded up" {
+test "the sweep and the bob are rounded up" {
   measures = Measures { width: 150.0, height: 150.00002 }
   expect (measures.printed_width(), measures.printed_height()) == (150, 151)
+  expect Measures { ..measures, bob: 2.0 }.printed_bob() == 20
+  expect Measures { ..measures, bob: 2.0000003 }.printed_bob() == 21
 }
 
-test "the sweep is that of the toy at its printed tilt, or up to 0.02 mm more" (seed: u32) {
+test "the measures are the toy's at its printed tilt, or up to 0.02 mm more" (seed: u32) {
   var rng = random.new(seed)
   toy = Toy { rods: any_linkage(edit rng), tilt_degrees: F64(rng.between(-1800, 1800)) / 10.0 }
-  measures = Measures(toy.rods, tilt_of(toy.tilt_degrees + 0.098 * (rng.float() - 0.5)))
+  legs: Legs = rng.between(2, 6)
+  measures = Measures(toy.rods, tilt_of(toy.tilt_degrees + 0.098 * (rng.float() - 0.5)), legs)
   expect is_barely_over(measures.width, toy.width())
   expect is_barely_over(measures.height, toy.height())
+  expect measures.bob is some(bob) and is_barely_over(bob, toy.bob(legs))
+}
+
+test "a third foot that's only lowest between two angles still holds the body up" {
+  // In the first step, two feet cross at a height of 2, and the third stays at 1.
+  var heights = List.filled(fewest_angles + lanes, F32(0))
+  for (step, height) in [(1, 4.0), (80, 4.0), (160, 1.0), (161, 1.0), (241, 4.0)] {
+    heights[step] = F32(height)
+  }
+
+  expect F64(bob_of(heights, 3)).is_near(1.0 + 2.0 * margin, 1e-6)
 }
 
 test "the knee and the foot keep within the limit on their acceleration" (seed: u32) {

@@ -51,6 +51,11 @@ fn search_summary(design: Design, stride: Stride, tried: Int) -> List<Text> {
   lines.push("Tried {tried.with_commas()} linkages at {angle_count} crank angles each.")
   lines.push(fit_sentence(design))
   if is_poor_fit(design.miss, stride.size) { lines.push(poor_fit_line) }
+  if design.body.legs is some(legs) {
+    bob = design.measures().printed_bob() else panic("a toy with legs has a bob")
+    lines.push("On {legs} legs, the body bobs by {length_text(bob)} mm.")
+  }
+
   lines
 }
 
@@ -72,10 +77,18 @@ pub fn assembly_steps(design: Design) -> List<Text> {
   tilt = design.placement.tilt
   degrees = Degrees.units(fit.printed_tilt(tilt).abs())
   way = if tilt.y.atan2(tilt.x) < 0.0 { "clockwise" } else { "counterclockwise" }
-  [
+  var steps: List<Text> = [
     "Lay the frame level with its axle on the left, and turn it {degrees}° {way}.",
     "Stack the frame, crank, rocker and leg from back to front, each in its own layer.",
     "Looking from the pin to the pivot, put the knee on the {design.linkage.knee_side.name}.",
     "Turn the crank {design.turn.name} to walk the stride as you drew it.",
   ]
+
+  if design.body.legs is some(legs) {
+    steps.push(
+      "Make {legs} of each part, and link the cranks to turn together, {360 / legs}° apart."
+    )
+  }
+
+  steps
 }

@@ -1,6 +1,7 @@
 // Linkages and doodles that the other modules' tests share.
 import random
 import ./batch { Batch }
+import ./body { Body }
 import ./design { Design }
 import ./fit { Candidate, Placement }
 import ./linkage { Dimensions, Linkage, longest_rod, shortest_rod, widest_leg }
@@ -23,6 +24,7 @@ pub const upright_walker = Design {
   turn: :clockwise,
   placement: Placement { center: Point { x: 0.0, y: 0.0 }, tilt: Point { x: 0.0, y: -1.0 } },
   miss: 1.25,
+  body: Body {},
 }
 
 // Favors the ends of the range, where rounding and layout are most likely to go wrong.

@@ -120,9 +120,11 @@ pub fn svg(design: Design) -> Text {
     full_size() + heading().text() + drawn_parts(design.linkage, Layout(design.linkage))
   )
 
+  // The step for the legs has to fit too, between the widest leg and the sheet's margin.
+  line_height = if design.body.legs is none { 5.0 } else { 4.5 }
   var steps = List<Html>()
   for i, step in report.assembly_steps(design) {
-    steps.push("<text x='18' y='{251 + 5 * i}'>{step}</text>\n")
+    steps.push("<text x='18' y='{251.0 + line_height * F64(i)}'>{step}</text>\n")
   }
 
   // The sheet has only numbers and fixed words, so `xml()` would have nothing to replace.

@@ -1,5 +1,7 @@
 import random
 import vectors { Vec2, vec2 }
+import ./body { Body }
+import ./linkage { Dimensions }
 import ./samples { any_linkage, upright_walker }
 import ./scraping { between, to_number }
 
@@ -46,4 +48,25 @@ test "the sheet has no other holes, and no character that XML forbids" (seed: u3
   text = svg(Design { ..upright_walker, linkage: any_linkage(edit rng) })
   expect text.count("<circle") == 9 and text.count("<g ") == 4 and not text.contains("transform")
   expect text.bytes.all(byte => byte >= ' ' or byte == '\n')
+}
+
+test "the steps are below the widest leg, and 8 mm or more from the sheet's edge" {
+  rods: Linkage = Dimensions {
+    ..upright_walker.linkage,
+    foot_across: each(-1, 1) * linkage.widest_leg,
+  }
+
+  sheet = svg(Design { ..upright_walker, linkage: rods, body: Body { legs: 4 } })
+  steps = sheet.lines().filter(line => line.starts_with("<text x='18' y='"))
+  expect steps.size == 5 and steps[4].contains(">Make 4 of each part, ")
+
+  // Letters reach less than their size of 3.5 mm above the baseline, and less than 1 mm below it.
+  var free_from = 7.3 - min(hole(sheet, "leg", "foot").y, hole(sheet, "leg", "pin").y)
+  for step in steps {
+    baseline = to_number(between(step, "y='", "'"))
+    expect baseline - 3.5 >= free_from
+    free_from = baseline + 1.0
+  }
+
+  expect free_from <= 279.0 - 8.0
 }
