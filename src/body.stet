@@ -1,6 +1,55 @@
-// What the toymaker has said about the toy's body.
+// What the toymaker has said about the toy's body, and which toys suit it.
+import ./measures { Measures }
+
+pub type RoomSide = Int where 1 <= it <= 1000
+
+// The most that the toy may sweep, in millimeters.
+pub data Room { width: RoomSide, height: RoomSide }
 
 // How many copies of the linkage stand side by side, with their cranks evenly spaced.
 pub type Legs = Int where 2 <= it <= 6
 
-pub data Body { legs: Legs? = none }
+pub type BobTenths = Int where 1 <= it <= 1500
+
+// The most that the body may bob.
+pub data Bob { tenths: BobTenths }
+
+pub data Body { room: Room? = none, legs: Legs? = none, bob: Bob? = none }
+  where bob is none or legs is not none
+
+pub fn Body.has_limits(self) -> Bool { @room is not none or @bob is not none }
+
+pub fn Body.allows(self, measures: Measures) -> Bool {
+  if @room is some(room) {
+    if measures.printed_width() > room.width or measures.printed_height() > room.height {
+      return false
+    }
+  }
+
+  limit = @bob else return true
+  measures.printed_bob() is some(tenths) and tenths <= limit.tenths
+}
+
+// How many millimeters of miss count as much as one over a limit. With much less, pools settle
+// outside tight limits. With much more, they settle for the first toys that they find inside.
+const room_weight = 2.0
+const bob_weight = 10.0
+
+// This only steers the search. Whether a toy may be chosen is up to `allows`.
+pub fn Body.penalty(self, measures: Measures) -> F32 {
+  var total = F32(0)
+  if @room is some(room) {
+    total += room_weight * over(measures.width, F32(room.width))
+    total += room_weight * over(measures.height, F32(room.height))
+  }
+
+  if @bob is some(limit) and measures.bob is some(bob) {
+    total += bob_weight * over(bob, F32(limit.tenths) / 10.0)
+  }
+
+  total
+}
+
+fn over(measure: F32, limit: F32) -> F32 {
+  if measure > limit { measure - limit } else { 0.0 }
+}

@@ -43,11 +43,14 @@ pub data Fit { miss: F32, placement: Placement, clears_ground: Bool }
 
 // Lower is better. A linkage that would drag on the ground scores infinity, and so would one
 // whose miss couldn't be worked out, since a NaN can't be ranked.
+pub fn Fit.score(self) -> F32 {
+  if @clears_ground and not @miss.is_nan() { @miss } else { F32.infinity() }
+}
+
 pub fn score(candidate: Candidate, stride: Stride) -> F32 {
   claim identical(result, model.score(candidate, stride))
 
-  fit = measure(candidate, stride)
-  if fit.clears_ground and not fit.miss.is_nan() { fit.miss } else { F32.infinity() }
+  measure(candidate, stride).score()
 }
 
 data Chord { middle: Point, length: F32 }

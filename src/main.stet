@@ -9,6 +9,7 @@ import ./assembly
 import ./body { Body, Legs }
 import ./design { Design }
 import ./fit_model as model
+import ./goal { Goal }
 import ./report
 import ./search { Plan, Settings }
 import ./stride { DoodleError, StrideSize }
@@ -103,7 +104,7 @@ fn deliver(chosen: Design, target: stride.Stride, tried: Int, folder: Path) {
 fn run(options: Options, plan: Plan) {
   // The search is for the stride that was read.
   claim before search.run(sought, _, _) {
-    last read_stride returned doodled and identical(sought, doodled)
+    last read_stride returned doodled and identical(sought.stride, doodled)
   }
 
   // What's delivered is the search's winner, standing over that stride just where it was scored.
@@ -123,8 +124,11 @@ fn run(options: Options, plan: Plan) {
 
   target = read_stride(options.doodle.path(), options.size)
   check_doodle_is_safe(options.doodle.path(), options.folder.path())
-  outcome =
-    search.run(target, plan, Settings { seed: options.seed, cross_check: options.cross_check })
+  outcome = search.run(Goal { stride: target }, plan, Settings {
+    seed: options.seed,
+    cross_check: options.cross_check,
+  })
+
   winner = outcome.best else fail Failure {
     problem: :nothing_found,
     message: "every linkage that was tried drags on the ground",

@@ -3,9 +3,7 @@
 // The knee and the foot are taken to move steadily from one sampled angle to the next. Each linkage
 // gets enough angles that they never stray far from that, and a margin makes up for the rest. Here
 // the SIMD lanes hold one linkage's angles, since linkages need different numbers of them.
-import masks { Lane16 }
 import math { tau }
-import cpu/simd512
 import ./batch { larger, smaller }
 import ./body { Legs }
 import ./fit
@@ -14,9 +12,12 @@ import ./linkage { Linkage }
 import ./motion { Direction, crank_direction, millimeters }
 import ./stride { Point }
 
-const lanes = 16
+// With 16, the loop over the poses isn't vectorized.
+const lanes = 8
 
 type Row = [F32; lanes]
+
+const zeros: Row = [0.0; lanes]
 
 // In millimeters. The margin is added at each end of a measure, and leaves 0.002 for rounding. So a
 // measure is never understated, and is overstated by 0.02 at most.
@@ -50,7 +51,6 @@ pub fn Measures.new(linkage: Linkage, tilt: Point, legs: Legs?) -> Measures {
 }
 
 simd fn measure(linkage: Linkage, tilt: Direction, legs: Legs?) -> Measures {
-  simd512.enable()
   directions = turns[angles_needed(linkage) / fewest_angles - 1][..]
 
   // The pin's circle holds the axle.
@@ -60,18 +60,16 @@ simd fn measure(linkage: Linkage, tilt: Direction, legs: Legs?) -> Measures {
   var foot_heights = [F32(0); most_angles + lanes]
   for first in 0..directions.size by lanes {
     group = directions[first..first + lanes]
-    var heights: Row = [0.0; lanes]
+    var knee_x = zeros, knee_y = zeros, foot_x = zeros, foot_y = zeros
     for k in 0..lanes {
       pose = motion.pose(linkage, group[k])
       (knee, foot) = (pose.knee.rotate(tilt), pose.foot.rotate(tilt))
-      across.include(k, knee.x)
-      across.include(k, foot.x)
-      upward.include(k, knee.y)
-      upward.include(k, foot.y)
-      heights[k] = foot.y
+      (knee_x[k], knee_y[k], foot_x[k], foot_y[k]) = (knee.x, knee.y, foot.x, foot.y)
     }
 
-    foot_heights[first..first + lanes].copy_from(heights)
+    across.include(knee_x, foot_x)
+    upward.include(knee_y, foot_y)
+    foot_heights[first..first + lanes].copy_from(foot_y)
   }
 
   foot_heights.copy_items(0, directions.size, lanes)
@@ -105,10 +103,7 @@ inline fn bob_of(heights: [F32], legs: Legs) -> F32 {
       }
     }
 
-    for k in 0..lanes {
-      ground.include(k, low[k])
-      ground.include(k, high[k])
-    }
+    ground.include(low, high)
   }
 
   ground.length() + 2.0 * margin
@@ -153,9 +148,11 @@ inline fn Spans.new(low: F32, high: F32) -> Spans {
   Spans { low: [low; lanes], high: [high; lanes] }
 }
 
-inline fn Spans.include(edit self, lane: Lane16, value: F32) {
-  @low[lane] = smaller(@low[lane], value)
-  @high[lane] = larger(@high[lane], value)
+inline fn Spans.include(edit self, a: Row, b: Row) {
+  for k in 0..lanes {
+    @low[k] = smaller(@low[k], smaller(a[k], b[k]))
+    @high[k] = larger(@high[k], larger(a[k], b[k]))
+  }
 }
 
 inline fn Spans.length(self) -> F32 {

@@ -1,40 +1,74 @@
 // The search written plainly, one candidate at a time. The real one has to give the same answers,
 // and shares none of this code.
 import random
+import ./body { Body }
 import ./fit { Candidate, Scored, Turn }
+import ./goal { Goal }
 import ./linkage { Across, Along, Dimensions, Linkage, Rod, Side }
+import ./measures { Measures }
 import ./samples
 import ./search { Outcome, Plan }
-import ./stride { Stride, mark_count }
+import ./stride { mark_count }
 
 const pool_size = 32
 const leader_count = 6
 
 // The members have the same knee side and turn, and are in order, best first.
-pub data Pool { rng: random.Rng, members: List<Scored> }
+pub data Pool { rng: random.Rng, members: List<Scored>, met: List<Candidate> = [] }
 
-pub fn run(stride: Stride, plan: Plan, seed: Int) -> Outcome {
-  var pools = List.filled_by(plan.pools, index => survey(index, plan.draws, stride, seed))
-  var tried = plan.pools * plan.draws
+pub fn run(goal: Goal, plan: Plan, seed: Int) -> Outcome {
+  var pools = List.filled_by(plan.pools, index => survey(index, plan.draws, goal, seed))
+  var tried = plan.pools * plan.draws, met = List<Candidate>()
   for round in plan.rounds {
     pools.sort_by(pool => pool.members[0].score)
-    pools.truncate(round.pools)
+    while pools.size > round.pools and pools.pop() is some(dropped) { met += dropped.met }
     for edit pool in pools {
-      for _ in 0..round.generations { pool.evolve(stride) }
+      for _ in 0..round.generations { pool.evolve(goal) }
     }
 
     tried += pools.size * round.generations * pool_size
   }
 
   leaders = pools.map(pool => pool.members[0]).filter(leader => leader.score.is_finite())
-  Outcome { best: leaders.min_by(leader => leader.score), tried }
+  for pool in pools { met += pool.met }
+  allowed = met.filter_map(candidate => if_allowed(candidate, goal)).min_by(one => one.score)
+  Outcome { best: leaders.min_by(leader => leader.score), allowed, tried }
 }
 
-fn score_all(candidates: [Candidate], stride: Stride) -> List<Scored> {
-  candidates.map(candidate => Scored { candidate, score: fit.score(candidate, stride) })
+fn score_all(candidates: [Candidate], goal: Goal) -> List<Scored> {
+  candidates.map(candidate => Scored { candidate, score: score(candidate, goal) })
 }
 
-pub fn survey(index: Int, draws: Size, stride: Stride, seed: Int) -> Pool {
+fn measures_of(candidate: Candidate, goal: Goal) -> Measures {
+  Measures(candidate.linkage, fit.measure(candidate, goal.stride).placement.tilt, goal.body.legs)
+}
+
+fn score(candidate: Candidate, goal: Goal) -> F32 {
+  miss = fit.score(candidate, goal.stride)
+  if goal.is_steered and miss.is_finite() {
+    miss + goal.body.penalty(measures_of(candidate, goal))
+  } else {
+    miss
+  }
+}
+
+fn if_allowed(candidate: Candidate, goal: Goal) -> Scored? {
+  Body { room, bob, .. } = goal.body
+  if room is none and bob is none { return none }
+  miss = fit.score(candidate, goal.stride)
+  if not miss.is_finite() { return none }
+
+  found = measures_of(candidate, goal)
+  if room is some(most)
+      and (found.printed_width() > most.width or found.printed_height() > most.height) {
+    return none
+  }
+
+  if bob is some(most) and (try found.printed_bob()) > most.tenths { return none }
+  Scored { candidate, score: miss }
+}
+
+pub fn survey(index: Int, draws: Size, goal: Goal, seed: Int) -> Pool {
   var rng = random.stream(seed, index)
   (knee_side, turn) = (Side.all[index % 2], Turn.all[index / 2 % 2])
   candidates = List.filled_by(draws, _ => Candidate {
@@ -43,10 +77,10 @@ pub fn survey(index: Int, draws: Size, stride: Stride, seed: Int) -> Pool {
     start: rng.below(mark_count),
   })
 
-  var members = score_all(candidates, stride)
+  var members = score_all(candidates, goal)
   members.sort_by(member => member.score)
   members.truncate(pool_size)
-  Pool { rng, members }
+  Pool { rng, members, met: candidates }
 }
 
 pub fn random_linkage(edit rng: random.Rng, knee_side: Side) -> Linkage {
@@ -67,13 +101,14 @@ pub fn random_linkage(edit rng: random.Rng, knee_side: Side) -> Linkage {
 }
 
 // Each member is replaced by its child if that scores as well, so a pool never loses its best.
-pub fn Pool.evolve(edit self, stride: Stride) {
+pub fn Pool.evolve(edit self, goal: Goal) {
   children = @members.map(member => breed(edit @rng, member.candidate, @members))
-  for i, child in score_all(children, stride) {
+  for i, child in score_all(children, goal) {
     if child.score <= @members[i].score { @members[i] = child }
   }
 
   @members.sort_by(member => member.score)
+  @met += children
 }
 
 // Steps toward a leader, and by the difference between two other members. Those differences shrink

@@ -5,11 +5,11 @@ import ./batch {
   Batch, Lanes, Rows, Scores, holds_candidate, first_lanes, number_count, picked, start_row, zeros,
 }
 import ./fit { Scored }
-import ./fit_model as model
+import ./goal { Goal }
 import ./linkage { longest_rod }
 import ./recall { Recall }
 import ./scoring { Judge, are_scores }
-import ./stride { Stride, mark_count }
+import ./stride { mark_count }
 
 pub const pool_size = batch.capacity
 
@@ -17,12 +17,13 @@ pub const pool_size = batch.capacity
 const leader_count = 6
 
 // A pool has its own random numbers, so the outcome doesn't depend on how cores share the work.
-// Its members are in order, best first.
-pub data Pool { rng: random.Rng, members: Batch, scores: Scores } where members.size == pool_size
+// Its members are in order, best first. `allowed` is from its last judge, and needn't be a member.
+pub data Pool { rng: random.Rng, members: Batch, scores: Scores, allowed: Scored? = none }
+  where members.size == pool_size
 
 // Each member has its own score, as the plain version would give it, and the best comes first.
-pub spec fn Pool.is_scored(self, stride: Stride) -> Bool {
-  are_scores(@scores, @members, stride) and @beats(@scores)
+pub spec fn Pool.is_scored(self, goal: Goal) -> Bool {
+  are_scores(@scores, @members, goal) and @beats(@scores)
 }
 
 // Its best is as good as all of these.
@@ -36,38 +37,38 @@ pub fn Pool.best(self) -> Scored {
   Scored { candidate: @members.candidate(0), score: @scores[0] }
 }
 
-pub spec fn Pool.beats_all(self, candidates: Batch, stride: Stride) -> Bool {
-  every k in 0..candidates.size { @scores[0] <= model.score(candidates.candidate(k), stride) }
+pub spec fn Pool.beats_all(self, candidates: Batch, goal: Goal) -> Bool {
+  every k in 0..candidates.size { @scores[0] <= goal.score(candidates.candidate(k)) }
 }
 
 // In each generation, each member is replaced by its child if that scores as well, so a pool never
 // loses its best. A child that's the same as its parent has its parent's score, and changes
 // nothing.
 pub fn Pool.evolve(edit self, generations: Size, edit judge: Judge) {
-  proved require @is_scored(judge.stride)
-  claim identical(judge.stride, old judge.stride)
-  claim @is_scored(judge.stride)
+  proved require @is_scored(judge.goal)
+  claim identical(judge.goal, old judge.goal)
+  claim @is_scored(judge.goal)
 
   // The pool ends with the best that it started with or bred.
   claim @best_score() <= (old self).best_score()
-  claim every breed returned bred { @beats_all(bred.0, judge.stride) }
+  claim every breed returned bred { @beats_all(bred.0, judge.goal) }
 
   var recall = Recall()
   for _ in 0..generations {
-    invariant identical(judge.stride, old judge.stride) and @is_scored(judge.stride)
+    invariant identical(judge.goal, old judge.goal) and @is_scored(judge.goal)
     invariant @best_score() <= (old self).best_score()
-    invariant every breed returned bred { @beats_all(bred.0, judge.stride) }
+    invariant every breed returned bred { @beats_all(bred.0, judge.goal) }
 
     (children, changed) = breed(@members, Choices(edit @rng))
     if changed == u32.max_value() {
       // The pool is still spread out, so there would be little to recall.
       scores = judge.scores(children)
-      @admit(children, scores, proof_only(judge.stride))
+      @admit(children, scores, proof_only(judge.goal))
     } else if changed != 0 {
       var scores = copy @scores
       recall.fill_in(children, changed, edit scores, edit judge)
       judge.check(children, scores)
-      @admit(children, scores, proof_only(judge.stride))
+      @admit(children, scores, proof_only(judge.goal))
     } else if @has_converged() {
       return  // Every child from now on would be the same as its parent.
     }
@@ -204,12 +205,12 @@ inline fn wrapped(marks: i32) -> i32 { marks & (mark_count - 1) }
 inline fn shorter_way(marks: i32) -> i32 { wrapped(marks +% mark_count / 2) - mark_count / 2 }
 
 // Replaces the members whose children score as well, and puts them all in order again.
-simd fn Pool.admit(edit self, children: Batch, child_scores: Scores, stride: ProofOnly<Stride>) {
+simd fn Pool.admit(edit self, children: Batch, child_scores: Scores, goal: ProofOnly<Goal>) {
   proved require children.size == pool_size
   proved require children.knee_side == @members.knee_side and children.turn == @members.turn
-  proved require @is_scored(stride) and are_scores(child_scores, children, stride)
+  proved require @is_scored(goal) and are_scores(child_scores, children, goal)
   claim @members.knee_side == children.knee_side and @members.turn == children.turn
-  claim @is_scored(stride) and @beats(child_scores) and @beats(old @scores)
+  claim @is_scored(goal) and @beats(child_scores) and @beats(old @scores)
 
   parent_scores = copy @scores
   var scores = batch.zero_scores

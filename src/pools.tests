@@ -9,10 +9,11 @@ fn evolved(candidates: [Candidate], target: Stride, seed: Int, generations: Size
   members = candidates
     .map(candidate => Scored { candidate, score: fit.score(candidate, target) })
     .sorted_by(member => member.score)
+  sought = Goal { stride: target }
   var plain = plain_search.Pool { rng: random.new(seed), members }
-  for _ in 0..generations { plain.evolve(target) }
+  for _ in 0..generations { plain.evolve(sought) }
 
-  var scores = batch.zero_scores, judge = Judge(target, cross_check: false)
+  var scores = batch.zero_scores, judge = Judge(sought, cross_check: false)
   for k, member in members { scores[k] = member.score }
   var pool = Pool {
     rng: random.new(seed),

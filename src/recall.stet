@@ -3,10 +3,9 @@
 import masks
 import ./batch { Batch, Row, Scores, capacity }
 import ./fit { Candidate, Turn }
-import ./fit_model as model
+import ./goal { Goal }
 import ./linkage { Side }
 import ./scoring { Judge }
-import ./stride { Stride }
 
 const slot_bits = 9
 const slot_count = 1 << slot_bits
@@ -18,7 +17,7 @@ data Entry { rods: u64 = 0, rest: u64 = 0, score: F32 = 0.0 }
 
 data Keys { rods: [u64; capacity], rest: [u64; capacity], slots: [Slot; capacity] }
 
-// It's for one kind of candidate and one stride. A new entry replaces whatever was in its slot.
+// It's for one kind of candidate and one goal. A new entry replaces whatever was in its slot.
 pub type Recall { entries: List<Entry> = [] }
 
 spec fn pair(high: Int, low: Int) -> Int { (high + 2048) * 4096 + (low + 2048) }
@@ -30,26 +29,25 @@ spec fn is_key_of(rods: u64, rest: u64, candidate: Candidate) -> Bool {
 }
 
 // Any candidate of this kind that matches the entry really has its score.
-spec fn Entry.is_right(self, knee_side: Side, turn: Turn, stride: Stride) -> Bool {
+spec fn Entry.is_right(self, knee_side: Side, turn: Turn, goal: Goal) -> Bool {
   every candidate: Candidate {
     if candidate.linkage.knee_side == knee_side
         and candidate.turn == turn
         and is_key_of(@rods, @rest, candidate) {
-      identical(@score, model.score(candidate, stride))
+      identical(@score, goal.score(candidate))
     }
   }
 }
 
-pub spec fn Recall.is_right(self, knee_side: Side, turn: Turn, stride: Stride) -> Bool {
-  every entry in @entries { entry.is_right(knee_side, turn, stride) }
+pub spec fn Recall.is_right(self, knee_side: Side, turn: Turn, goal: Goal) -> Bool {
+  every entry in @entries { entry.is_right(knee_side, turn, goal) }
 }
 
 // No two candidates of one kind have the same key.
-proof fn entry_is_right(entry: Entry, scored: Candidate, stride: Stride) {
-  require is_key_of(entry.rods, entry.rest, scored),
-    identical(entry.score, model.score(scored, stride))
+proof fn entry_is_right(entry: Entry, scored: Candidate, goal: Goal) {
+  require is_key_of(entry.rods, entry.rest, scored), identical(entry.score, goal.score(scored))
 
-  claim entry.is_right(scored.linkage.knee_side, scored.turn, stride)
+  claim entry.is_right(scored.linkage.knee_side, scored.turn, goal)
 }
 
 pub fn Recall.new() -> Recall { Recall {} }
@@ -64,16 +62,16 @@ pub fn Recall.fill_in(
   edit judge: Judge,
 ) {
   proved require candidates.size == capacity
-  proved require @is_right(candidates.knee_side, candidates.turn, judge.stride)
-  claim identical(judge.stride, old judge.stride)
-  claim @is_right(candidates.knee_side, candidates.turn, judge.stride)
+  proved require @is_right(candidates.knee_side, candidates.turn, judge.goal)
+  claim identical(judge.goal, old judge.goal)
+  claim @is_right(candidates.knee_side, candidates.turn, judge.goal)
 
   // A score that's recalled is the one that the plain version would work out.
   claim every lane in 0..capacity {
     identical(
       scores[lane],
       if has_bit(u64(wanted), lane) {
-        model.score(candidates.candidate(lane), judge.stride)
+        judge.goal.score(candidates.candidate(lane))
       } else {
         (old scores)[lane]
       },
@@ -91,7 +89,7 @@ pub fn Recall.fill_in(
     invariant every i in 0..count { has_bit(u64(wanted), Int(unknown[i])) }
     invariant every k in 0..capacity {
       if k < from and has_bit(u64(wanted), k) {
-        identical(scores[k], model.score(candidates.candidate(k), judge.stride))
+        identical(scores[k], judge.goal.score(candidates.candidate(k)))
           or any i in 0..count { unknown[i] == k }
       } else {
         identical(scores[k], (old scores)[k])
@@ -113,7 +111,7 @@ pub fn Recall.fill_in(
   for i, lane in unknown[..count] {
     invariant every k in 0..capacity {
       if has_bit(u64(wanted), k) {
-        identical(scores[k], model.score(candidates.candidate(k), judge.stride))
+        identical(scores[k], judge.goal.score(candidates.candidate(k)))
           or any j in i..count { unknown[j] == k }
       } else {
         identical(scores[k], (old scores)[k])
@@ -127,7 +125,7 @@ pub fn Recall.fill_in(
       score: found[i],
     }
 
-    proof entry_is_right(entries[keys.slots[lane]], candidates.candidate(Int(lane)), judge.stride)
+    proof entry_is_right(entries[keys.slots[lane]], candidates.candidate(Int(lane)), judge.goal)
   }
 }
 

@@ -10,7 +10,8 @@ test "wanted lanes get their plain scores, however often they've been seen" (see
   var rng = random.new(seed)
   target = stride.from_doodle(arch, 60)
   known = any_candidates(edit rng, 80).map(candidate => (candidate, fit.score(candidate, target)))
-  var recall = Recall(), judge = Judge(target, cross_check: false)
+  sought = Goal { stride: target }
+  var recall = Recall(), judge = Judge(sought, cross_check: false)
   for _ in 0..8 {
     chosen = List.filled_by(capacity, _ => known[rng.below(known.size)])
     wanted = u32.wrap(rng.next())
@@ -28,7 +29,8 @@ test "a candidate that's been scored isn't scored again" {
   candidates = any_candidates(edit rng, capacity)
   candidate = candidates.min_by(one => fit.score(one, target)) else panic("there are some")
   var recall = Recall(), first = batch.zero_scores, second = batch.zero_scores
-  var judge = Judge(target, cross_check: false), other_judge = Judge(larger, cross_check: false)
+  (sought, other) = (Goal { stride: target }, Goal { stride: larger })
+  var judge = Judge(sought, cross_check: false), other_judge = Judge(other, cross_check: false)
   recall.fill_in(batch_of([candidate; capacity]), 1, edit first, edit judge)
 
   // The other judge would give another score, if it were asked.

@@ -1,7 +1,7 @@
 // Linkages and doodles that the other modules' tests share.
 import random
 import ./batch { Batch }
-import ./body { Body }
+import ./body { Body, Bob, Room }
 import ./design { Design }
 import ./fit { Candidate, Placement }
 import ./linkage { Dimensions, Linkage, longest_rod, shortest_rod, widest_leg }
@@ -96,4 +96,15 @@ pub fn any_doodle(edit rng: random.Rng) -> Text {
   var doodle = "0 0\n100 {rng.below(100)}\n"
   for _ in 0..rng.between(1, 8) { doodle.add("{rng.below(100)} {rng.below(100)}\n") }
   doodle
+}
+
+// It has one limit or both, which some random candidates meet and others don't.
+pub fn any_body(edit rng: random.Rng) -> Body {
+  room = Room { width: rng.between(150, 300), height: rng.between(150, 300) }
+  both = Body { room, legs: rng.between(2, 6), bob: Bob { tenths: rng.between(10, 200) } }
+  match rng.below(3) {
+    0 => Body { room }
+    1 => Body { ..both, room: none }
+    else => both
+  }
 }

@@ -8,9 +8,11 @@ part proofs/scoring
 
 import masks { Lane16 }
 import ./batch { Batch }
-import ./fit { Candidate, Turn, ground_clearance }
+import ./fit { Candidate, Scored, Turn, ground_clearance }
 import ./fit_model as model
+import ./goal { Goal, score_of }
 import ./linkage { Linkage, Side }
+import ./measures { Measures }
 import ./motion { Direction, angle_count, crank_directions, millimeters }
 import ./stride { Point, Stride, mark_count }
 
@@ -43,9 +45,12 @@ const lead = 3
 // The sample after the last angle's repeats the first, and the rest are room to run ahead into.
 const sample_count = angle_count + 2 * lead
 
-// Working space, whose contents don't matter from one call to the next. It's a List since loops
-// over an array are unrolled, and then outgrow the instruction cache.
-type Scratch { samples: List<Sample> } where samples.size == sample_count
+// Working space, which each call fills afresh. The samples are a List
+// since loops over an array are unrolled, and then outgrow the instruction cache.
+type Scratch {
+  samples: List<Sample>,
+  tilts: [Point; batch.capacity] = [Point { x: 0.0, y: 0.0 }; batch.capacity],
+} where samples.size == sample_count
 
 fn Scratch.new() -> Scratch { Scratch { samples: List.filled(sample_count, Sample {}) } }
 
@@ -69,43 +74,77 @@ data Legs { pin: Points, step: Points }
 data Placements { center: Points, tilt: Points }
 
 // Each candidate has just the score that the plain version gives it, and spare lanes have infinity.
-pub spec fn are_scores(found: batch.Scores, candidates: Batch, stride: Stride) -> Bool {
+pub spec fn are_scores(found: batch.Scores, candidates: Batch, goal: Goal) -> Bool {
+  (every lane in 0..candidates.size {
+    identical(found[lane], goal.score(candidates.candidate(lane)))
+  }) and every lane in candidates.size..batch.capacity { identical(found[lane], F32.infinity()) }
+}
+
+// The same, for the fit alone.
+spec fn are_fits(found: batch.Scores, candidates: Batch, stride: Stride) -> Bool {
   (every lane in 0..candidates.size {
     identical(found[lane], model.score(candidates.candidate(lane), stride))
   }) and every lane in candidates.size..batch.capacity { identical(found[lane], F32.infinity()) }
 }
 
-// Scores batches against one stride. With `cross_check`, the plain version scores every candidate
+// Scores batches against one goal. With `cross_check`, the plain version scores every candidate
 // too, and any difference is a panic.
-pub type Judge { pub readonly stride: read Stride, cross_check: Bool, scratch: Scratch }
+pub type Judge {
+  pub readonly goal: read Goal,
+  // the closest fit so far within the goal's limits, if it has any
+  pub readonly allowed: Scored? = none,
+  cross_check: Bool,
+  scratch: Scratch,
+}
 
-pub fn Judge.new(stride: Stride, cross_check: Bool) -> Judge {
-  claim identical(result.stride, stride)
+pub fn Judge.new(goal: Goal, cross_check: Bool) -> Judge {
+  claim identical(result.goal, goal)
 
-  Judge { stride, cross_check, scratch: Scratch() }
+  Judge { goal, cross_check, scratch: Scratch() }
 }
 
 pub fn Judge.scores(edit self, candidates: Batch) -> batch.Scores {
-  claim are_scores(result, candidates, @stride)
-  claim identical(@stride, old @stride)
+  claim are_scores(result, candidates, @goal)
+  claim identical(@goal, old @goal)
 
-  found = scores(candidates, @stride, edit @scratch)
+  var found = scores(candidates, @goal.stride, edit @scratch)
+  if @goal.body.has_limits() {
+    for lane in 0..candidates.size {
+      found[lane] = @weigh(candidates.candidate(lane), found[lane], @scratch.tilts[lane])
+    }
+  }
+
   @check(candidates, found)
   found
+}
+
+// Measures a candidate, notes it if it's the closest yet within the limits, and returns its score.
+fn Judge.weigh(edit self, candidate: Candidate, miss: F32, tilt: Point) -> F32 {
+  is_closer = miss < score_of(@allowed)
+  if not @goal.has_to_measure(miss) or not (is_closer or @goal.is_steered) { return miss }
+
+  measures = Measures(candidate.linkage, tilt, @goal.body.legs)
+  if is_closer and @goal.body.allows(measures) { @allowed = Scored { candidate, score: miss } }
+
+  @goal.steered(miss, measures)
 }
 
 pub fn Judge.check(self, candidates: Batch, found: batch.Scores) {
   if not @cross_check { return }
 
-  for lane, expected in plain_scores(candidates, @stride) {
-    if found[lane].bits() != expected.bits() {
-      panic("a SIMD score differs from the plain version's")
+  for lane, score in found {
+    expected = if lane < candidates.size {
+      @goal.plain_score(candidates.candidate(lane))
+    } else {
+      F32.infinity()
     }
+
+    if score.bits() != expected.bits() { panic("a SIMD score differs from the plain version's") }
   }
 }
 
 fn plain_scores(candidates: Batch, stride: Stride) -> batch.Scores {
-  claim are_scores(result, candidates, stride)
+  claim are_fits(result, candidates, stride)
   claim never panics
   claim terminates
 
@@ -114,10 +153,13 @@ fn plain_scores(candidates: Batch, stride: Stride) -> batch.Scores {
   all
 }
 
-// Spare lanes score infinity.
+// Scores the fit alone, and leaves each candidate's tilt in `scratch`. Spare lanes score infinity.
 simd fn scores(candidates: Batch, stride: Stride, edit scratch: Scratch) -> batch.Scores {
-  claim are_scores(result, candidates, stride)
+  claim are_fits(result, candidates, stride)
   claim same as plain_scores except [scratch]
+  claim every lane in 0..candidates.size {
+    identical(scratch.tilts[lane], model.tilt(candidates.candidate(lane), stride))
+  }
 
   edit samples = scratch.samples[..]
   var all = [F32.infinity(); batch.capacity], first: Size = 0
@@ -127,7 +169,16 @@ simd fn scores(candidates: Batch, stride: Stride, edit scratch: Scratch) -> batc
       identical(all[lane], model.score(candidates.candidate(lane), stride))
     }
 
-    all[first..first + lanes].copy_from(score_group(candidates, first, stride, edit samples))
+    invariant every lane in 0..min(first, candidates.size) {
+      identical(scratch.tilts[lane], model.tilt(candidates.candidate(lane), stride))
+    }
+
+    (found, tilt) = score_group(candidates, first, stride, edit samples)
+    all[first..first + lanes].copy_from(found)
+    for k in 0..lanes {
+      scratch.tilts[first + k] = Point { x: tilt.x[k], y: tilt.y[k] }
+    }
+
     first += lanes
   }
 
@@ -135,15 +186,17 @@ simd fn scores(candidates: Batch, stride: Stride, edit scratch: Scratch) -> batc
   all
 }
 
+// Returns each lane's score and tilt.
 inline fn score_group(
   candidates: Batch,
   first: Size,
   stride: Stride,
   edit samples: [Sample],
-) -> Row {
+) -> (Row, Points) {
   require first + lanes <= batch.capacity, first < candidates.size, samples.size == sample_count
   claim every k in 0..min(lanes, candidates.size - first) {
-    identical(result[k], model.score(candidates.candidate(first + k), stride))
+    identical(result.0[k], model.score(candidates.candidate(first + k), stride))
+      and identical(result.1.at(k), model.tilt(candidates.candidate(first + k), stride))
   }
 
   group: Group = proof_only(group_at(candidates, first))
@@ -157,7 +210,7 @@ inline fn score_group(
   }
 
   miss = misses(samples, perimeter, placements, group, proof_only(stride))
-  unless_dragging(miss, rods, samples, placements, group, proof_only(stride))
+  (unless_dragging(miss, rods, samples, placements, group, proof_only(stride)), placements.tilt)
 }
 
 inline fn Rods.new(candidates: Batch, first: Size, group: Group) -> Rods {

@@ -3,10 +3,9 @@
 // Many small pools each start from the best of some random candidates, and refine them by
 // differential evolution. After each round only the most promising pools go on, for longer.
 import ./fit { Scored }
-import ./fit_model as model
+import ./goal { Goal, closer, score_of }
 import ./pools { Pool, pool_size }
 import ./scoring { Judge }
-import ./stride { Stride }
 import ./survey
 
 pub data Round { pools: Size, generations: Size } where pools > 0
@@ -29,16 +28,13 @@ pub const full_plan = Plan {
 // With `cross_check`, the plain version scores every candidate too, and any difference is a panic.
 pub data Settings { seed: Int, cross_check: Bool = false }
 
-// `best` is none if every candidate dragged on the ground.
-pub data Outcome { best: Scored?, tried: Int }
+// `best` is none if every candidate dragged on the ground. If the goal has limits, `allowed` is the
+// closest fit that was met within them.
+pub data Outcome { best: Scored?, allowed: Scored?, tried: Int }
 
 // `best` is as good as the best of each pool, and is only none if they all drag on the ground.
 spec fn beats_all(best: Scored?, pools: [Pool]) -> Bool {
   every pool in pools { score_of(best) <= pool.scores[0] }
-}
-
-spec fn score_of(best: Scored?) -> F32 {
-  if best is some(winner) { winner.score } else { F32.infinity() }
 }
 
 // Each of `earlier` is matched by one of `pools`.
@@ -46,11 +42,9 @@ spec fn has_best_of(pools: [Pool], earlier: [Pool]) -> Bool {
   every pool in earlier { survey.is_matched(pool.scores[0], pools) }
 }
 
-pub fn run(stride: Stride, plan: Plan, settings: Settings) -> Outcome {
+pub fn run(goal: Goal, plan: Plan, settings: Settings) -> Outcome {
   // The winner's score is its own, however it was carried through the pools.
-  claim if result.best is some(winner) {
-    identical(winner.score, model.score(winner.candidate, stride))
-  }
+  claim if result.best is some(winner) { identical(winner.score, goal.score(winner.candidate)) }
 
   claim if result.best is some(winner) { winner.score.is_finite() }
 
@@ -59,20 +53,26 @@ pub fn run(stride: Stride, plan: Plan, settings: Settings) -> Outcome {
   claim every refine(pools) returned _ { beats_all(result.best, pools) }
   claim never uses Judge.scores except [survey.start_pools, refine]
 
-  var alive =
-    survey.start_pools(plan.pools, plan.draws, stride, settings.seed, settings.cross_check)
-  var tried = plan.pools * plan.draws
+  var alive = survey.start_pools(plan.pools, plan.draws, goal, settings.seed, settings.cross_check)
+  var tried = plan.pools * plan.draws, allowed = closest_allowed(none, alive)
   for round in plan.rounds {
     invariant every survey.start_pools returned pools { has_best_of(alive, pools) }
     invariant every refine(pools) returned _ { has_best_of(alive, pools) }
 
     keep_best(edit alive, round.pools)
-    refine(edit alive, round.generations, stride, settings.cross_check)
+    refine(edit alive, round.generations, goal, settings.cross_check)
 
+    allowed = closest_allowed(allowed, alive)
     tried += alive.size * round.generations * pool_size
   }
 
-  Outcome { best: winner_of(alive, proof_only(stride)), tried }
+  Outcome { best: winner_of(alive, proof_only(goal)), allowed, tried }
+}
+
+fn closest_allowed(earlier: Scored?, alive: [Pool]) -> Scored? {
+  var closest = earlier
+  for pool in alive { closest = closer(closest, pool.allowed) }
+  closest
 }
 
 fn keep_best(edit alive: List<Pool>, count: Size) {
@@ -88,38 +88,38 @@ fn keep_best(edit alive: List<Pool>, count: Size) {
   alive.truncate(count)
 }
 
-fn winner_of(alive: [Pool], stride: ProofOnly<Stride>) -> Scored? {
-  proved require every pool in alive { pool.is_scored(stride) }
+fn winner_of(alive: [Pool], goal: ProofOnly<Goal>) -> Scored? {
+  proved require every pool in alive { pool.is_scored(goal) }
   claim beats_all(result, alive)
   claim if result is some(winner) {
-    winner.score.is_finite() and identical(winner.score, model.score(winner.candidate, stride))
+    winner.score.is_finite() and identical(winner.score, goal.score(winner.candidate))
   }
 
   leaders = alive.map(pool => pool.best()).filter(leader => leader.score.is_finite())
   leaders.min_by(leader => leader.score)
 }
 
-fn refine(edit alive: [Pool], generations: Size, stride: Stride, cross_check: Bool) {
-  proved require every pool in alive { pool.is_scored(stride) }
-  claim every pool in alive { pool.is_scored(stride) }
+fn refine(edit alive: [Pool], generations: Size, goal: Goal, cross_check: Bool) {
+  proved require every pool in alive { pool.is_scored(goal) }
+  claim every pool in alive { pool.is_scored(goal) }
   claim every i in 0..alive.size { alive[i].scores[0] <= (old alive)[i].scores[0] }
 
   // Each pool is left as it evolved.
   claim every i in 0..alive.size {
-    identical(alive[i], evolved((old alive)[i], generations, stride, cross_check))
+    identical(alive[i], evolved((old alive)[i], generations, goal, cross_check))
   }
 
-  alive.parallel_each((_, edit pool) => { pool = evolved(pool, generations, stride, cross_check) })
+  alive.parallel_each((_, edit pool) => { pool = evolved(pool, generations, goal, cross_check) })
 }
 
-fn evolved(start: Pool, generations: Size, stride: Stride, cross_check: Bool) -> Pool {
-  proved require start.is_scored(stride)
-  claim result.is_scored(stride) and result.scores[0] <= start.scores[0]
+fn evolved(start: Pool, generations: Size, goal: Goal, cross_check: Bool) -> Pool {
+  proved require start.is_scored(goal)
+  claim result.is_scored(goal) and result.scores[0] <= start.scores[0]
 
   // Nothing that's bred is better than what's returned.
-  claim every pools.breed returned bred { result.beats_all(bred.0, stride) }
+  claim every pools.breed returned bred { result.beats_all(bred.0, goal) }
 
-  var pool = start, judge = Judge(stride, cross_check)
+  var pool = start, judge = Judge(goal, cross_check)
   pool.evolve(generations, edit judge)
-  pool
+  Pool { ..pool, allowed: judge.allowed }
 }

@@ -3,12 +3,12 @@ import parallel
 import random
 import ./batch { Batch, number_count }
 import ./dealing { Dealer }
-import ./fit { Candidate, Turn }
-import ./fit_model as model
+import ./fit { Candidate, Scored, Turn }
+import ./goal { Goal }
 import ./linkage { Side }
 import ./pools { Pool, pool_size }
 import ./scoring { Judge }
-import ./stride { Stride }
+import ./stride
 
 // The pools take turns at each knee side and each way of turning.
 const kind_count = 4
@@ -19,23 +19,23 @@ const span = kind_count * dealing.lanes
 pub fn start_pools(
   count: Size,
   draws: Size,
-  stride: Stride,
+  goal: Goal,
   seed: Int,
   cross_check: Bool,
 ) -> List<Pool> {
   require draws >= pool_size
-  claim result.size == count and every pool in result { pool.is_scored(stride) }
+  claim result.size == count and every pool in result { pool.is_scored(goal) }
 
   // No job's pool is left out.
   claim every job in 0..count.ceil_div(span) * kind_count {
-    every lane, pool in run_job(job, count, draws, stride, seed, cross_check) {
+    every lane, pool in run_job(job, count, draws, goal, seed, cross_check) {
       index_of(job, lane) < count and identical(result[index_of(job, lane)], pool)
     }
   }
 
   jobs = parallel.filled_by(
     count.ceil_div(span) * kind_count,
-    job => run_job(job, count, draws, stride, seed, cross_check),
+    job => run_job(job, count, draws, goal, seed, cross_check),
   )
   List.filled_by(
     count,
@@ -56,11 +56,11 @@ fn run_job(
   job: Size,
   count: Size,
   draws: Size,
-  stride: Stride,
+  goal: Goal,
   seed: Int,
   cross_check: Bool,
 ) -> List<Pool> {
-  claim every pool in result { pool.is_scored(stride) }
+  claim every pool in result { pool.is_scored(goal) }
   claim result.size <= dealing.lanes
     and (result.size == 0 or index_of(job, result.size - 1) < count)
 
@@ -70,7 +70,7 @@ fn run_job(
   }
 
   kind = job % kind_count
-  var rngs = List<random.Rng>(), judge = Judge(stride, cross_check)
+  var rngs = List<random.Rng>(), judge = Judge(goal, cross_check)
   first = job / kind_count * span
   for index in first + kind..min(first + span, count) by kind_count {
     rngs.push(random.stream(seed, index))
@@ -86,7 +86,7 @@ fn survey(
   turn: Turn,
   edit judge: Judge,
 ) -> List<Pool> {
-  claim result.size == rngs.size and every pool in result { pool.is_scored(old judge.stride) }
+  claim result.size == rngs.size and every pool in result { pool.is_scored(old judge.goal) }
   claim every Judge.scores(_, candidates) returned scores {
     every k in 0..candidates.size { is_matched(scores[k], result) }
   }
@@ -96,7 +96,7 @@ fn survey(
   var dealer = Dealer(rngs, draws, knee_side, turn)
   var shortlists = List.filled(rngs.size, Shortlist {})
   while dealer.deal() is some(hand) {
-    invariant every shortlist in shortlists { shortlist.is_scored(knee_side, turn, judge.stride) }
+    invariant every shortlist in shortlists { shortlist.is_scored(knee_side, turn, judge.goal) }
     invariant every Judge.scores(_, candidates) returned scores {
       every k in 0..candidates.size { is_listed(scores[k], shortlists) }
     }
@@ -112,15 +112,15 @@ fn survey(
         hand.owners[j] < rngs.size and shortlists[hand.owners[j]].beats(scores[j])
       }
 
-      invariant every shortlist in shortlists { shortlist.is_scored(knee_side, turn, judge.stride) }
+      invariant every shortlist in shortlists { shortlist.is_scored(knee_side, turn, judge.goal) }
 
-      shortlists[hand.owners[k]].offer(hand.candidates, k, scores[k], proof_only(judge.stride))
+      shortlists[hand.owners[k]].offer(hand.candidates, k, scores[k], proof_only(judge.goal))
     }
   }
 
   List.filled_by(
     rngs.size,
-    lane => shortlists[lane].to_pool(dealer.final_rng(lane), knee_side, turn),
+    lane => shortlists[lane].to_pool(dealer.final_rng(lane), knee_side, turn, judge.allowed),
   )
 }
 
@@ -131,7 +131,7 @@ spec fn Entry.is_candidate(self) -> Bool {
     and 0 <= @numbers[6] < stride.mark_count
 }
 
-spec fn Entry.is_scored(self, knee_side: Side, turn: Turn, stride: Stride) -> Bool {
+spec fn Entry.is_scored(self, knee_side: Side, turn: Turn, goal: Goal) -> Bool {
   every candidate: Candidate {
     lengths = candidate.linkage
     if lengths.knee_side == knee_side
@@ -143,7 +143,7 @@ spec fn Entry.is_scored(self, knee_side: Side, turn: Turn, stride: Stride) -> Bo
         and lengths.foot_along == @numbers[4]
         and lengths.foot_across == @numbers[5]
         and candidate.start == @numbers[6] {
-      identical(@score, model.score(candidate, stride))
+      identical(@score, goal.score(candidate))
     }
   }
 }
@@ -153,9 +153,9 @@ type Shortlist { size: Size = 0, entries: [Entry; pool_size] = [Entry {}; pool_s
   where size <= pool_size
   claim every place in 0..@size { @entries[place].is_candidate() }
 
-spec fn Shortlist.is_scored(self, knee_side: Side, turn: Turn, stride: Stride) -> Bool {
+spec fn Shortlist.is_scored(self, knee_side: Side, turn: Turn, goal: Goal) -> Bool {
   every place in 0..@size {
-    @entries[place].is_scored(knee_side, turn, stride) and @beats(@entries[place].score)
+    @entries[place].is_scored(knee_side, turn, goal) and @beats(@entries[place].score)
   }
 }
 
@@ -170,12 +170,11 @@ inline fn Shortlist.offer(
   candidates: Batch,
   lane: Size,
   score: F32,
-  stride: ProofOnly<Stride>,
+  goal: ProofOnly<Goal>,
 ) {
-  proved require lane < candidates.size
-    and identical(score, model.score(candidates.candidate(lane), stride))
-  proved require @is_scored(candidates.knee_side, candidates.turn, stride)
-  claim @is_scored(candidates.knee_side, candidates.turn, stride)
+  proved require lane < candidates.size and identical(score, goal.score(candidates.candidate(lane)))
+  proved require @is_scored(candidates.knee_side, candidates.turn, goal)
+  claim @is_scored(candidates.knee_side, candidates.turn, goal)
   claim @beats(score) and (old @size == 0 or @beats((old @entries)[0].score))
 
   if @size == pool_size and score >= @entries[pool_size - 1].score { return }
@@ -191,11 +190,11 @@ inline fn Shortlist.offer(
   for i in 0..number_count { @entries[place].numbers[i] = candidates.rows[i][lane] }
 }
 
-fn Shortlist.to_pool(self, rng: random.Rng, knee_side: Side, turn: Turn) -> Pool {
+fn Shortlist.to_pool(self, rng: random.Rng, knee_side: Side, turn: Turn, allowed: Scored?) -> Pool {
   require @size == pool_size
   claim identical(result.scores[0], @entries[0].score)
-  claim every stride: Stride {
-    if @is_scored(knee_side, turn, stride) { result.is_scored(stride) }
+  claim every goal: Goal {
+    if @is_scored(knee_side, turn, goal) { result.is_scored(goal) }
   }
 
   var rows = [batch.zeros; number_count], scores = batch.zero_scores
@@ -210,5 +209,5 @@ fn Shortlist.to_pool(self, rng: random.Rng, knee_side: Side, turn: Turn) -> Pool
     for i, number in entry.numbers { rows[i][k] = number }
   }
 
-  Pool { rng, members: Batch(knee_side, turn, rows, pool_size), scores }
+  Pool { rng, members: Batch(knee_side, turn, rows, pool_size), scores, allowed }
 }

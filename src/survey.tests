@@ -1,12 +1,14 @@
 import ./fit { Scored }
 import ./plain_search
 import ./samples { any_doodle, arch }
+import ./stride { Stride }
 
 fn expect_plain_pools(count: Size, draws: Size, target: Stride, seed: Int) {
-  started = start_pools(count, draws, target, seed, cross_check: false)
+  sought = Goal { stride: target }
+  started = start_pools(count, draws, sought, seed, cross_check: false)
   expect started.size == count
   for index, pool in started {
-    plain = plain_search.survey(index, draws, target, seed)
+    plain = plain_search.survey(index, draws, sought, seed)
     expect pool.rng.stand_in() == plain.rng.stand_in()
     for k, member in plain.members {
       expect Scored { candidate: pool.members.candidate(k), score: pool.scores[k] } == member
