@@ -6,10 +6,10 @@ import cli
 import io
 import system
 import ./assembly
-import ./body { Body, Legs }
+import ./body { Body, Bob, Legs, Room }
+import ./choice { choose }
 import ./design { Design }
 import ./fit_model as model
-import ./goal { Goal }
 import ./report
 import ./search { Plan, Settings }
 import ./stride { DoodleError, StrideSize }
@@ -20,14 +20,23 @@ data Options {
   doodle: cli.File,       // the stride, as an "x y" point on each line, with y upward
   folder: cli.File,       // where to save templates.svg and assembly.svg
   size: StrideSize = 60,  // the stride's longer side, in millimeters
-  legs: Legs?,            // how many linkages stand side by side, from 2 to 6
+  room: Room?,            // the most that the toy may sweep, in millimeters, such as 150x120
+  legs: Legs?,            // how many linkages stand side by side
+  bob: Bob?,              // the most that the body may bob on those legs, in millimeters
   seed: Int = 1,          // picks the random linkages that the search starts from
   cross_check: Bool,      // check every SIMD score against the plain version's
-}
+} where bob is none or legs is not none, "--bob needs --legs"
 
 Options is cli.Cli {
-  doodle as "DOODLE", folder as "FOLDER", size as "--size MM", legs as "--legs N"
+  doodle as "DOODLE",
+  folder as "FOLDER",
+  size as "--size MM",
+  room as "--room WIDTHxHEIGHT",
+  legs as "--legs N",
+  bob as "--bob MM"
 }
+
+fn Options.body(self) -> Body { Body { room: @room, legs: @legs, bob: @bob } }
 
 table Problem   | exit_code: u8 {
   nothing_found | 1
@@ -77,11 +86,11 @@ fn save_drawings(sheet: Str, picture: Str, folder: Path) {
 }
 
 // The files come first, so that a closed pipe can't stop them from being saved.
-fn deliver(chosen: Design, target: stride.Stride, tried: Int, folder: Path) {
+fn deliver(chosen: Design, target: stride.Stride, tried: Int, passed_over: F32?, folder: Path) {
   // The templates, the picture and the report are all of the one design.
   claim before templates.svg(drawn) { identical(drawn, chosen) }
   claim before assembly.svg(drawn, _) { identical(drawn, chosen) }
-  claim before report.text(shown, _, _) { identical(shown, chosen) }
+  claim before report.text(shown, _, _, _) { identical(shown, chosen) }
 
   // What's saved first is the placeholder, then the templates, and then the picture.
   claim before io.save(_, contents, _) {
@@ -96,23 +105,24 @@ fn deliver(chosen: Design, target: stride.Stride, tried: Int, folder: Path) {
 
   save_drawings(templates.svg(chosen), assembly.svg(chosen, target), folder)
   io.with_stdout(print => {
-    print(report.text(chosen, target, tried))
+    print(report.text(chosen, target, tried, passed_over))
     print("\nSaved templates.svg, to print at 100%, and assembly.svg, which shows the toy.\n")
   })
 }
 
 fn run(options: Options, plan: Plan) {
-  // The search is for the stride that was read.
-  claim before search.run(sought, _, _) {
-    last read_stride returned doodled and identical(sought.stride, doodled)
+  // The search is for the stride that was read, and the body that was described.
+  claim before choose(sought, described, _, _) {
+    last read_stride returned doodled and identical(sought, doodled) and described == options.body()
   }
 
   // What's delivered is the search's winner, standing over that stride just where it was scored.
-  claim before deliver(chosen, shown, _, _) {
+  claim before deliver(chosen, shown, _, _, _) {
     last read_stride returned doodled
       and identical(shown, doodled)
-      and last search.run returned outcome
-      and outcome.best is some(winner)
+      and last choose returned outcome
+      and outcome?.winner is some(winner)
+      and chosen.body == options.body()
       and chosen.linkage == winner.candidate.linkage
       and chosen.turn == winner.candidate.turn
       and identical(chosen.miss, winner.score)
@@ -120,22 +130,23 @@ fn run(options: Options, plan: Plan) {
       and identical(chosen.placement.tilt, model.tilt(winner.candidate, doodled))
   }
 
-  claim read_stride.calls.size <= 1 and search.run.calls.size <= 1
+  claim read_stride.calls.size <= 1 and choose.calls.size <= 1
 
   target = read_stride(options.doodle.path(), options.size)
   check_doodle_is_safe(options.doodle.path(), options.folder.path())
-  outcome = search.run(Goal { stride: target }, plan, Settings {
-    seed: options.seed,
-    cross_check: options.cross_check,
-  })
-
-  winner = outcome.best else fail Failure {
+  body = options.body()
+  settings = Settings { seed: options.seed, cross_check: options.cross_check }
+  found = choose(target, body, plan, settings) else fail Failure {
     problem: :nothing_found,
-    message: "every linkage that was tried drags on the ground",
+    message: if body.has_limits() {
+      "no linkage was found within your limits"
+    } else {
+      "every linkage that was tried drags on the ground"
+    },
   }
 
-  chosen = Design(winner, target, Body { legs: options.legs })
-  deliver(chosen, target, outcome.tried, options.folder.path()) catch e {
+  chosen = Design(found.winner, target, body)
+  deliver(chosen, target, found.tried, found.passed_over, options.folder.path()) catch e {
     fail Failure { problem: :lost_output, message: "{e}" }
   }
 }

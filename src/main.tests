@@ -106,6 +106,52 @@ test "legs add the bob to the report, and a step to it and both drawings" with s
   })
 }
 
+test "a bad room, count of legs or bob is refused by name" with scenarios {
+  with_tool(() => {
+    for (option, values) in [
+      ("--room", "150 150x x120 0x120 150x0 1001x1 1x1001 1x2x3 150X120 1.5x2 +1x2 1x-2 "),
+      ("--legs", "1 7 2.0 two "),
+      ("--bob", "0 0.0 150.1 1.25 1.20 1. . 1e1 -1 -.5 1,5 nan 99999999999999999999 "),
+    ] {
+      for value in values.split(' ') {
+        legs = if option == "--bob" { " --legs 2" } else { "" }
+        result = run_command("arch toy{legs} {option}={value}")
+        expect result.exit_code == 2 and result.stdout == ""
+        expect result.stderr.starts_with("linkage: {option}")
+      }
+    }
+
+    alone = run_command("arch toy --bob 2")
+    expect alone.exit_code == 2 and alone.stderr.contains("--bob needs --legs")
+    expect read_file("toy/templates.svg") is none
+  })
+}
+
+test "the loosest limits only add the sweep to the report" with scenarios {
+  with_tool(() => {
+    usual = run_command("arch one --legs 2").stdout
+    limited = run_command("arch two --legs 2 --bob 150 --room 1000x1000").stdout
+    sweep = "The toy sweeps {between(limited, "sweeps ", " high")} high."
+    expect limited == usual.replace("On 2 legs", "{sweep}\nOn 2 legs")
+    for name in ["templates.svg", "assembly.svg"] {
+      expect read_file("one/{name}") is some(drawing) and read_file("two/{name}") == drawing
+    }
+  })
+}
+
+test "if no toy is within the limits, the earlier drawings are left alone" with scenarios {
+  with_tool(() => {
+    expect run_command("arch toy").exit_code == 0
+    earlier = (read_file("toy/templates.svg"), read_file("toy/assembly.svg"))
+    expect run_command("arch toy {each("--room 1x1", "--legs 2 --bob 0.1")}") == CommandResult {
+      exit_code: 1,
+      stderr: "linkage: no linkage was found within your limits\n",
+    }
+
+    expect (read_file("toy/templates.svg"), read_file("toy/assembly.svg")) == earlier
+  })
+}
+
 test "the doodle isn't saved over" with scenarios {
   with_tool(() => {
     doodle = each("templates.svg", "assembly.svg")

@@ -14,7 +14,8 @@ type Degrees = Decimal(1)
 const ran_on_line = "Your doodle runs on past its start, so the rest was left out."
 const poor_fit_line = "That's a poor fit. Compare the two pictures before you cut any wood."
 
-pub fn text(design: Design, stride: Stride, tried: Int) -> Text {
+// `passed_over` is the miss of the toy that the limits ruled out, if they did.
+pub fn text(design: Design, stride: Stride, tried: Int, passed_over: F32?) -> Text {
   // The plots are of the stride and of this design's foot.
   claim before plot.side_by_side(left, right) {
     identical(left.points, stride.marks[..]) and design.is_foot_path(right.points)
@@ -31,7 +32,7 @@ pub fn text(design: Design, stride: Stride, tried: Int) -> Text {
   rods = design.linkage
   """
     {picture}
-    {search_summary(design, stride, tried).join("\n")}
+    {search_summary(design, stride, tried, passed_over).join("\n")}
 
       frame   axle to pivot  {column(rods.frame)}
       crank   axle to pin    {column(rods.crank)}
@@ -45,15 +46,26 @@ pub fn text(design: Design, stride: Stride, tried: Int) -> Text {
     """
 }
 
-fn search_summary(design: Design, stride: Stride, tried: Int) -> List<Text> {
+fn search_summary(design: Design, stride: Stride, tried: Int, passed_over: F32?) -> List<Text> {
   var lines = List<Text>()
   if stride.ran_on { lines.push(ran_on_line) }
   lines.push("Tried {tried.with_commas()} linkages at {angle_count} crank angles each.")
   lines.push(fit_sentence(design))
   if is_poor_fit(design.miss, stride.size) { lines.push(poor_fit_line) }
+  if design.body.room is not none {
+    sweep = design.measures()
+    lines.push(
+      "The toy sweeps {sweep.printed_width()} mm wide and {sweep.printed_height()} mm high."
+    )
+  }
+
   if design.body.legs is some(legs) {
     bob = design.measures().printed_bob() else panic("a toy with legs has a bob")
     lines.push("On {legs} legs, the body bobs by {length_text(bob)} mm.")
+  }
+
+  if passed_over is some(miss) {
+    lines.push("Without your limits, it would miss by {miss_text(miss)} mm.")
   }
 
   lines

@@ -1,8 +1,9 @@
+import ./body { Body, Room }
 import ./fit { Placement }
 import ./samples { arch, upright_walker }
 
 test "the report gives each spacing, and how to put the toy together" {
-  (_, words) = text(upright_walker, stride.from_doodle(arch, 60), 524_288).cut_text("Tried")
+  (_, words) = text(upright_walker, stride.from_doodle(arch, 60), 524_288, none).cut_text("Tried")
   expect words == """
      524,288 linkages at 64 crank angles each.
     The foot misses the stride by 1.25 mm (root mean square).
@@ -23,7 +24,7 @@ test "the report gives each spacing, and how to put the toy together" {
 }
 
 fn report_of_miss(miss: F32, size: StrideSize) -> Text {
-  text(Design { ..upright_walker, miss }, stride.from_doodle(arch, size), 524_288)
+  text(Design { ..upright_walker, miss }, stride.from_doodle(arch, size), 524_288, none)
 }
 
 test "a poor fit is warned of just after the miss" {
@@ -53,4 +54,16 @@ test "the tilt is printed to the nearest tenth of a degree" {
     way = if twentieths < 0 { "clockwise" } else { "counterclockwise" }
     expect assembly_steps(design)[0].ends_with("turn it {degrees}° {way}.")
   }
+}
+
+test "the sweep, the bob and the toy that was passed over follow the warning, in that order" {
+  body = Body { room: Room { width: 200, height: 200 }, legs: 4 }
+  expect text(Design { ..upright_walker, body }, stride.from_doodle(arch, 20), 9, 0.53).contains("""
+    before you cut any wood.
+    The toy sweeps 157 mm wide and 108 mm high.
+    On 4 legs, the body bobs by 17.5 mm.
+    Without your limits, it would miss by 0.53 mm.
+
+      frame
+    """)
 }

@@ -1,0 +1,47 @@
+import random
+import ./body { Bob, Room }
+import ./built { Toy }
+import ./samples { any_body, any_doodle, arch }
+import ./search { Round }
+
+const plan = Plan { pools: 2, draws: 32, rounds: [Round { pools: 1, generations: 2 }] }
+
+test "the usual toy is kept at just its own figures, and passed over a step below any of them" {
+  (target, settings) = (stride.from_doodle(arch, 60), Settings { seed: 1, cross_check: true })
+  usual = choose(target, Body {}, plan, settings) else panic("some candidate clears the ground")
+  own = Design(usual.winner, target, Body { legs: 2 }).measures()
+  (narrower, lower, steadier) = each((0, 0, 0), (1, 0, 0), (0, 1, 0), (0, 0, 1))
+  body = Body {
+    room: Room { width: own.printed_width() - narrower, height: own.printed_height() - lower },
+    legs: 2,
+    bob: Bob { tenths: (own.printed_bob() else panic("it has legs")) - steadier },
+  }
+
+  chosen = choose(target, body, plan, settings) else panic("some candidate is within the limits")
+  if narrower + lower + steadier == 0 {
+    expect chosen == usual
+  } else {
+    expect chosen.winner != usual.winner and chosen.passed_over == usual.winner.score
+    expect chosen.tried == 2 * usual.tried
+  }
+}
+
+test "the toy that's built keeps within the limits at every angle" (seed: u32) {
+  var rng = random.new(seed)
+  (target, body) = (stride.from_doodle(any_doodle(edit rng), 60), any_body(edit rng))
+  chosen = choose(target, body, plan, Settings { seed }) else return
+  design = Design(chosen.winner, target, body)
+  toy = Toy {
+    rods: design.linkage,
+    tilt_degrees: F64(fit.printed_tilt(design.placement.tilt)) / 10.0,
+  }
+
+  expect fit.measure(chosen.winner.candidate, target).clears_ground
+  if body.room is some(room) {
+    expect toy.width() <= F64(room.width) and toy.height() <= F64(room.height)
+  }
+
+  if body.bob is some(bob) and body.legs is some(legs) {
+    expect toy.bob(legs) <= F64(bob.tenths) / 10.0
+  }
+}
