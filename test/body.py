@@ -1,0 +1,111 @@
+#!/usr/bin/env python3
+"""Runs the full search with a body's limits, and measures each toy from its templates alone."""
+import cmath
+import math
+import os
+import re
+import subprocess
+import xml.etree.ElementTree as ElementTree
+from pathlib import Path
+
+SVG = "{http://www.w3.org/2000/svg}"
+EXAMPLE = Path(__file__).parent / "../examples/stride.txt"
+STEPS = 72_000
+
+
+def run(options, doodle=EXAMPLE, **env):
+    command = [os.environ["PROGRAM"], doodle, "toy", *options.split()]
+    return subprocess.run(command, capture_output=True, encoding="utf-8", env={**os.environ, **env})
+
+
+def drawings():
+    return [file.read_bytes() for file in sorted(Path("toy").iterdir())]
+
+
+def built_poses():
+    """The axle, pivot, pin, knee and foot through a turn, as complex numbers in millimeters."""
+    sheet = ElementTree.parse("toy/templates.svg").getroot()
+    parts = [
+        [complex(float(hole.get("cx")), -float(hole.get("cy"))) for hole in part.iter(SVG + "circle")]
+        for part in sheet.iter(SVG + "g")
+    ]
+    frame, crank, rocker, coupler = (abs(holes[1] - holes[0]) for holes in parts)
+    foot = (parts[3][2] - parts[3][0]) / (parts[3][1] - parts[3][0])
+    words = " ".join(sheet.itertext())
+    degrees, way = re.search(r"turn it ([\d.]+)° (\w+)", words).groups()
+    pivot = cmath.rect(frame, math.radians(float(degrees)) * (-1 if way == "clockwise" else 1))
+    side = 1 if "knee on the left" in words else -1
+    for step in range(STEPS):
+        pin = cmath.rect(crank, math.tau * step / STEPS)
+        reach, heading = cmath.polar(pivot - pin)
+        heading += side * math.acos((coupler**2 + reach**2 - rocker**2) / (2 * coupler * reach))
+        leg = cmath.rect(coupler, heading)
+        yield 0j, pivot, pin, pin + leg, pin + leg * foot
+
+
+def check_figure(report, pattern, step, values, border, limit):
+    """The figure is the span of the values, rounded up to a step, and is within the limit."""
+    printed = float(re.search(pattern, report)[1])
+    measured = max(values) - min(values) + border
+    # The samples here may fall 0.002 mm short of the peak where one foot takes over from another.
+    assert measured <= printed < measured + 0.022 + step, (measured, report)
+    assert printed <= float(limit), report
+
+
+def check_toy(options, doodle=EXAMPLE):
+    """Returns the report of a toy that the limits had to steer."""
+    result = run(options, doodle)
+    assert result.returncode == 0, (options, result.stderr)
+    report, poses = result.stdout, list(built_poses())
+    assert "Tried 1,048,576 linkages" in report and "Without your limits" in report, report
+    if room := re.search(r"--room (\d+)x(\d+)", options):
+        joints = [joint for pose in poses for joint in pose]
+        check_figure(report, r"(\d+) mm wide", 1, [joint.real for joint in joints], 14, room[1])
+        check_figure(report, r"(\d+) mm high", 1, [joint.imag for joint in joints], 14, room[2])
+    if bob := re.search(r"--legs (\d) --bob (\S+)", options):
+        feet, apart = [pose[4].imag for pose in poses], STEPS // int(bob[1])
+        check_figure(report, r"bobs by (\S+)", 0.1, [min(feet[i::apart]) for i in range(apart)], 0, bob[2])
+    return report
+
+
+# The checksums of the reports that the owner asked for.
+Path("box").write_text("0 0\n0 30\n100 30\n100 0\n")
+Path("peak").write_text("0 0\n54 44\n100 0\n0 0\n54 44\n")
+for checksum, doodle, options in [
+    ("1333213517 1548", EXAMPLE, "--room 189x220"),
+    ("2380360107 1596", "box", "--legs 6"),
+    ("508864834 1656", EXAMPLE, "--cross-check --legs 3 --bob 3.1 --room 300x250"),
+    ("423381405 1908", "peak", "--size 20 --legs 5 --bob 1"),
+]:
+    report = run(options, doodle).stdout
+    assert subprocess.check_output("cksum", input=report, encoding="utf-8").strip() == checksum, report
+
+earlier = drawings()
+for options, code, word in [
+    ("--room 1000x40", 1, "limits"),
+    ("--bob 2", 2, "--legs"),
+    ("--room 150", 2, "--room"),
+    ("--legs 2 --bob 1.25", 2, "--bob"),
+]:
+    result = run(options)
+    assert (result.returncode, result.stdout) == (code, "") and word in result.stderr, result
+    assert drawings() == earlier
+
+for options, most in [
+    ("--room 150x150", 1.00),
+    ("--room 100x80", 2.20),
+    ("--legs 2 --bob 4", 1.50),
+    ("--room 150x150 --legs 4 --bob 2", 1.60),
+]:
+    for seed in range(1, 6):
+        report = check_toy(f"{options} --seed {seed}")
+        assert float(re.search(r"misses the stride by (\S+)", report)[1]) <= most, report
+
+# The first search meets this toy on its way, and the steered one finds none as close.
+assert "misses the stride by 2.55 mm" in check_toy("--legs 2 --bob 3 --seed 4", "peak")
+
+# Neither the cores nor a cross-check change the toy, even with the most legs and the tightest bob.
+hardest = "--size 150 --room 200x200 --legs 6 --bob 0.1"
+expected = check_toy(hardest), drawings()
+for cores, more in [("1", ""), ("3", ""), ("16", " --cross-check")]:
+    assert (run(hardest + more, STET_CORES=cores).stdout, drawings()) == expected
