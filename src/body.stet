@@ -1,6 +1,7 @@
 // What the toymaker has said about the toy's body, and which toys suit it.
-import ./linkage { length_text }
+import ./linkage { Linkage, length_text }
 import ./measures { Measures }
+import ./stride { Point }
 
 pub type RoomSide = Int where 1 <= it <= 1000
 
@@ -51,7 +52,27 @@ pub data Body { room: Room? = none, legs: Legs? = none, bob: Bob? = none }
 
 pub fn Body.has_limits(self) -> Bool { @room is not none or @bob is not none }
 
+pub data Verdict { is_allowed: Bool, penalty: F32 }
+
+// Returns none if there are no limits, without measuring the toy.
+pub fn Body.verdict(self, linkage: Linkage, tilt: Point) -> Verdict? {
+  claim (result is not none) == @has_limits()
+  claim if result is some(verdict) { verdict.penalty >= 0.0 }
+
+  if not @has_limits() { return none }
+  measures = Measures(linkage, tilt, @legs)
+  Verdict { is_allowed: @allows(measures), penalty: @penalty(measures) }
+}
+
 pub fn Body.allows(self, measures: Measures) -> Bool {
+  claim if result and @room is some(most) {
+    measures.printed_width() <= most.width and measures.printed_height() <= most.height
+  }
+
+  claim if result and @bob is some(most) {
+    measures.printed_bob() is some(bob) and bob <= most.tenths
+  }
+
   if @room is some(room) {
     if measures.printed_width() > room.width or measures.printed_height() > room.height {
       return false
@@ -69,6 +90,8 @@ const bob_weight = 10.0
 
 // This only steers the search. Whether a toy may be chosen is up to `allows`.
 pub fn Body.penalty(self, measures: Measures) -> F32 {
+  claim result >= 0.0
+
   var total = F32(0)
   if @room is some(room) {
     total += room_weight * over(measures.width, F32(room.width))

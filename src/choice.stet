@@ -2,19 +2,57 @@
 import ./body { Body }
 import ./design { Design }
 import ./fit { Scored }
-import ./goal { Goal, closer }
+import ./fit_model as model
+import ./goal { Goal, closer, score_of }
 import ./search { Plan, Settings }
 import ./stride { Stride }
 
 // `passed_over` is the miss of the toy that would have won with no limits, if it's over them.
 pub data Choice { winner: Scored, tried: Int, passed_over: F32? = none }
 
+spec fn suits(toy: Scored, stride: Stride, body: Body) -> Bool {
+  not body.has_limits() or Goal { stride, body }.allows(toy.candidate)
+}
+
 pub fn choose(stride: Stride, body: Body, plan: Plan, settings: Settings) -> Choice? {
+  // The limits only steer a second search, and there's none without them.
+  claim before search.run(sought, _, _) {
+    identical(sought.stride, stride)
+      and sought.body == body
+      and sought.is_steered == (search.run.calls.size > 0)
+  }
+
+  claim 1 <= search.run.calls.size <= if body.has_limits() { 2 } else { 1 }
+
+  // The winner is within the limits and clears the ground, and its miss has no penalty in it.
+  claim if result?.winner is some(toy) {
+    suits(toy, stride, body)
+      and toy.score.is_finite()
+      and identical(toy.score, model.score(toy.candidate, stride))
+  }
+
+  // The first search's toy is only passed over if it's over the limits.
+  claim every search.run(sought) returned outcome {
+    if not sought.is_steered and outcome.best is some(usual) {
+      if suits(usual, stride, body) {
+        result is some(kept) and identical(kept, Choice { winner: usual, tried: outcome.tried })
+      } else if result is some(other) {
+        other.passed_over is some(miss) and identical(miss, usual.score)
+      }
+    }
+  }
+
+  // Then neither search met a closer fit within them.
+  claim every search.run returned outcome {
+    if search.run.calls.size > 1 { score_of(result?.winner) <= score_of(outcome.allowed) }
+  }
+
   free = search.run(Goal { stride, body }, plan, settings)
-  if not body.has_limits() { return Choice { winner: try free.best, tried: free.tried } }
-  if free.best is some(winner) and body.allows(Design(winner, stride, body).measures()) {
+  if free.best is some(winner) and Design(winner, stride, body).is_within_limits() {
     return Choice { winner, tried: free.tried }
   }
+
+  if not body.has_limits() { return none }
 
   steered = search.run(Goal { stride, body, is_steered: true }, plan, settings)
   Choice {

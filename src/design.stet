@@ -65,3 +65,8 @@ pub fn Design.foot_path(self) -> List<Point> {
 }
 
 pub fn Design.measures(self) -> Measures { Measures(@linkage, @placement.tilt, @body.legs) }
+
+pub fn Design.is_within_limits(self) -> Bool {
+  verdict = @body.verdict(@linkage, @placement.tilt) else return true
+  verdict.is_allowed
+}

@@ -130,6 +130,13 @@ fn run(options: Options, plan: Plan) {
       and identical(chosen.placement.tilt, model.tilt(winner.candidate, doodled))
   }
 
+  // The figures that the report gives are no more than the toymaker's.
+  claim before deliver(chosen, _, _, _, _) {
+    if chosen.measures() returns figures {
+      if chosen.body.allows(figures) returns is_allowed { is_allowed }
+    }
+  }
+
   claim read_stride.calls.size <= 1 and choose.calls.size <= 1
 
   target = read_stride(options.doodle.path(), options.size)

@@ -43,7 +43,11 @@ pub fn Measures.printed_height(self) -> Int { rounded_up(@height) }
 // In tenths of a millimeter.
 pub fn Measures.printed_bob(self) -> Int? { rounded_up(10.0 * F64(try @bob)) }
 
-fn rounded_up(number: F64) -> Int { number.ceil().to_int() else panic("a toy's size is finite") }
+fn rounded_up(number: F64) -> Int {
+  claim if number.abs() <= 1e9 { number <= F64(result) }
+
+  number.ceil().to_int() else panic("a toy's size is finite")
+}
 
 // `tilt` is a placement's. The toy is built by the assembly steps, which round it.
 pub fn Measures.new(linkage: Linkage, tilt: Point, legs: Legs?) -> Measures {

@@ -52,12 +52,16 @@ pub fn Pool.evolve(edit self, generations: Size, edit judge: Judge) {
   // The pool ends with the best that it started with or bred.
   claim @best_score() <= (old self).best_score()
   claim every breed returned bred { @beats_all(bred.0, judge.goal) }
+  claim every Judge.scores(_, scored) returned _ { judge.goal.is_closest(judge.allowed, scored) }
 
   var recall = Recall()
   for _ in 0..generations {
     invariant identical(judge.goal, old judge.goal) and @is_scored(judge.goal)
     invariant @best_score() <= (old self).best_score()
     invariant every breed returned bred { @beats_all(bred.0, judge.goal) }
+    invariant every Judge.scores(_, scored) returned _ {
+      judge.goal.is_closest(judge.allowed, scored)
+    }
 
     (children, changed) = breed(@members, Choices(edit @rng))
     if changed == u32.max_value() {

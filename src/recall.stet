@@ -3,7 +3,7 @@
 import masks
 import ./batch { Batch, Row, Scores, capacity }
 import ./fit { Candidate, Turn }
-import ./goal { Goal }
+import ./goal { Goal, score_of }
 import ./linkage { Side }
 import ./scoring { Judge }
 
@@ -65,6 +65,8 @@ pub fn Recall.fill_in(
   proved require @is_right(candidates.knee_side, candidates.turn, judge.goal)
   claim identical(judge.goal, old judge.goal)
   claim @is_right(candidates.knee_side, candidates.turn, judge.goal)
+  claim score_of(judge.allowed) <= score_of(old judge.allowed)
+  claim every Judge.scores(_, scored) returned _ { judge.goal.is_closest(judge.allowed, scored) }
 
   // A score that's recalled is the one that the plain version would work out.
   claim every lane in 0..capacity {

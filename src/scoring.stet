@@ -12,7 +12,6 @@ import ./fit { Candidate, Scored, Turn, ground_clearance }
 import ./fit_model as model
 import ./goal { Goal, score_of }
 import ./linkage { Linkage, Side }
-import ./measures { Measures }
 import ./motion { Direction, angle_count, crank_directions, millimeters }
 import ./stride { Point, Stride, mark_count }
 
@@ -96,6 +95,7 @@ pub type Judge {
   cross_check: Bool,
   scratch: Scratch,
 }
+  claim @goal.is_allowed(@allowed)
 
 pub fn Judge.new(goal: Goal, cross_check: Bool) -> Judge {
   claim identical(result.goal, goal)
@@ -106,10 +106,20 @@ pub fn Judge.new(goal: Goal, cross_check: Bool) -> Judge {
 pub fn Judge.scores(edit self, candidates: Batch) -> batch.Scores {
   claim are_scores(result, candidates, @goal)
   claim identical(@goal, old @goal)
+  claim @goal.is_closest(@allowed, candidates) and score_of(@allowed) <= score_of(old @allowed)
 
   var found = scores(candidates, @goal.stride, edit @scratch)
+  proof without_limits(found, candidates, @goal)
   if @goal.body.has_limits() {
+    spec fits = found
     for lane in 0..candidates.size {
+      invariant score_of(@allowed) <= score_of(old @allowed)
+      invariant every k in lane..batch.capacity { identical(found[k], fits[k]) }
+      invariant every k in 0..lane { identical(found[k], @goal.score(candidates.candidate(k))) }
+      invariant every k in 0..lane {
+        score_of(@allowed) <= @goal.allowed_miss(candidates.candidate(k))
+      }
+
       found[lane] = @weigh(candidates.candidate(lane), found[lane], @scratch.tilts[lane])
     }
   }
@@ -120,13 +130,23 @@ pub fn Judge.scores(edit self, candidates: Batch) -> batch.Scores {
 
 // Measures a candidate, notes it if it's the closest yet within the limits, and returns its score.
 fn Judge.weigh(edit self, candidate: Candidate, miss: F32, tilt: Point) -> F32 {
+  proved require identical(miss, model.score(candidate, @goal.stride))
+  proved require identical(tilt, model.tilt(candidate, @goal.stride))
+  claim identical(result, @goal.score(candidate))
+  claim score_of(@allowed) <= @goal.allowed_miss(candidate)
+  claim score_of(@allowed) <= score_of(old @allowed)
+
+  proof {
+    unfold @goal.score(candidate)
+    unfold @goal.allowed_miss(candidate)
+  }
+
   is_closer = miss < score_of(@allowed)
-  if not @goal.has_to_measure(miss) or not (is_closer or @goal.is_steered) { return miss }
+  if not miss.is_finite() or not (is_closer or @goal.is_steered) { return miss }
 
-  measures = Measures(candidate.linkage, tilt, @goal.body.legs)
-  if is_closer and @goal.body.allows(measures) { @allowed = Scored { candidate, score: miss } }
-
-  @goal.steered(miss, measures)
+  verdict = @goal.body.verdict(candidate.linkage, tilt) else return miss
+  if is_closer and verdict.is_allowed { @allowed = Scored { candidate, score: miss } }
+  @goal.steered(miss, verdict)
 }
 
 pub fn Judge.check(self, candidates: Batch, found: batch.Scores) {

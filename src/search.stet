@@ -42,6 +42,10 @@ spec fn has_best_of(pools: [Pool], earlier: [Pool]) -> Bool {
   every pool in earlier { survey.is_matched(pool.scores[0], pools) }
 }
 
+spec fn is_closest_of(found: Scored?, pools: [Pool]) -> Bool {
+  every pool in pools { score_of(found) <= score_of(pool.allowed) }
+}
+
 pub fn run(goal: Goal, plan: Plan, settings: Settings) -> Outcome {
   // The winner's score is its own, however it was carried through the pools.
   claim if result.best is some(winner) { identical(winner.score, goal.score(winner.candidate)) }
@@ -53,25 +57,40 @@ pub fn run(goal: Goal, plan: Plan, settings: Settings) -> Outcome {
   claim every refine(pools) returned _ { beats_all(result.best, pools) }
   claim never uses Judge.scores except [survey.start_pools, refine]
 
+  // Likewise for the closest fit within the limits.
+  claim goal.is_allowed(result.allowed)
+  claim every survey.start_pools returned pools { is_closest_of(result.allowed, pools) }
+  claim every refine returned found { score_of(result.allowed) <= score_of(found) }
+
   var alive = survey.start_pools(plan.pools, plan.draws, goal, settings.seed, settings.cross_check)
-  var tried = plan.pools * plan.draws, allowed = closest_allowed(none, alive)
+  var tried = plan.pools * plan.draws, allowed = closest_allowed(alive, proof_only(goal))
   for round in plan.rounds {
     invariant every survey.start_pools returned pools { has_best_of(alive, pools) }
     invariant every refine(pools) returned _ { has_best_of(alive, pools) }
+    invariant goal.is_allowed(allowed)
+    invariant every survey.start_pools returned pools { is_closest_of(allowed, pools) }
+    invariant every refine returned found { score_of(allowed) <= score_of(found) }
 
     keep_best(edit alive, round.pools)
-    refine(edit alive, round.generations, goal, settings.cross_check)
+    allowed = closer(allowed, refine(edit alive, round.generations, goal, settings.cross_check))
 
-    allowed = closest_allowed(allowed, alive)
     tried += alive.size * round.generations * pool_size
   }
 
   Outcome { best: winner_of(alive, proof_only(goal)), allowed, tried }
 }
 
-fn closest_allowed(earlier: Scored?, alive: [Pool]) -> Scored? {
-  var closest = earlier
-  for pool in alive { closest = closer(closest, pool.allowed) }
+fn closest_allowed(alive: [Pool], goal: ProofOnly<Goal>) -> Scored? {
+  proved require every pool in alive { goal.is_allowed(pool.allowed) }
+  claim goal.is_allowed(result) and is_closest_of(result, alive)
+
+  var closest: Scored? = none
+  for i, pool in alive {
+    invariant goal.is_allowed(closest) and is_closest_of(closest, alive[..i])
+
+    closest = closer(closest, pool.allowed)
+  }
+
   closest
 }
 
@@ -99,10 +118,12 @@ fn winner_of(alive: [Pool], goal: ProofOnly<Goal>) -> Scored? {
   leaders.min_by(leader => leader.score)
 }
 
-fn refine(edit alive: [Pool], generations: Size, goal: Goal, cross_check: Bool) {
+// Returns the closest fit that was met within the limits.
+fn refine(edit alive: [Pool], generations: Size, goal: Goal, cross_check: Bool) -> Scored? {
   proved require every pool in alive { pool.is_scored(goal) }
   claim every pool in alive { pool.is_scored(goal) }
   claim every i in 0..alive.size { alive[i].scores[0] <= (old alive)[i].scores[0] }
+  claim goal.is_allowed(result) and is_closest_of(result, alive)
 
   // Each pool is left as it evolved.
   claim every i in 0..alive.size {
@@ -110,6 +131,7 @@ fn refine(edit alive: [Pool], generations: Size, goal: Goal, cross_check: Bool) 
   }
 
   alive.parallel_each((_, edit pool) => { pool = evolved(pool, generations, goal, cross_check) })
+  closest_allowed(alive, proof_only(goal))
 }
 
 fn evolved(start: Pool, generations: Size, goal: Goal, cross_check: Bool) -> Pool {
@@ -118,6 +140,8 @@ fn evolved(start: Pool, generations: Size, goal: Goal, cross_check: Bool) -> Poo
 
   // Nothing that's bred is better than what's returned.
   claim every pools.breed returned bred { result.beats_all(bred.0, goal) }
+  claim goal.is_allowed(result.allowed)
+  claim every Judge.scores(_, scored) returned _ { goal.is_closest(result.allowed, scored) }
 
   var pool = start, judge = Judge(goal, cross_check)
   pool.evolve(generations, edit judge)

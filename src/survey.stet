@@ -25,6 +25,7 @@ pub fn start_pools(
 ) -> List<Pool> {
   require draws >= pool_size
   claim result.size == count and every pool in result { pool.is_scored(goal) }
+  claim every pool in result { goal.is_allowed(pool.allowed) }
 
   // No job's pool is left out.
   claim every job in 0..count.ceil_div(span) * kind_count {
@@ -69,6 +70,11 @@ fn run_job(
     every k in 0..candidates.size { is_matched(scores[k], result) }
   }
 
+  claim every pool in result { goal.is_allowed(pool.allowed) }
+  claim every Judge.scores(_, scored) returned _ {
+    result.size > 0 and goal.is_closest(result[0].allowed, scored)
+  }
+
   kind = job % kind_count
   var rngs = List<random.Rng>(), judge = Judge(goal, cross_check)
   first = job / kind_count * span
@@ -91,6 +97,11 @@ fn survey(
     every k in 0..candidates.size { is_matched(scores[k], result) }
   }
 
+  claim every pool in result { (old judge.goal).is_allowed(pool.allowed) }
+  claim every Judge.scores(_, scored) returned _ {
+    result.size > 0 and (old judge.goal).is_closest(result[0].allowed, scored)
+  }
+
   if rngs.is_empty() { return [] }
 
   var dealer = Dealer(rngs, draws, knee_side, turn)
@@ -99,6 +110,10 @@ fn survey(
     invariant every shortlist in shortlists { shortlist.is_scored(knee_side, turn, judge.goal) }
     invariant every Judge.scores(_, candidates) returned scores {
       every k in 0..candidates.size { is_listed(scores[k], shortlists) }
+    }
+
+    invariant every Judge.scores(_, scored) returned _ {
+      judge.goal.is_closest(judge.allowed, scored)
     }
 
     spec earlier = shortlists
@@ -192,7 +207,7 @@ inline fn Shortlist.offer(
 
 fn Shortlist.to_pool(self, rng: random.Rng, knee_side: Side, turn: Turn, allowed: Scored?) -> Pool {
   require @size == pool_size
-  claim identical(result.scores[0], @entries[0].score)
+  claim identical(result.scores[0], @entries[0].score) and identical(result.allowed, allowed)
   claim every goal: Goal {
     if @is_scored(knee_side, turn, goal) { result.is_scored(goal) }
   }
