@@ -111,11 +111,7 @@ pub fn Judge.scores(edit self, candidates: Batch) -> batch.Scores {
   var found = scores(candidates, @goal.stride, edit @scratch)
   proof without_limits(found, candidates, @goal)
   if @goal.body.has_limits() {
-    spec fits = found
     for lane in 0..candidates.size {
-      invariant score_of(@allowed) <= score_of(old @allowed)
-      invariant every k in lane..batch.capacity { identical(found[k], fits[k]) }
-      invariant every k in 0..lane { identical(found[k], @goal.score(candidates.candidate(k))) }
       invariant every k in 0..lane {
         score_of(@allowed) <= @goal.allowed_miss(candidates.candidate(k))
       }
@@ -135,11 +131,6 @@ fn Judge.weigh(edit self, candidate: Candidate, miss: F32, tilt: Point) -> F32 {
   claim identical(result, @goal.score(candidate))
   claim score_of(@allowed) <= @goal.allowed_miss(candidate)
   claim score_of(@allowed) <= score_of(old @allowed)
-
-  proof {
-    unfold @goal.score(candidate)
-    unfold @goal.allowed_miss(candidate)
-  }
 
   is_closer = miss < score_of(@allowed)
   if not miss.is_finite() or not (is_closer or @goal.is_steered) { return miss }

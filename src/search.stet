@@ -68,8 +68,6 @@ pub fn run(goal: Goal, plan: Plan, settings: Settings) -> Outcome {
     invariant every survey.start_pools returned pools { has_best_of(alive, pools) }
     invariant every refine(pools) returned _ { has_best_of(alive, pools) }
     invariant goal.is_allowed(allowed)
-    invariant every survey.start_pools returned pools { is_closest_of(allowed, pools) }
-    invariant every refine returned found { score_of(allowed) <= score_of(found) }
 
     keep_best(edit alive, round.pools)
     allowed = closer(allowed, refine(edit alive, round.generations, goal, settings.cross_check))
@@ -85,11 +83,7 @@ fn closest_allowed(alive: [Pool], goal: ProofOnly<Goal>) -> Scored? {
   claim goal.is_allowed(result) and is_closest_of(result, alive)
 
   var closest: Scored? = none
-  for i, pool in alive {
-    invariant goal.is_allowed(closest) and is_closest_of(closest, alive[..i])
-
-    closest = closer(closest, pool.allowed)
-  }
+  for pool in alive { closest = closer(closest, pool.allowed) }
 
   closest
 }

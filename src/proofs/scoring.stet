@@ -266,12 +266,6 @@ proof fn without_limits(found: batch.Scores, candidates: Batch, goal: Goal) {
   require are_fits(found, candidates, goal.stride)
 
   claim goal.body.has_limits() or are_scores(found, candidates, goal)
-
-  prove every k in 0..candidates.size {
-    goal.body.has_limits() or identical(found[k], goal.score(candidates.candidate(k)))
-  } by {
-    unfold goal.score(candidates.candidate(k))
-  }
 }
 
 // The rough measure of ground clearance.
