@@ -27,11 +27,12 @@ pub fn Toy.width(self) -> F64 { @reach(vec2(1.0, 0.0)) + @reach(vec2(-1.0, 0.0))
 pub fn Toy.height(self) -> F64 { @reach(vec2(0.0, 1.0)) + @reach(vec2(0.0, -1.0)) }
 
 fn Toy.reach(self, way: Vec2<F64>) -> F64 {
-  7.0 + highest(tau, angle => {
-    var farthest = -F64.infinity()
-    for joint in @joints(angle) { farthest = max(farthest, joint.dot(way)) }
-    farthest
-  })
+  var farthest = -F64.infinity()
+  for joint in 0..5 {
+    farthest = max(farthest, highest(tau, angle => @joints(angle)[joint].dot(way)))
+  }
+
+  farthest + 7.0
 }
 
 pub fn Toy.bob(self, legs: Int) -> F64 {

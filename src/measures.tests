@@ -40,6 +40,22 @@ test "the measures are the toy's at its printed tilt, or up to 0.02 mm more" (se
   expect measures.bob is some(bob) and is_barely_over(bob, toy.bob(legs))
 }
 
+test "so they are when two joints reach almost as far, at almost the same angle" {
+  rods: Linkage = Dimensions {
+    frame: 952,
+    crank: 458,
+    coupler: 606,
+    rocker: 894,
+    foot_along: -922,
+    foot_across: -716,
+    knee_side: :right,
+  }
+
+  (toy, measures) = (Toy { rods, tilt_degrees: -160.3 }, Measures(rods, tilt_of(-160.3), none))
+  expect is_barely_over(measures.width, toy.width())
+  expect is_barely_over(measures.height, toy.height())
+}
+
 test "a third foot that's only lowest between two angles still holds the body up" {
   // In the first step, two feet cross at a height of 2, and the third stays at 1.
   var heights = List.filled(fewest_angles + lanes, F32(0))
