@@ -19,14 +19,18 @@ type Row = [F32; lanes]
 
 const zeros: Row = [0.0; lanes]
 
-// In millimeters. The margin is added at each end of a measure, and leaves 0.002 for rounding. So a
-// measure is never understated, and is overstated by 0.02 at most.
-const most_stray = 0.006
-const margin = 0.008
+// In millimeters. The margin is added at each end of a measure, and leaves 0.002 for rounding, so a
+// measure is never understated. Where two feet cross, straying can add to the bob too. So a measure
+// is overstated by at most two margins, two roundings and one stray, which make 0.02.
+const most_stray = 0.004
+const margin = 0.006
 
 // Each count of angles is a multiple of this, which the lanes and any number of legs divide.
 const fewest_angles = 240
-const most_angles = 8 * fewest_angles
+
+// No rod is shorter than the crank, so `most_acceleration` is under 3,500, which needs 2,080
+// angles.
+const most_angles = 9 * fewest_angles
 
 const turns: List<List<Direction>> = List.filled_by(most_angles / fewest_angles, i => {
   count = (i + 1) * fewest_angles
