@@ -25,9 +25,9 @@ None.
   that all the parts fit on one sheet. A leg's holes are at least 10 mm apart, and its pin and knee 18.
 - Parts are drawn 14 mm wide, with 4 mm holes. Dowels clear the other parts if each one is trimmed to
   the layers from one of its parts to the other.
-- The axle, pin, pivot and knee stay 15 mm above the foot's lowest point, at the sampled angles.
-  Between those, the knee may dip about 0.1 mm lower. A linkage that doesn't clear the ground is
-  passed over, even if its foot fits better.
+- The axle, pin, pivot and knee stay 15 mm above the foot's lowest point, at the sampled angles and
+  before the tilt is rounded. Between those, the knee may dip about 0.1 mm lower. A linkage that doesn't
+  clear the ground is passed over, even if its foot fits better.
 - A doodle is a shape and a direction. The spacing of its points says nothing of timing.
 - A doodle needs 3 points or more, not all in one place. It may be flat, or cross itself.
 - Whether a doodle runs on is judged as it was read, with its jitter and without its closing line.
@@ -56,8 +56,11 @@ None.
     is then rounded up: the sweep to millimeters, and the bob to tenths.
   - A toy is within my limits when those printed figures are no more than mine.
 - If the toy that I'd get with no limits is within them, I get it, with the same count of linkages
-  tried. Otherwise a second search is steered by the limits, the count covers both, and the report gives
-  the first toy's miss. If that finds none, the run exits with 1, and prints and saves nothing.
+  tried. Otherwise a second search is steered by the limits, and I get the closest fit within them that
+  either search met. The count covers both, and the report gives the first toy's miss, even if the second
+  search happened to beat it. If there's none, the run exits with 1, with no report, and saves nothing.
+- A room is digits on each side of a small `x`. A bob is digits, with at most one after a point, so `.5`
+  is taken, and `1.20`, `1.` and `1e1` are bad input.
 - The drawings say nothing of a poor fit, a doodle that runs on, the sweep, the bob or a toy that was
   passed over. With `--legs` they end with the step that the report ends with. On the templates it's
   clear of the parts, and at least 8 mm from the sheet's edge.

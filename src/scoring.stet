@@ -44,8 +44,8 @@ const lead = 3
 // The sample after the last angle's repeats the first, and the rest are room to run ahead into.
 const sample_count = angle_count + 2 * lead
 
-// Working space, which each call fills afresh. The samples are a List
-// since loops over an array are unrolled, and then outgrow the instruction cache.
+// Working space, which each call fills afresh. The samples are a List since loops over an array
+// are unrolled, and then outgrow the instruction cache.
 type Scratch {
   samples: List<Sample>,
   tilts: [Point; batch.capacity] = [Point { x: 0.0, y: 0.0 }; batch.capacity],
@@ -90,7 +90,7 @@ spec fn are_fits(found: batch.Scores, candidates: Batch, stride: Stride) -> Bool
 // too, and any difference is a panic.
 pub type Judge {
   pub readonly goal: read Goal,
-  // the closest fit so far within the goal's limits, if it has any
+  // The closest fit so far within the goal's limits, if it has any.
   pub readonly allowed: Scored? = none,
   cross_check: Bool,
   scratch: Scratch,
