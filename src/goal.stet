@@ -69,11 +69,17 @@ pub fn Goal.steered(self, miss: F32, verdict: Verdict) -> F32 {
   if @is_steered { miss + verdict.penalty } else { miss }
 }
 
-pub fn score_of(best: Scored?) -> F32 {
+pub spec fn score_of(best: Scored?) -> F32 {
   if best is some(winner) { winner.score } else { F32.infinity() }
+}
+
+pub fn improves_on(miss: F32, best: Scored?) -> Bool {
+  claim result == (miss < score_of(best))
+
+  miss < (best?.score else F32.infinity())
 }
 
 // The first wins a tie.
 pub fn closer(first: Scored?, second: Scored?) -> Scored? {
-  if score_of(second) < score_of(first) { second } else { first }
+  if second is some(other) and improves_on(other.score, first) { second } else { first }
 }

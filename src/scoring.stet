@@ -10,7 +10,7 @@ import masks { Lane16 }
 import ./batch { Batch }
 import ./fit { Candidate, Scored, Turn, ground_clearance }
 import ./fit_model as model
-import ./goal { Goal, score_of }
+import ./goal { Goal, improves_on, score_of }
 import ./linkage { Linkage, Side }
 import ./motion { Direction, angle_count, crank_directions, millimeters }
 import ./stride { Point, Stride, mark_count }
@@ -132,7 +132,7 @@ fn Judge.weigh(edit self, candidate: Candidate, miss: F32, tilt: Point) -> F32 {
   claim score_of(@allowed) <= @goal.allowed_miss(candidate)
   claim score_of(@allowed) <= score_of(old @allowed)
 
-  is_closer = miss < score_of(@allowed)
+  is_closer = improves_on(miss, @allowed)
   if not miss.is_finite() or not (is_closer or @goal.is_steered) { return miss }
 
   verdict = @goal.body.verdict(candidate.linkage, tilt) else return miss
