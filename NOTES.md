@@ -1,11 +1,14 @@
 # Notes
 
 ## Open questions
-None.
+- In wood over 14 mm wide, a few linkages jam, because the pin's dowel hits the rocker or the crank hits
+  the pivot's dowel. The ticket for `--wood` doesn't mention that. Rule 1 comes first, so such wood counts
+  as one of your limits, and a toy that would jam is passed over. The report then only says "Without your
+  limits, it would miss by…". Should it name the wood as the reason?
 
 ## Rules that must always hold
 1. The toy that I build turns all the way round. Its rods meet at every angle of the crank, and not
-   only at the 64 that were tried.
+   only at the 64 that were tried, and no dowel hits a part, however wide my wood is.
 2. Its knee never comes near straight or folded, so it can't flip to the other side.
 3. The holes on the templates are as far apart as the rods that were simulated, to the 0.1 mm
    that's printed, and they're all on the paper.
@@ -17,14 +20,21 @@ None.
 7. Reading a doodle takes time in proportion to its points, even for millions of them.
 8. The toy that I build never sweeps or bobs more than the report says, or than I allowed, at any
    angle of the crank.
-9. Without `--room`, `--legs` or `--bob`, those options cost me nothing: not a line of the report or
-   the drawings, and no time.
+9. Without `--room`, `--legs`, `--bob` or `--wood`, those options cost me nothing: not a line of the
+   report or the drawings, and no time.
+10. Every part, on both drawings, is as wide as the wood that I gave.
 
 ## Other rules
 - Rods are 10 to 160 mm long, and the foot is at most 110 mm to the side of the leg's other holes, so
   that all the parts fit on one sheet. A leg's holes are at least 10 mm apart, and its pin and knee 18.
-- Parts are drawn 14 mm wide, with 4 mm holes. Dowels clear the other parts if each one is trimmed to
-  the layers from one of its parts to the other.
+- Parts are drawn as wide as `--wood`, which is 10 to 20 whole millimeters, or else 14. Holes are 4 mm
+  across. With `--wood`, even 14, the sheet's title and the last row of the report's table give the width.
+- All the wood is at least 15 mm from the sheet's edges, and no part runs into another or into the words
+  around it. The gray line that I cut to is just outside the wood. Above 14 mm, the heading moves up and
+  the parts spread out. Below 14 mm, the holes' names are smaller, so that they stay on the wood.
+- Dowels clear the other parts if each one is trimmed to the layers from one of its parts to the other.
+  Every linkage has room for that in wood up to 14 mm wide. Wider wood is one of my limits: a toy is
+  within it if its 4 mm dowels never touch another part.
 - The axle, pin, pivot and knee stay 15 mm above the foot's lowest point, at the sampled angles and
   before the tilt is rounded. Between those, the knee may dip about 0.1 mm lower. A linkage that doesn't
   clear the ground is passed over, even if its foot fits better.
@@ -50,8 +60,8 @@ None.
 - The best linkage is saved however badly it fits, with exit code 0. The report warns of a poor fit if
   the miss, as printed, is more than 5% of the stride's size.
 - The sweep is the smallest upright rectangle around the centers of the axle, pivot, pin, knee and foot
-  through a whole turn, plus 7 mm on every side. The bob is how far a level body rises and falls in a
-  turn, standing on the lowest foot of 2 to 6 linkages whose cranks are evenly spaced.
+  through a whole turn, plus half the wood's width on every side. The bob is how far a level body rises
+  and falls in a turn, standing on the lowest foot of 2 to 6 linkages whose cranks are evenly spaced.
   - Both are of the templates' holes, at the tilt as printed. Either may be overstated by 0.02 mm, and
     is then rounded up: the sweep to millimeters, and the bob to tenths.
   - A toy is within my limits when those printed figures are no more than mine.
