@@ -2,6 +2,7 @@
 import ./linkage { Linkage, length_text }
 import ./measures { Measures }
 import ./stride { Point }
+import ./wood { Wood, usual_wood }
 
 pub type RoomSide = Int where 1 <= it <= 1000
 
@@ -47,8 +48,10 @@ pub Bob is FromText {
   }
 }
 
-pub data Body { room: Room? = none, legs: Legs? = none, bob: Bob? = none }
+pub data Body { room: Room? = none, legs: Legs? = none, bob: Bob? = none, wood: Wood? = none }
   where bob is none or legs is not none
+
+pub fn Body.wood_width(self) -> Wood { @wood else usual_wood }
 
 pub fn Body.has_limits(self) -> Bool { @room is not none or @bob is not none }
 
@@ -60,7 +63,7 @@ pub fn Body.verdict(self, linkage: Linkage, tilt: Point) -> Verdict? {
   claim if result is some(verdict) { verdict.penalty >= 0.0 }
 
   if not @has_limits() { return none }
-  measures = Measures(linkage, tilt, @legs)
+  measures = Measures(linkage, tilt, @legs, @wood_width())
   Verdict { is_allowed: @allows(measures), penalty: @penalty(measures) }
 }
 

@@ -4,7 +4,7 @@ import math { tau }
 import vectors { Vec2, vec2 }
 import ./linkage { Linkage }
 
-pub data Toy { rods: Linkage, tilt_degrees: F64 }
+pub data Toy { rods: Linkage, tilt_degrees: F64, wood: Int = 14 }
 
 fn arm(tenths: Int, angle: F64) -> Vec2<F64> {
   vec2(angle.cos(), angle.sin()) * (F64(tenths) / 10.0)
@@ -32,7 +32,7 @@ fn Toy.reach(self, way: Vec2<F64>) -> F64 {
     farthest = max(farthest, highest(tau, angle => @joints(angle)[joint].dot(way)))
   }
 
-  farthest + 7.0
+  farthest + F64(@wood) / 2.0
 }
 
 pub fn Toy.bob(self, legs: Int) -> F64 {

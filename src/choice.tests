@@ -34,6 +34,7 @@ test "the toy that's built keeps within the limits at every angle" (seed: u32) {
   toy = Toy {
     rods: design.linkage,
     tilt_degrees: F64(fit.printed_tilt(design.placement.tilt)) / 10.0,
+    wood: body.wood else 14,
   }
 
   expect fit.measure(chosen.winner.candidate, target).clears_ground

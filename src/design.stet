@@ -64,7 +64,9 @@ pub fn Design.foot_path(self) -> List<Point> {
   @full_turn().map(pose => pose.foot)
 }
 
-pub fn Design.measures(self) -> Measures { Measures(@linkage, @placement.tilt, @body.legs) }
+pub fn Design.measures(self) -> Measures {
+  Measures(@linkage, @placement.tilt, @body.legs, @body.wood_width())
+}
 
 pub fn Design.is_within_limits(self) -> Bool {
   verdict = @body.verdict(@linkage, @placement.tilt) else return true

@@ -7,10 +7,10 @@ import math { tau }
 import ./batch { larger, smaller }
 import ./body { Legs }
 import ./fit
-import ./layout { wood_radius }
 import ./linkage { Linkage }
 import ./motion { Direction, crank_direction, millimeters }
 import ./stride { Point }
+import ./wood { Wood, wood_radius }
 
 // With 16, the loop over the poses isn't vectorized.
 const lanes = 8
@@ -54,11 +54,11 @@ fn rounded_up(number: F64) -> Int {
 }
 
 // `tilt` is a placement's. The toy is built by the assembly steps, which round it.
-pub fn Measures.new(linkage: Linkage, tilt: Point, legs: Legs?) -> Measures {
-  measure(linkage, crank_direction(F64(fit.printed_tilt(tilt)) / 3600.0), legs)
+pub fn Measures.new(linkage: Linkage, tilt: Point, legs: Legs?, wood: Wood) -> Measures {
+  measure(linkage, crank_direction(F64(fit.printed_tilt(tilt)) / 3600.0), legs, wood)
 }
 
-simd fn measure(linkage: Linkage, tilt: Direction, legs: Legs?) -> Measures {
+simd fn measure(linkage: Linkage, tilt: Direction, legs: Legs?, wood: Wood) -> Measures {
   directions = turns[angles_needed(linkage) / fewest_angles - 1][..]
 
   // The pin's circle holds the axle.
@@ -87,7 +87,7 @@ simd fn measure(linkage: Linkage, tilt: Direction, legs: Legs?) -> Measures {
     none
   }
 
-  border = 2.0 * (millimeters(wood_radius) + margin)
+  border = 2.0 * (millimeters(wood_radius(wood)) + margin)
   Measures { width: across.length() + border, height: upward.length() + border, bob }
 }
 

@@ -18,8 +18,15 @@ const example: Linkage = Dimensions {
 }
 
 test "the example's toy needs 189 by 220 mm, and bobs by 3.1 mm on three legs" {
-  measures = Measures(example, tilt_of(40.9), 3)
+  measures = Measures(example, tilt_of(40.9), 3, 14)
   expect (measures.printed_width(), measures.printed_height()) == (189, 220)
+  expect measures.printed_bob() == 31
+}
+
+test "wider or narrower wood changes its sweep by as much, and not its bob" {
+  (wood, width, height) = each((10, 185, 216), (19, 194, 225), (20, 195, 226))
+  measures = Measures(example, tilt_of(40.9), 3, wood)
+  expect (measures.printed_width(), measures.printed_height()) == (width, height)
   expect measures.printed_bob() == 31
 }
 
@@ -30,11 +37,19 @@ test "the sweep and the bob are rounded up" {
   expect Measures { ..measures, bob: 2.0000003 }.printed_bob() == 21
 }
 
-test "the measures are the toy's at its printed tilt, or up to 0.02 mm more" (seed: u32) {
+test "the measures are the toy's at its printed tilt, or up to 0.02 mm more" (
+  seed: u32,
+  wood: Wood,
+) {
   var rng = random.new(seed)
-  toy = Toy { rods: any_linkage(edit rng), tilt_degrees: F64(rng.between(-1800, 1800)) / 10.0 }
+  toy = Toy {
+    rods: any_linkage(edit rng),
+    tilt_degrees: F64(rng.between(-1800, 1800)) / 10.0,
+    wood,
+  }
+
   legs: Legs = rng.between(2, 6)
-  measures = Measures(toy.rods, tilt_of(toy.tilt_degrees + 0.098 * (rng.float() - 0.5)), legs)
+  measures = Measures(toy.rods, tilt_of(toy.tilt_degrees + 0.098 * (rng.float() - 0.5)), legs, wood)
   expect is_barely_over(measures.width, toy.width())
   expect is_barely_over(measures.height, toy.height())
   expect measures.bob is some(bob) and is_barely_over(bob, toy.bob(legs))
@@ -51,7 +66,7 @@ test "so they are when two joints reach almost as far, at almost the same angle"
     knee_side: :right,
   }
 
-  (toy, measures) = (Toy { rods, tilt_degrees: -160.3 }, Measures(rods, tilt_of(-160.3), none))
+  (toy, measures) = (Toy { rods, tilt_degrees: -160.3 }, Measures(rods, tilt_of(-160.3), none, 14))
   expect is_barely_over(measures.width, toy.width())
   expect is_barely_over(measures.height, toy.height())
 }

@@ -40,7 +40,8 @@ fn score_all(candidates: [Candidate], goal: Goal) -> List<Scored> {
 }
 
 fn measures_of(candidate: Candidate, goal: Goal) -> Measures {
-  Measures(candidate.linkage, fit.measure(candidate, goal.stride).placement.tilt, goal.body.legs)
+  tilt = fit.measure(candidate, goal.stride).placement.tilt
+  Measures(candidate.linkage, tilt, goal.body.legs, goal.body.wood else 14)
 }
 
 fn score(candidate: Candidate, goal: Goal) -> F32 {

@@ -102,9 +102,11 @@ pub fn any_doodle(edit rng: random.Rng) -> Text {
 pub fn any_body(edit rng: random.Rng) -> Body {
   room = Room { width: rng.between(150, 300), height: rng.between(150, 300) }
   both = Body { room, legs: rng.between(2, 6), bob: Bob { tenths: rng.between(10, 200) } }
-  match rng.below(3) {
+  limited = match rng.below(3) {
     0 => Body { room }
     1 => Body { ..both, room: none }
     else => both
   }
+
+  if rng.chance(0.5) { limited } else { Body { ..limited, wood: rng.between(10, 20) } }
 }
