@@ -2,10 +2,10 @@
 import markup
 import ./bounds { Bounds }
 import ./design { Design }
-import ./layout { wood_radius }
 import ./linkage { length_text }
 import ./report
 import ./stride { Point, Stride }
+import ./wood { Wood, wood_radius }
 
 // These are in millimeters, like the rest of the picture.
 const margin = 15.0
@@ -29,11 +29,12 @@ pub fn svg(design: Design, stride: Stride) -> Text {
   pin_path = design.full_turn().map(each_pose => each_pose.pin)
   bounds = Bounds(foot_path + pin_path + stride.marks + [pose.pivot, pose.knee])
 
+  wood = design.body.wood_width()
   parts = [
-    wood([pose.axle, pose.pivot], "#c9c4ba"),
-    wood([pose.axle, pose.pin], "#dd9f6b"),
-    wood([pose.pivot, pose.knee], "#cfae7c"),
-    wood([pose.pin, pose.knee, pose.foot], "#ecd5a8"),
+    part([pose.axle, pose.pivot], "#c9c4ba", wood),
+    part([pose.axle, pose.pin], "#dd9f6b", wood),
+    part([pose.pivot, pose.knee], "#cfae7c", wood),
+    part([pose.pin, pose.knee, pose.foot], "#ecd5a8", wood),
   ]
   joints = [
     joint("axle", pose.axle),
@@ -82,9 +83,9 @@ fn red_line(path: [Point]) -> Html {
     """
 }
 
-fn wood(holes: [Point], color: Str) -> Html {
+fn part(holes: [Point], color: Str, wood: Wood) -> Html {
   """
-    <polyline points="{closed_loop(holes)}" fill="{color}" stroke="{color}" stroke-width="{length_text(2 * wood_radius)}" opacity="0.7"></polyline>
+    <polyline points="{closed_loop(holes)}" fill="{color}" stroke="{color}" stroke-width="{length_text(2 * wood_radius(wood))}" opacity="0.7"></polyline>
 
     """
 }

@@ -1,15 +1,23 @@
 // Where each hole goes on the template sheet, in whole tenths of a millimeter from its top left.
 import ./linkage { Linkage }
+import ./wood { Wood, usual_wood }
 
 // A4's width and US Letter's height, so that it prints on either.
 pub const sheet_width = 2100
 pub const sheet_height = 2790
 
-// How far the wood reaches around each hole's center.
-pub const wood_radius = 70
-
 const left_edge = 250
-const leg_top = 1290
+
+// How far down the title is, and each part's top hole. The widest leg leaves nothing to spare above
+// the assembly steps, so wide wood gets its room from the top of the sheet.
+pub table Rows | title: Int | frame: Int | crank: Int | rocker: Int | leg: Int {
+  usual        | 200        | 540        | 790        | 1040        | 1290
+  wide         | 140        | 450        | 720        | 990         | 1260
+}
+
+pub fn rows_for(wood: Wood) -> Rows {
+  if wood > usual_wood { :wide } else { :usual }
+}
 
 pub data Spot { x: Int, y: Int }
 pub data Bar { from: Spot, to: Spot }
@@ -32,14 +40,19 @@ spec fn rounds_to(a: Spot, b: Spot, length: Int) -> Bool {
 }
 
 // The wood around it is at least 15 mm from each edge of the sheet.
-pub spec fn is_on_paper(spot: Spot) -> Bool {
-  150 <= spot.x - wood_radius
-    and spot.x + wood_radius <= sheet_width - 150
-    and 150 <= spot.y - wood_radius
-    and spot.y + wood_radius <= sheet_height - 150
+pub spec fn is_on_paper(spot: Spot, wood: Wood) -> Bool {
+  150 <= spot.x - 5 * wood
+    and spot.x + 5 * wood <= sheet_width - 150
+    and 150 <= spot.y - 5 * wood
+    and spot.y + 5 * wood <= sheet_height - 150
 }
 
-pub fn Layout.new(linkage: Linkage) -> Layout {
+// There's 7 mm or more between the wood of the two parts, which the lower one's label needs.
+spec fn is_clear_above(upper: Bar, lower: [Spot], wood: Wood) -> Bool {
+  every spot in lower { spot.y - max(upper.from.y, upper.to.y) >= 10 * wood + 70 }
+}
+
+pub fn Layout.new(linkage: Linkage, wood: Wood) -> Layout {
   claim is_exactly(result.frame.from, result.frame.to, linkage.frame)
   claim is_exactly(result.crank.from, result.crank.to, linkage.crank)
   claim is_exactly(result.rocker.from, result.rocker.to, linkage.rocker)
@@ -54,16 +67,25 @@ pub fn Layout.new(linkage: Linkage) -> Layout {
   claim result.leg.pin.y - result.leg.foot.y == linkage.foot_across
 
   claim every bar in [result.frame, result.crank, result.rocker] {
-    is_on_paper(bar.from) and is_on_paper(bar.to)
+    is_on_paper(bar.from, wood) and is_on_paper(bar.to, wood)
   }
 
-  claim every spot in [result.leg.pin, result.leg.knee, result.leg.foot] { is_on_paper(spot) }
+  claim every spot in [result.leg.pin, result.leg.knee, result.leg.foot] { is_on_paper(spot, wood) }
 
-  pin = Spot { x: left_edge - min(0, linkage.foot_along), y: leg_top + max(0, linkage.foot_across) }
+  claim is_clear_above(result.frame, [result.crank.from, result.crank.to], wood)
+  claim is_clear_above(result.crank, [result.rocker.from, result.rocker.to], wood)
+  claim is_clear_above(result.rocker, [result.leg.pin, result.leg.knee, result.leg.foot], wood)
+
+  rows = rows_for(wood)
+  pin = Spot {
+    x: left_edge - min(0, linkage.foot_along),
+    y: rows.leg + max(0, linkage.foot_across),
+  }
+
   Layout {
-    frame: bar(540, linkage.frame),
-    crank: bar(790, linkage.crank),
-    rocker: bar(1040, linkage.rocker),
+    frame: bar(rows.frame, linkage.frame),
+    crank: bar(rows.crank, linkage.crank),
+    rocker: bar(rows.rocker, linkage.rocker),
     leg: Leg {
       pin,
       knee: Spot { x: pin.x + linkage.coupler, y: pin.y },

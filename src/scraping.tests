@@ -6,3 +6,5 @@ pub fn between(text: Str, before: Str, after: Str) -> Str {
 }
 
 pub fn to_number(text: Str) -> F64 { text.to_float() else panic("expected a number") }
+
+pub fn attribute(tag: Str, name: Str) -> F64 { to_number(between(tag, " {name}=\"", "\"")) }

@@ -1,36 +1,40 @@
 // Draws the drilling templates as one full-size SVG sheet, whose unit is the millimeter.
 import markup
+import ./body { Body }
 import ./design { Design }
-import ./layout { Bar, Layout, Leg, Spot, sheet_height, sheet_width, wood_radius }
+import ./layout { Bar, Layout, Leg, Spot, sheet_height, sheet_width }
 import ./linkage { Linkage, length_text }
 import ./report
+import ./wood { Wood, wood_radius }
 
 type Part = frame | crank | rocker | leg
 type Joint = axle | pivot | pin | knee | foot
+type Color = gray | white
 
 // These spec functions spell out the text that a toymaker drills by, apart from the code that
 // writes it. `Layout.new` claims that its spots are as far apart as these labels say.
-spec fn drawn_parts(rods: Linkage, spots: Layout) -> [u8] {
+spec fn drawn_parts(rods: Linkage, spots: Layout, wood: Wood) -> [u8] {
   opaque
 
-  drawn_rod("frame", "axle", "pivot", spots.frame, rods.frame)
-    + drawn_rod("crank", "axle", "pin", spots.crank, rods.crank)
-    + drawn_rod("rocker", "pivot", "knee", spots.rocker, rods.rocker)
-    + drawn_leg(rods, spots.leg)
+  drawn_rod("frame", "axle", "pivot", spots.frame, rods.frame, wood)
+    + drawn_rod("crank", "axle", "pin", spots.crank, rods.crank, wood)
+    + drawn_rod("rocker", "pivot", "knee", spots.rocker, rods.rocker, wood)
+    + drawn_leg(rods, spots.leg, wood)
 }
 
-spec fn drawn_rod(name: [u8], from: [u8], to: [u8], bar: Bar, length: Int) -> [u8] {
+spec fn drawn_rod(name: [u8], from: [u8], to: [u8], bar: Bar, length: Int, wood: Wood) -> [u8] {
   opaque
 
   drawn_part(
     name,
     labeled(from, to, length),
     [bar.from, bar.to],
-    marked(from, bar.from) + marked(to, bar.to),
+    marked(from, bar.from, wood) + marked(to, bar.to, wood),
+    wood,
   )
 }
 
-spec fn drawn_leg(rods: Linkage, spots: Leg) -> [u8] {
+spec fn drawn_leg(rods: Linkage, spots: Leg, wood: Wood) -> [u8] {
   opaque
 
   label = labeled("pin", "knee", rods.coupler)
@@ -38,12 +42,14 @@ spec fn drawn_leg(rods: Linkage, spots: Leg) -> [u8] {
     + labeled("pin", "foot", rods.pin_to_foot())
     + ", "
     + labeled("knee", "foot", rods.knee_to_foot())
-  marks = marked("pin", spots.pin) + marked("knee", spots.knee) + marked("foot", spots.foot)
-  drawn_part("leg", label, [spots.pin, spots.knee, spots.foot], marks)
+  marks = marked("pin", spots.pin, wood)
+    + marked("knee", spots.knee, wood)
+    + marked("foot", spots.foot, wood)
+  drawn_part("leg", label, [spots.pin, spots.knee, spots.foot], marks, wood)
 }
 
-// Where the label goes and how the outline looks don't matter to the drill, so they're the code's.
-spec fn drawn_part(name: [u8], label: [u8], spots: [Spot], marks: [u8]) -> [u8] {
+// Where the label goes doesn't matter to the drill or the saw, so that's the code's.
+spec fn drawn_part(name: [u8], label: [u8], spots: [Spot], marks: [u8], wood: Wood) -> [u8] {
   opaque
 
   `<g class="`.bytes
@@ -51,15 +57,29 @@ spec fn drawn_part(name: [u8], label: [u8], spots: [Spot], marks: [u8]) -> [u8] 
     + `" stroke-linejoin="round" stroke-linecap="round">`
     + "\n"
     + `<text x="18" y="`
-    + mm(label_y(spots))
+    + mm(label_y(spots, wood))
     + `">`
     + name
     + ": "
     + label
     + "</text>\n"
-    + outline(spots).text()
+    + stroked(spots, "gray", 10 * wood + 6)
+    + stroked(spots, "white", 10 * wood)
     + marks
     + "</g>\n"
+}
+
+spec fn stroked(spots: [Spot], color: [u8], width: Int) -> [u8] {
+  opaque
+
+  `<polyline points="`.bytes
+    + corners(spots)
+    + `" fill="white" stroke="`
+    + color
+    + `" stroke-width="`
+    + mm(width)
+    + `"></polyline>`
+    + "\n"
 }
 
 spec fn labeled(from: [u8], to: [u8], tenths: Int) -> [u8] {
@@ -67,10 +87,10 @@ spec fn labeled(from: [u8], to: [u8], tenths: Int) -> [u8] {
 }
 
 // A circle and a cross on the spot, with the joint's name below.
-spec fn marked(name: [u8], at: Spot) -> [u8] {
+spec fn marked(name: [u8], at: Spot, wood: Wood) -> [u8] {
   opaque
 
-  circled(at) + "\n" + crossed(at) + "\n" + named(name, at) + "\n"
+  circled(at) + "\n" + crossed(at) + "\n" + named(name, at, wood) + "\n"
 }
 
 spec fn circled(at: Spot) -> [u8] {
@@ -93,14 +113,16 @@ spec fn crossed(at: Spot) -> [u8] {
     + `m-3 0h6m-3 -3v6" fill="none" stroke="black" stroke-width="0.1"></path>`
 }
 
-spec fn named(name: [u8], at: Spot) -> [u8] {
+spec fn named(name: [u8], at: Spot, wood: Wood) -> [u8] {
   opaque
 
   `<text x="`.bytes
     + mm(at.x)
     + `" y="`
-    + mm(at.y + 53)
-    + `" font-size="2.5" text-anchor="middle">`
+    + mm(at.y + lettering(wood).drop)
+    + `" font-size="`
+    + mm(lettering(wood).size)
+    + `" text-anchor="middle">`
     + name
     + "</text>"
 }
@@ -116,8 +138,11 @@ spec fn full_size() -> [u8] {
 }
 
 pub fn svg(design: Design) -> Text {
+  spec width = design.body.wood else 14
   claim result.starts_with(
-    full_size() + heading().text() + drawn_parts(design.linkage, Layout(design.linkage))
+    full_size()
+      + heading(design.body).text()
+      + drawn_parts(design.linkage, Layout(design.linkage, width), width)
   )
 
   // The step for the legs has to fit too, between the widest leg and the sheet's margin.
@@ -128,7 +153,8 @@ pub fn svg(design: Design) -> Text {
   }
 
   // The sheet has only numbers and fixed words, so `xml()` would have nothing to replace.
-  sheet(heading(), parts(design.linkage), "{steps}").into_text()
+  sheet(heading(design.body), parts(design.linkage, design.body.wood_width()), "{steps}")
+    .into_text()
 }
 
 fn sheet(top: Html, drawing: Html, steps: Html) -> Html {
@@ -144,44 +170,50 @@ fn sheet(top: Html, drawing: Html, steps: Html) -> Html {
     """
 }
 
-fn heading() -> Html {
+fn heading(body: Body) -> Html {
+  for_wood = if body.wood is some(width) { " for {width} mm wood" } else { "" }
+  y = layout.rows_for(body.wood_width()).title / 10
   """
-    <text x="18" y="20" font-size="6">Drilling templates</text>
-    <text x="18" y="26">Print at 100%. Keep each part printed side up, and join the holes that share a name.</text>
-    <path d="M25 30v4m0 -2h100m0 -2v4" fill="none" stroke="black" stroke-width="0.2"></path>
-    <text x="128" y="33.2">Check that this is 100 mm long.</text>
+    <text x="18" y="{y}" font-size="6">Drilling templates{for_wood}</text>
+    <text x="18" y="{y + 6}">Print at 100%. Keep each part printed side up, and join the holes that share a name.</text>
+    <path d="M25 {y + 10}v4m0 -2h100m0 -2v4" fill="none" stroke="black" stroke-width="0.2"></path>
+    <text x="128" y="{y + 13}.2">Check that this is 100 mm long.</text>
 
     """
 }
 
-fn parts(rods: Linkage) -> Html {
-  claim result.text() == drawn_parts(rods, Layout(rods))
+fn parts(rods: Linkage, wood: Wood) -> Html {
+  claim result.text() == drawn_parts(rods, Layout(rods, wood), wood)
 
-  spots = Layout(rods)
-  frame = rod(:frame, :axle, :pivot, spots.frame, rods.frame)
-  crank = rod(:crank, :axle, :pin, spots.crank, rods.crank)
-  rocker = rod(:rocker, :pivot, :knee, spots.rocker, rods.rocker)
-  "{frame}{crank}{rocker}{leg(rods, spots.leg)}"
+  spots = Layout(rods, wood)
+  frame = rod(:frame, :axle, :pivot, spots.frame, rods.frame, wood)
+  crank = rod(:crank, :axle, :pin, spots.crank, rods.crank, wood)
+  rocker = rod(:rocker, :pivot, :knee, spots.rocker, rods.rocker, wood)
+  "{frame}{crank}{rocker}{leg(rods, spots.leg, wood)}"
 }
 
-fn rod(name: Part, from: Joint, to: Joint, bar: Bar, length: Size) -> Html {
-  proved require layout.is_on_paper(bar.from) and layout.is_on_paper(bar.to)
-  claim result.text() == drawn_rod(name.name, from.name, to.name, bar, length)
+fn rod(name: Part, from: Joint, to: Joint, bar: Bar, length: Size, wood: Wood) -> Html {
+  proved require layout.is_on_paper(bar.from, wood) and layout.is_on_paper(bar.to, wood)
+  claim result.text() == drawn_rod(name.name, from.name, to.name, bar, length, wood)
 
-  marks: Html = "{drill_mark(from, bar.from)}{drill_mark(to, bar.to)}"
-  part(name, spacing(from, to, length), [bar.from, bar.to], marks)
+  marks: Html = "{drill_mark(from, bar.from, wood)}{drill_mark(to, bar.to, wood)}"
+  part(name, spacing(from, to, length), [bar.from, bar.to], marks, wood)
 }
 
-fn leg(rods: Linkage, spots: Leg) -> Html {
-  proved require every spot in [spots.pin, spots.knee, spots.foot] { layout.is_on_paper(spot) }
-  claim result.text() == drawn_leg(rods, spots)
+fn leg(rods: Linkage, spots: Leg, wood: Wood) -> Html {
+  proved require every spot in [spots.pin, spots.knee, spots.foot] {
+    layout.is_on_paper(spot, wood)
+  }
+
+  claim result.text() == drawn_leg(rods, spots, wood)
 
   Leg { pin, knee, foot } = spots
   coupler = spacing(:pin, :knee, rods.coupler)
   from_pin = spacing(:pin, :foot, rods.pin_to_foot())
   from_knee = spacing(:knee, :foot, rods.knee_to_foot())
-  marks: Html = "{drill_mark(:pin, pin)}{drill_mark(:knee, knee)}{drill_mark(:foot, foot)}"
-  part(:leg, "{coupler}, {from_pin}, {from_knee}", [pin, knee, foot], marks)
+  marks: Html =
+    "{drill_mark(:pin, pin, wood)}{drill_mark(:knee, knee, wood)}{drill_mark(:foot, foot, wood)}"
+  part(:leg, "{coupler}, {from_pin}, {from_knee}", [pin, knee, foot], marks, wood)
 }
 
 fn spacing(from: Joint, to: Joint, tenths: Size) -> Html {
@@ -190,43 +222,54 @@ fn spacing(from: Joint, to: Joint, tenths: Size) -> Html {
   "{from.name} to {to.name} {length_text(tenths)} mm"
 }
 
-fn part(name: Part, label: Html, spots: [Spot], marks: Html) -> Html {
-  claim result.text() == drawn_part(name.name, label.text(), spots, marks.text())
+fn part(name: Part, label: Html, spots: [Spot], marks: Html, wood: Wood) -> Html {
+  claim result.text() == drawn_part(name.name, label.text(), spots, marks.text(), wood)
 
-  proof unfold drawn_part(name.name, label.text(), spots, marks.text())
+  proof unfold drawn_part(name.name, label.text(), spots, marks.text(), wood)
   """
     <g class="{name.name}" stroke-linejoin="round" stroke-linecap="round">
-    <text x="18" y="{length_text(label_y(spots))}">{name.name}: {label}</text>
-    {outline(spots)}{marks}</g>
+    <text x="18" y="{length_text(label_y(spots, wood))}">{name.name}: {label}</text>
+    {outline(spots, wood)}{marks}</g>
 
     """
 }
 
-fn label_y(spots: [Spot]) -> Size {
+fn label_y(spots: [Spot], wood: Wood) -> Size {
   top = spots.map(spot => spot.y).min() else panic("a part has holes")
-  top - wood_radius - 20
+  top - wood_radius(wood) - 20
 }
 
 // What a white stroke as wide as the wood leaves showing of a slightly wider gray one.
-fn outline(spots: [Spot]) -> Html {
-  around = spots + spots[..1]
-  corners = around.map(spot => "{length_text(spot.x)},{length_text(spot.y)}").join(" ")
+fn outline(spots: [Spot], wood: Wood) -> Html {
+  claim result.text() == stroked(spots, "gray", 10 * wood + 6) + stroked(spots, "white", 10 * wood)
+
+  width = 2 * wood_radius(wood)
+  "{stroke(spots, :gray, width + 6)}{stroke(spots, :white, width)}"
+}
+
+fn stroke(spots: [Spot], color: Color, width: Size) -> Html {
+  claim result.text() == stroked(spots, color.name, width)
+
   """
-    <polyline points="{corners}" fill="white" stroke="gray" stroke-width="{length_text(2 * wood_radius + 6)}"></polyline>
-    <polyline points="{corners}" fill="white" stroke="white" stroke-width="{length_text(2 * wood_radius)}"></polyline>
+    <polyline points="{corners(spots)}" fill="white" stroke="{color.name}" stroke-width="{length_text(width)}"></polyline>
 
     """
 }
 
-fn drill_mark(joint: Joint, at: Spot) -> Html {
-  proved require layout.is_on_paper(at)
-  claim result.text() == marked(joint.name, at)
+fn corners(spots: [Spot]) -> Text {
+  around = spots + spots[..1]
+  around.map(spot => "{length_text(spot.x)},{length_text(spot.y)}").join(" ")
+}
 
-  "{circle(at)}\n{cross(at)}\n{caption(joint, at)}\n"
+fn drill_mark(joint: Joint, at: Spot, wood: Wood) -> Html {
+  proved require layout.is_on_paper(at, wood)
+  claim result.text() == marked(joint.name, at, wood)
+
+  "{circle(at)}\n{cross(at)}\n{caption(joint, at, wood)}\n"
 }
 
 fn circle(at: Spot) -> Html {
-  proved require layout.is_on_paper(at)
+  proved require at.x >= 0 and at.y >= 0
   claim result.text() == circled(at)
 
   """
@@ -235,7 +278,7 @@ fn circle(at: Spot) -> Html {
 }
 
 fn cross(at: Spot) -> Html {
-  proved require layout.is_on_paper(at)
+  proved require at.x >= 0 and at.y >= 0
   claim result.text() == crossed(at)
 
   """
@@ -243,11 +286,24 @@ fn cross(at: Spot) -> Html {
     """
 }
 
-fn caption(joint: Joint, at: Spot) -> Html {
-  proved require layout.is_on_paper(at)
-  claim result.text() == named(joint.name, at)
+// The size of a hole's name, and how far below the hole it stands, in tenths of a millimeter.
+data Lettering { size: Size, drop: Size }
 
+// A name fits between the hole's cross and the edge of the wood, so that the saw leaves it on.
+table lettering(wood: Wood) -> Lettering {
+  10   => Lettering { size: 16, drop: 42 }
+  11   => Lettering { size: 18, drop: 45 }
+  12   => Lettering { size: 21, drop: 48 }
+  13   => Lettering { size: 23, drop: 51 }
+  else => Lettering { size: 25, drop: 53 }
+}
+
+fn caption(joint: Joint, at: Spot, wood: Wood) -> Html {
+  proved require layout.is_on_paper(at, wood)
+  claim result.text() == named(joint.name, at, wood)
+
+  Lettering { size, drop } = lettering(wood)
   """
-    <text x="{length_text(at.x)}" y="{length_text(at.y + 53)}" font-size="2.5" text-anchor="middle">{joint.name}</text>
+    <text x="{length_text(at.x)}" y="{length_text(at.y + drop)}" font-size="{length_text(size)}" text-anchor="middle">{joint.name}</text>
     """
 }
