@@ -53,7 +53,10 @@ pub data Body { room: Room? = none, legs: Legs? = none, bob: Bob? = none, wood: 
 
 pub fn Body.wood_width(self) -> Wood { @wood else usual_wood }
 
-pub fn Body.has_limits(self) -> Bool { @room is not none or @bob is not none }
+// Wide wood is a limit too, since some linkages would jam in it.
+pub fn Body.has_limits(self) -> Bool { @needs_measures() or @wood_width() > usual_wood }
+
+fn Body.needs_measures(self) -> Bool { @room is not none or @bob is not none }
 
 pub data Verdict { is_allowed: Bool, penalty: F32 }
 
@@ -63,6 +66,14 @@ pub fn Body.verdict(self, linkage: Linkage, tilt: Point) -> Verdict? {
   claim if result is some(verdict) { verdict.penalty >= 0.0 }
 
   if not @has_limits() { return none }
+
+  // The search steers round a toy that jams, just as it does one that drags on the ground.
+  if not linkage.clears_dowels(@wood_width()) {
+    return Verdict { is_allowed: false, penalty: F32.infinity() }
+  }
+
+  if not @needs_measures() { return Verdict { is_allowed: true, penalty: 0.0 } }
+
   measures = Measures(linkage, tilt, @legs, @wood_width())
   Verdict { is_allowed: @allows(measures), penalty: @penalty(measures) }
 }

@@ -35,6 +35,21 @@ fn Toy.reach(self, way: Vec2<F64>) -> F64 {
   farthest + F64(@wood) / 2.0
 }
 
+// The least gap between the pin's dowel and the rocker, or the pivot's dowel and the crank.
+pub fn Toy.dowel_gap(self) -> F64 {
+  nearest = -highest(tau, angle => {
+    [axle, pivot, pin, knee, _] = @joints(angle)
+    -min(distance_to_rod(pin, pivot, knee), distance_to_rod(pivot, axle, pin))
+  })
+
+  nearest - F64(@wood) / 2.0 - 2.0
+}
+
+fn distance_to_rod(point: Vec2<F64>, from: Vec2<F64>, to: Vec2<F64>) -> F64 {
+  share = ((point - from).dot(to - from) / (to - from).length_squared()).clamp(0.0, 1.0)
+  (point - from - (to - from) * share).length()
+}
+
 pub fn Toy.bob(self, legs: Int) -> F64 {
   apart = tau / F64(legs)
   highest(apart, angle => @body_height(angle, legs))

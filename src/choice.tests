@@ -3,6 +3,7 @@ import ./body { Bob, Room }
 import ./built { Toy }
 import ./samples { any_body, any_doodle, arch }
 import ./search { Round }
+import ./wood { Wood }
 
 const plan = Plan { pools: 2, draws: 32, rounds: [Round { pools: 1, generations: 2 }] }
 
@@ -38,11 +39,29 @@ test "the toy that's built keeps within the limits at every angle" (seed: u32) {
   }
 
   expect fit.measure(chosen.winner.candidate, target).clears_ground
+  expect toy.dowel_gap() > 0.0
   if body.room is some(room) {
     expect toy.width() <= F64(room.width) and toy.height() <= F64(room.height)
   }
 
   if body.bob is some(bob) and body.legs is some(legs) {
     expect toy.bob(legs) <= F64(bob.tenths) / 10.0
+  }
+}
+
+test "wood alone only changes the toy if the usual one would jam in it" {
+  target = stride.from_doodle("54 25\n43 55\n79 37\n93 44\n95 4\n", 45)
+  longer = Plan { pools: 4, draws: 64, rounds: [Round { pools: 4, generations: 60 }] }
+  settings = Settings { seed: 33, cross_check: true }
+  usual = choose(target, Body {}, longer, settings) else panic("some candidate clears the ground")
+
+  wood: Wood = each(10, 14, 17, 18, 20)
+  chosen = choose(target, Body { wood }, longer, settings) else panic("some candidate doesn't jam")
+  expect Toy { rods: chosen.winner.candidate.linkage, tilt_degrees: 0.0, wood }.dowel_gap() > 0.0
+  if wood <= 17 {
+    expect chosen == usual
+  } else {
+    expect Toy { rods: usual.winner.candidate.linkage, tilt_degrees: 0.0, wood }.dowel_gap() < 0.0
+    expect chosen.passed_over == usual.winner.score and chosen.tried == 2 * usual.tried
   }
 }

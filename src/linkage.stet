@@ -12,6 +12,7 @@
 //
 // Lengths are whole tenths of a millimeter, which is what the templates print. So nothing is
 // rounded between the search and the paper, and whether a linkage turns is decided exactly.
+import ./wood { Wood, wood_radius }
 
 pub const shortest_rod = 100  // Closer holes would leave too little wood between them.
 pub const longest_rod = 1600  // This and the next let all the parts fit on one sheet.
@@ -19,8 +20,10 @@ pub const widest_leg = 1100
 
 // The pin passes through the rocker's layer, and the pivot through the crank's. With the knee well
 // bent, the pin is over half a coupler from the rocker, which leaves 7 mm for wood and 2 for a
-// dowel.
+// dowel. Wood that's over 14 mm wide needs more, which is up to `clears_dowels`.
 pub const shortest_coupler = 180
+
+const dowel_radius = 20
 
 pub type Rod = Int where shortest_rod <= it <= longest_rod
 pub type Along = Int where -longest_rod <= it <= longest_rod
@@ -74,6 +77,19 @@ pub fn Dimensions.has_workable_leg(self) -> Bool {
     and @coupler >= shortest_coupler
     and @pin_to_foot_squared() >= shortest_rod * shortest_rod
     and @knee_to_foot_squared() >= shortest_rod * shortest_rod
+}
+
+// Whether the pin's dowel misses the rocker, and the crank misses the pivot's dowel. Both come
+// nearest when the crank points at the pivot.
+pub fn Dimensions.clears_dowels(self, wood: Wood) -> Bool {
+  (needed, reach) = (wood_radius(wood) + dowel_radius, @frame - @crank)
+  if reach <= needed { return false }
+
+  // By the law of cosines, the pin is then `along / scale` from the pivot toward the knee. Past
+  // either end, it's nearest to the pivot or the knee, and both of those are far enough.
+  (along, scale) = (@rocker * @rocker + reach * reach - @coupler * @coupler, 2 * @rocker)
+  is_beside_rocker = 0 < along < scale * @rocker
+  not is_beside_rocker or along * along < scale * scale * (reach * reach - needed * needed)
 }
 
 pub fn Dimensions.pin_to_foot_squared(self) -> Int {

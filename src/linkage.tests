@@ -1,4 +1,7 @@
 import math { tau }
+import random
+import ./built { Toy }
+import ./samples { any_linkage, any_small_linkage }
 
 fn rods(frame: Rod, crank: Rod, coupler: Rod, rocker: Rod) -> Dimensions {
   Dimensions { frame, crank, coupler, rocker, foot_along: 0, foot_across: 300, knee_side: :left }
@@ -45,6 +48,27 @@ test "the rule agrees with turning the crank in small steps" (
     expect angles.all(angle => 31.0 < angle < 149.0)
   } else {
     expect not angles.all(angle => 31.01 < angle < 148.99)
+  }
+}
+
+test "a dowel that would just touch a part doesn't clear it" {
+  // The crank's end comes up to the pivot's dowel.
+  expect not rods(220, 100, 220, 120).clears_dowels(20)
+  expect rods(221, 100, 221, 120).clears_dowels(20)
+  expect rods(220, 100, 220, 120).clears_dowels(19)
+
+  // The pin is 12 mm from the rocker, 9 mm along from the pivot and 16 from the knee.
+  expect not rods(250, 100, 200, 250).clears_dowels(20)
+  expect rods(251, 100, 200, 250).clears_dowels(20)
+  expect rods(250, 100, 200, 250).clears_dowels(19)
+}
+
+test "dowels clear the parts just when they do on the toy that's built" (seed: u32, wood: Wood) {
+  var rng = random.new(seed)
+  for linkage in [any_linkage(edit rng), any_small_linkage(edit rng)] {
+    gap = Toy { rods: linkage, tilt_degrees: 0.0, wood }.dowel_gap()
+    expect linkage.clears_dowels(wood) == (gap > 1e-9)
+    expect wood > 14 or gap > 0.0
   }
 }
 

@@ -46,18 +46,20 @@ fn measures_of(candidate: Candidate, goal: Goal) -> Measures {
 
 fn score(candidate: Candidate, goal: Goal) -> F32 {
   miss = fit.score(candidate, goal.stride)
-  if goal.is_steered and miss.is_finite() {
-    miss + goal.body.penalty(measures_of(candidate, goal))
-  } else {
-    miss
-  }
+  if not goal.is_steered or not miss.is_finite() { return miss }
+  if jams(candidate, goal) { return F32.infinity() }
+  miss + goal.body.penalty(measures_of(candidate, goal))
+}
+
+fn jams(candidate: Candidate, goal: Goal) -> Bool {
+  not candidate.linkage.clears_dowels(goal.body.wood else 14)
 }
 
 fn if_allowed(candidate: Candidate, goal: Goal) -> Scored? {
-  Body { room, bob, .. } = goal.body
-  if room is none and bob is none { return none }
+  Body { room, bob, wood, .. } = goal.body
+  if room is none and bob is none and (wood else 14) <= 14 { return none }
   miss = fit.score(candidate, goal.stride)
-  if not miss.is_finite() { return none }
+  if not miss.is_finite() or jams(candidate, goal) { return none }
 
   found = measures_of(candidate, goal)
   if room is some(most)

@@ -52,6 +52,21 @@ pub fn any_linkage(edit rng: random.Rng) -> Linkage {
   }
 }
 
+// Many of these jam in wide wood.
+pub fn any_small_linkage(edit rng: random.Rng) -> Linkage {
+  loop {
+    dimensions = Dimensions {
+      ..walker,
+      frame: rng.between(190, 300),
+      crank: rng.between(100, 150),
+      coupler: rng.between(180, 240),
+      rocker: rng.between(100, 300),
+    }
+
+    if Linkage.of(dimensions) is some(linkage) { return linkage }
+  }
+}
+
 pub fn any_candidate(edit rng: random.Rng) -> Candidate {
   Candidate {
     linkage: any_linkage(edit rng),
@@ -98,13 +113,14 @@ pub fn any_doodle(edit rng: random.Rng) -> Text {
   doodle
 }
 
-// It has one limit or both, which some random candidates meet and others don't.
+// It has one limit or more, which some random candidates meet and others don't.
 pub fn any_body(edit rng: random.Rng) -> Body {
   room = Room { width: rng.between(150, 300), height: rng.between(150, 300) }
   both = Body { room, legs: rng.between(2, 6), bob: Bob { tenths: rng.between(10, 200) } }
-  limited = match rng.below(3) {
+  limited = match rng.below(4) {
     0 => Body { room }
     1 => Body { ..both, room: none }
+    2 => return Body { wood: rng.between(15, 20) }
     else => both
   }
 
