@@ -14,6 +14,7 @@ import ./report
 import ./search { Plan, Settings }
 import ./stride { DoodleError, StrideSize }
 import ./templates
+import ./wood { Wood }
 
 // Finds a crank-and-rod linkage whose foot follows a doodled stride.
 data Options {
@@ -23,6 +24,7 @@ data Options {
   room: Room?,            // the most that the toy may sweep, in millimeters, such as 150x120
   legs: Legs?,            // how many linkages stand side by side
   bob: Bob?,              // the most that the body may bob on those legs, in millimeters
+  wood: Wood?,            // the width of your wood, in millimeters, if it isn't 14
   seed: Int = 1,          // picks the random linkages that the search starts from
   cross_check: Bool,      // check every SIMD score against the plain version's
 } where bob is none or legs is not none, "--bob needs --legs"
@@ -33,10 +35,11 @@ Options is cli.Cli {
   size as "--size MM",
   room as "--room WIDTHxHEIGHT",
   legs as "--legs N",
-  bob as "--bob MM"
+  bob as "--bob MM",
+  wood as "--wood MM"
 }
 
-fn Options.body(self) -> Body { Body { room: @room, legs: @legs, bob: @bob } }
+fn Options.body(self) -> Body { Body { room: @room, legs: @legs, bob: @bob, wood: @wood } }
 
 table Problem   | exit_code: u8 {
   nothing_found | 1

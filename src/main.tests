@@ -106,12 +106,32 @@ test "legs add the bob to the report, and a step to it and both drawings" with s
   })
 }
 
-test "a bad room, count of legs or bob is refused by name" with scenarios {
+test "wood adds a row to the report, and sets the width of each part in both drawings"
+    with scenarios {
+  with_tool(() => {
+    wood = each(10..=20)
+    usual = run_command("arch toy").stdout
+    expect run_command("arch toy --wood {wood}") == CommandResult {
+      exit_code: 0,
+      stdout: usual.replace("\nLay", "  wood    width           {wood}.0 mm\n\nLay"),
+    }
+
+    for name in ["templates.svg", "assembly.svg"] {
+      drawing = read_file("toy/{name}") else panic("it's saved")
+      expect drawing.count("stroke-width=\"{wood}.0\"") == 4
+      expect drawing.contains(">Drilling templates for {wood} mm wood<")
+        == (name == "templates.svg")
+    }
+  })
+}
+
+test "a bad room, count of legs, bob or wood is refused by name" with scenarios {
   with_tool(() => {
     for (option, values) in [
       ("--room", "150 150x x120 0x120 150x0 1001x1 1x1001 1x2x3 150X120 1.5x2 +1x2 1x-2 "),
       ("--legs", "1 7 2.0 two "),
       ("--bob", "0 0.0 150.1 1.25 1.20 1. . 1e1 -1 -.5 1,5 nan 99999999999999999999 "),
+      ("--wood", "9 21 0 -14 12.5 14.0 1e1 0x10 1_4 14mm wide 99999999999999999999 "),
     ] {
       for value in values.split(' ') {
         legs = if option == "--bob" { " --legs 2" } else { "" }

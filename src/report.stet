@@ -30,6 +30,12 @@ pub fn text(design: Design, stride: Stride, tried: Int, passed_over: F32?) -> Te
   )
 
   rods = design.linkage
+  wood_row = if design.body.wood is some(width) {
+    "\n  wood    width          {column(10 * width)}"
+  } else {
+    ""
+  }
+
   """
     {picture}
     {search_summary(design, stride, tried, passed_over).join("\n")}
@@ -39,7 +45,7 @@ pub fn text(design: Design, stride: Stride, tried: Int, passed_over: F32?) -> Te
       rocker  pivot to knee  {column(rods.rocker)}
       leg     pin to knee    {column(rods.coupler)}
               pin to foot    {column(rods.pin_to_foot())}
-              knee to foot   {column(rods.knee_to_foot())}
+              knee to foot   {column(rods.knee_to_foot())}{wood_row}
 
     {assembly_steps(design).join("\n")}
 
