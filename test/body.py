@@ -52,16 +52,31 @@ def check_figure(report, pattern, step, values, border, limit):
     assert printed <= float(limit), report
 
 
+def distance_to_rod(point, start, end):
+    share = min(max(((point - start) / (end - start)).real, 0), 1)
+    return abs(point - start - (end - start) * share)
+
+
+def dowel_gap(poses, wood):
+    """The least gap between the pin's dowel and the rocker, or the pivot's dowel and the crank."""
+    return min(
+        min(distance_to_rod(pin, pivot, knee), distance_to_rod(pivot, axle, pin))
+        for axle, pivot, pin, knee, _ in poses[::100]
+    ) - wood / 2 - 2
+
+
 def check_toy(options, doodle=EXAMPLE):
     """Returns the report of a toy that the limits had to steer."""
     result = run(options, doodle)
     assert result.returncode == 0, (options, result.stderr)
     report, poses = result.stdout, list(built_poses())
     assert "Tried 1,048,576 linkages" in report and "Without your limits" in report, report
+    wood = int(given[1]) if (given := re.search(r"--wood (\d+)", options)) else 14
+    assert dowel_gap(poses, wood) > 1e-9, report
     if room := re.search(r"--room (\d+)x(\d+)", options):
         joints = [joint for pose in poses for joint in pose]
-        check_figure(report, r"(\d+) mm wide", 1, [joint.real for joint in joints], 14, room[1])
-        check_figure(report, r"(\d+) mm high", 1, [joint.imag for joint in joints], 14, room[2])
+        check_figure(report, r"(\d+) mm wide", 1, [joint.real for joint in joints], wood, room[1])
+        check_figure(report, r"(\d+) mm high", 1, [joint.imag for joint in joints], wood, room[2])
     if bob := re.search(r"--legs (\d) --bob (\S+)", options):
         feet, apart = [pose[4].imag for pose in poses], STEPS // int(bob[1])
         check_figure(report, r"bobs by (\S+)", 0.1, [min(feet[i::apart]) for i in range(apart)], 0, bob[2])
@@ -76,6 +91,10 @@ for checksum, doodle, options in [
     ("2380360107 1596", "box", "--legs 6"),
     ("508864834 1656", EXAMPLE, "--cross-check --legs 3 --bob 3.1 --room 300x250"),
     ("423381405 1908", "peak", "--size 20 --legs 5 --bob 1"),
+    ("2919177331 1538", EXAMPLE, "--wood 19"),
+    ("2329192832 1645", EXAMPLE, "--wood 20 --legs 4 --cross-check"),
+    ("1495104952 1530", "box", "--wood 10 --size 45 --seed 3"),
+    ("279356964 1835", "peak", "--wood 14 --size 20"),
 ]:
     report = run(options, doodle).stdout
     assert subprocess.check_output("cksum", input=report, encoding="utf-8").strip() == checksum, report
@@ -86,6 +105,9 @@ for options, code, word in [
     ("--bob 2", 2, "--legs"),
     ("--room 150", 2, "--room"),
     ("--legs 2 --bob 1.25", 2, "--bob"),
+    ("--wood 9", 2, "--wood"),
+    ("--wood 21", 2, "--wood"),
+    ("--wood 12.5", 2, "--wood"),
 ]:
     result = run(options)
     assert (result.returncode, result.stdout) == (code, "") and word in result.stderr, result
@@ -103,6 +125,22 @@ for options, most in [
 
 # The first search meets this toy on its way, and the steered one finds none as close.
 assert "misses the stride by 2.55 mm" in check_toy("--legs 2 --bob 3 --seed 4", "peak")
+
+# The example gets its usual toy in any wood, and the wood counts toward its sweep.
+usual = run("").stdout
+for wood in range(10, 21):
+    assert run(f"--wood {wood}").stdout == usual.replace("\nLay", f"  wood    width           {wood}.0 mm\n\nLay")
+assert "Tried 524,288 linkages" in run("--wood 10 --room 185x216").stdout
+check_toy("--wood 15 --room 189x220")
+check_toy("--wood 10 --room 100x80")
+check_toy("--wood 20 --room 100x80")
+
+# In 20 mm wood, the usual toy's pin would hit its rocker, or its crank would hit its pivot.
+Path("hook").write_text("54 25\n43 55\n79 37\n93 44\n95 4\n")
+Path("zigzag").write_text("81 0\n54 47\n84 36\n4 23\n")
+for doodle in ["hook", "zigzag"]:
+    assert run("--size 45", doodle).returncode == 0 and dowel_gap(list(built_poses()), 20) < 0
+    check_toy("--size 45 --wood 20 --cross-check", doodle)
 
 # Neither the cores nor a cross-check change the toy, even with the most legs and the tightest bob.
 hardest = "--size 150 --room 200x200 --legs 6 --bob 0.1"
