@@ -56,17 +56,22 @@ spec fn drawn_part(name: [u8], label: [u8], spots: [Spot], marks: [u8], wood: Wo
     + name
     + `" stroke-linejoin="round" stroke-linecap="round">`
     + "\n"
-    + `<text x="18" y="`
-    + mm(label_y(spots, wood))
-    + `">`
-    + name
-    + ": "
-    + label
-    + "</text>\n"
-    + stroked(spots, "gray", 10 * wood + 6)
-    + stroked(spots, "white", 10 * wood)
+    + titled(name, label, label_y(spots, wood))
+    + outlined(spots, wood)
     + marks
     + "</g>\n"
+}
+
+spec fn titled(name: [u8], label: [u8], y: Int) -> [u8] {
+  opaque
+
+  `<text x="18" y="`.bytes + mm(y) + `">` + name + ": " + label + "</text>\n"
+}
+
+spec fn outlined(spots: [Spot], wood: Wood) -> [u8] {
+  opaque
+
+  stroked(spots, "gray", 10 * wood + 6) + stroked(spots, "white", 10 * wood)
 }
 
 spec fn stroked(spots: [Spot], color: [u8], width: Int) -> [u8] {
@@ -228,8 +233,16 @@ fn part(name: Part, label: Html, spots: [Spot], marks: Html, wood: Wood) -> Html
   proof unfold drawn_part(name.name, label.text(), spots, marks.text(), wood)
   """
     <g class="{name.name}" stroke-linejoin="round" stroke-linecap="round">
-    <text x="18" y="{length_text(label_y(spots, wood))}">{name.name}: {label}</text>
-    {outline(spots, wood)}{marks}</g>
+    {title(name, label, label_y(spots, wood))}{outline(spots, wood)}{marks}</g>
+
+    """
+}
+
+fn title(name: Part, label: Html, y: Size) -> Html {
+  claim result.text() == titled(name.name, label.text(), y)
+
+  """
+    <text x="18" y="{length_text(y)}">{name.name}: {label}</text>
 
     """
 }
@@ -241,7 +254,7 @@ fn label_y(spots: [Spot], wood: Wood) -> Size {
 
 // What a white stroke as wide as the wood leaves showing of a slightly wider gray one.
 fn outline(spots: [Spot], wood: Wood) -> Html {
-  claim result.text() == stroked(spots, "gray", 10 * wood + 6) + stroked(spots, "white", 10 * wood)
+  claim result.text() == outlined(spots, wood)
 
   width = 2 * wood_radius(wood)
   "{stroke(spots, :gray, width + 6)}{stroke(spots, :white, width)}"
