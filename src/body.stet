@@ -64,6 +64,7 @@ pub data Verdict { is_allowed: Bool, penalty: F32 }
 pub fn Body.verdict(self, linkage: Linkage, tilt: Point) -> Verdict? {
   claim (result is not none) == @has_limits()
   claim if result is some(verdict) { verdict.penalty >= 0.0 }
+  claim if result is some(verdict) and verdict.is_allowed { linkage.clears_dowels(@wood_width()) }
 
   if not @has_limits() { return none }
 

@@ -12,6 +12,8 @@
 //
 // Lengths are whole tenths of a millimeter, which is what the templates print. So nothing is
 // rounded between the search and the paper, and whether a linkage turns is decided exactly.
+part proofs/linkage
+
 import ./wood { Wood, wood_radius }
 
 pub const shortest_rod = 100  // Closer holes would leave too little wood between them.
@@ -149,6 +151,53 @@ pub proof fn knee_stays_bent(linkage: Linkage, x: Int, y: Int, n: Int) {
   reach_has_limits(linkage.frame * n, linkage.crank * n, x, y)
   bends_well_at_any_scale(linkage.coupler, linkage.rocker, linkage.frame - linkage.crank, n)
   bends_well_at_any_scale(linkage.coupler, linkage.rocker, linkage.frame + linkage.crank, n)
+}
+
+// By Stewart's theorem, the square of the pin's distance from the point that's a / m of the way
+// from the pivot to the knee, times m squared.
+spec fn gap_squared(coupler: Int, rocker: Int, squared_reach: Int, a: Int, m: Int) -> Int {
+  squared_reach * (m - a) * m + square(coupler) * a * m - square(rocker) * a * (m - a)
+}
+
+// No point of the crank comes within half the wood and half a dowel of the pivot, and no point of
+// the rocker comes that near the pin.
+pub proof fn dowels_miss_parts(
+  linkage: Linkage,
+  wood: Wood,
+  x: Int,
+  y: Int,
+  n: Int,
+  a: Int,
+  m: Int,
+) {
+  require linkage.clears_dowels(wood), is_in_sweep(linkage, x, y, n), 0 <= a <= m, m > 0
+
+  spec needed = 5 * wood + 20
+  spec squared_reach = reach_squared(linkage, x, y, n)
+  claim squared_reach > square(needed * n)
+  claim gap_squared(linkage.coupler * n, linkage.rocker * n, squared_reach, a, m)
+    > square(needed * n * m)
+
+  spec nearest = linkage.frame - linkage.crank
+  reach_has_limits(linkage.frame * n, linkage.crank * n, x, y)
+  prove squared_reach >= square(nearest * n)
+  square_grows(needed, nearest, n)
+  misses_rocker(linkage.coupler, linkage.rocker, nearest, needed, a, m)
+  gap_grows_with_reach(linkage.coupler, linkage.rocker, nearest, needed, squared_reach, n, a, m)
+}
+
+// So the search needn't look at the dowels unless the wood is wider than usual.
+pub proof fn usual_wood_never_jams(linkage: Linkage, wood: Wood) {
+  claim if wood <= 14 { linkage.clears_dowels(wood) }
+
+  if wood <= 14 {
+    bent_knee_leaves_room(
+      linkage.coupler,
+      linkage.rocker,
+      linkage.frame - linkage.crank,
+      5 * wood + 20,
+    )
+  }
 }
 
 // The pin is nearest to the pivot, and farthest from it, when the crank lies along the frame.

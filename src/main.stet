@@ -10,6 +10,7 @@ import ./body { Body, Bob, Legs, Room }
 import ./choice { choose }
 import ./design { Design }
 import ./fit_model as model
+import ./linkage
 import ./report
 import ./search { Plan, Settings }
 import ./stride { DoodleError, StrideSize }
@@ -140,6 +141,9 @@ fn run(options: Options, plan: Plan) {
     }
   }
 
+  // The toy doesn't jam in the toymaker's wood.
+  claim before deliver(chosen, _, _, _, _) { chosen.linkage.clears_dowels(options.wood else 14) }
+
   claim read_stride.calls.size <= 1 and choose.calls.size <= 1
 
   target = read_stride(options.doodle.path(), options.size)
@@ -156,6 +160,7 @@ fn run(options: Options, plan: Plan) {
   }
 
   chosen = Design(found.winner, target, body)
+  proof linkage.usual_wood_never_jams(chosen.linkage, body.wood_width())
   deliver(chosen, target, found.tried, found.passed_over, options.folder.path()) catch e {
     fail Failure { problem: :lost_output, message: "{e}" }
   }
