@@ -180,7 +180,6 @@ pub proof fn dowels_miss_parts(
 
   spec nearest = linkage.frame - linkage.crank
   reach_has_limits(linkage.frame * n, linkage.crank * n, x, y)
-  prove squared_reach >= square(nearest * n)
   square_grows(needed, nearest, n)
   misses_rocker(linkage.coupler, linkage.rocker, nearest, needed, a, m)
   gap_grows_with_reach(linkage.coupler, linkage.rocker, nearest, needed, squared_reach, n, a, m)

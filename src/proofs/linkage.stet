@@ -15,8 +15,6 @@ proof fn square_grows(less: Int, more: Int, n: Int) {
   require 0 <= less < more, n > 0
 
   claim square(less * n) < square(more * n)
-
-  prove square(n) * (more - less) * (more + less) > 0
 }
 
 proof fn square_is_bounded(x: Int, limit: Int) {
@@ -35,15 +33,14 @@ proof fn misses_rocker(coupler: Int, rocker: Int, reach: Int, needed: Int, a: In
 
   spec toward = along(coupler, rocker, reach)
   if toward <= 0 {
+    // The pivot is the nearest point.
     prove gap == square(reach * m) + square(rocker * a) - toward * a * m
-    prove gap >= square(reach * m)
-    square_grows(needed, reach, m)
   } else if toward >= 2 * square(rocker) {
+    // The knee is.
     prove gap == square(coupler * m) + (m - a) * (toward * m - square(rocker) * (m + a))
-    prove toward * m >= square(rocker) * (m + a)
-    prove gap >= square(coupler * m)
     square_grows(needed, coupler, m)
   } else {
+    // One between them is, and completing the square finds it.
     spec spare = 4 * square(rocker) * (square(reach) - square(needed)) - square(toward)
     prove 4 * square(rocker) * (gap - square(needed * m))
       == square(2 * square(rocker) * a - toward * m) + square(m) * spare
@@ -96,6 +93,5 @@ proof fn bent_knee_leaves_room(coupler: Int, rocker: Int, reach: Int, needed: In
   prove square(coupler * rocker) > 0
   prove 4 * square(rocker * reach) - square(along(coupler, rocker, reach))
     == 4 * square(coupler * rocker) - square(excess)
-  prove is_off_line(coupler, rocker, reach, needed)
   prove square(reach) > square(needed)
 }
