@@ -64,7 +64,7 @@
   and falls in a turn, standing on the lowest foot of 2 to 6 linkages whose cranks are evenly spaced.
   - Both are of the templates' holes, at the tilt as printed. Either may be overstated by 0.02 mm, and
     is then rounded up: the sweep to millimeters, and the bob to tenths.
-  - A toy is within my limits when those printed figures are no more than mine.
+  - A toy is within these limits when those printed figures are no more than mine.
 - If the toy that I'd get with no limits is within them, I get it, with the same count of linkages
   tried. Otherwise a second search is steered by the limits, and I get the closest fit within them that
   either search met. The count covers both, and the report gives the first toy's miss, even if the second
