@@ -65,6 +65,13 @@ def dowel_gap(poses, wood):
     ) - wood / 2 - 2
 
 
+def clearance(poses, legs):
+    """The least height of an axle, pivot, pin or knee above the foot that's lowest at that moment."""
+    feet, others = [pose[4].imag for pose in poses], [min(joint.imag for joint in pose[:4]) for pose in poses]
+    apart = STEPS // legs
+    return min(min(others[i::apart]) - min(feet[i::apart]) for i in range(apart))
+
+
 def check_toy(options, doodle=EXAMPLE):
     """Returns the report of a toy that the limits had to steer."""
     result = run(options, doodle)
@@ -141,6 +148,12 @@ Path("zigzag").write_text("81 0\n54 47\n84 36\n4 23\n")
 for doodle in ["hook", "zigzag"]:
     assert run("--size 45", doodle).returncode == 0 and dowel_gap(list(built_poses()), 20) < 0
     check_toy("--size 45 --wood 20 --cross-check", doodle)
+
+# On two legs, the closest fits to these would sit on their pivots.
+Path("tall").write_text("100 0\n0 0\n22 212\n60 300\n92 212\n")
+for options, doodle in [("--size 150 --legs 2 --room 200x150", EXAMPLE), ("--legs 2", "tall")]:
+    assert run(options, doodle).returncode == 0
+    assert (height := clearance(list(built_poses()), 2)) >= 5, (options, height)
 
 # Neither the cores nor a cross-check change the toy, even with the most legs and the tightest bob.
 hardest = "--size 150 --room 200x200 --legs 6 --bob 0.1"
