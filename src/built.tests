@@ -56,13 +56,28 @@ pub fn Toy.bob(self, legs: Int) -> F64 {
     + highest(apart, angle => -@body_height(angle, legs))
 }
 
-fn Toy.body_height(self, angle: F64, legs: Int) -> F64 {
-  var height = -F64.infinity()
-  for leg in 0..legs {
-    height = max(height, -@joints(angle + tau * F64(leg) / F64(legs))[4].y)
+// The least height of an axle, pivot, pin or knee above the foot that's lowest at that moment.
+pub fn Toy.clearance(self, legs: Int) -> F64 {
+  var least = F64.infinity()
+  for joint in 0..4 {
+    deepest =
+      highest(tau / F64(legs), angle => @depth(joint, angle, legs) - @body_height(angle, legs))
+    least = min(least, -deepest)
   }
 
-  height
+  least
+}
+
+fn Toy.body_height(self, angle: F64, legs: Int) -> F64 { @depth(4, angle, legs) }
+
+// How far below the axle a joint is, on the leg where it's lowest.
+fn Toy.depth(self, joint: Int, angle: F64, legs: Int) -> F64 {
+  var depth = -F64.infinity()
+  for leg in 0..legs {
+    depth = max(depth, -@joints(angle + tau * F64(leg) / F64(legs))[joint].y)
+  }
+
+  depth
 }
 
 const steps = 120

@@ -1,5 +1,5 @@
 import random
-import ./body { Bob, Room }
+import ./body { Bob, Legs, Room }
 import ./built { Toy }
 import ./samples { any_body, any_doodle, arch }
 import ./search { Round }
@@ -27,17 +27,19 @@ test "the usual toy is kept at just its own figures, and passed over a step belo
   }
 }
 
+fn as_built(design: Design) -> Toy {
+  Toy {
+    rods: design.linkage,
+    tilt_degrees: F64(fit.printed_tilt(design.placement.tilt)) / 10.0,
+    wood: design.body.wood else 14,
+  }
+}
+
 test "the toy that's built keeps within the limits at every angle" (seed: u32) {
   var rng = random.new(seed)
   (target, body) = (stride.from_doodle(any_doodle(edit rng), 60), any_body(edit rng))
   chosen = choose(target, body, plan, Settings { seed }) else return
-  design = Design(chosen.winner, target, body)
-  toy = Toy {
-    rods: design.linkage,
-    tilt_degrees: F64(fit.printed_tilt(design.placement.tilt)) / 10.0,
-    wood: body.wood else 14,
-  }
-
+  toy = as_built(Design(chosen.winner, target, body))
   expect fit.measure(chosen.winner.candidate, target).clears_ground
   expect toy.dowel_gap() > 0.0
   if body.room is some(room) {
@@ -47,6 +49,17 @@ test "the toy that's built keeps within the limits at every angle" (seed: u32) {
   if body.bob is some(bob) and body.legs is some(legs) {
     expect toy.bob(legs) <= F64(bob.tenths) / 10.0
   }
+}
+
+test "on any legs, the toy stands on its feet with every other joint 5 mm higher" (seed: u32) {
+  // Large strides on few legs leave the least to spare, so those are drawn most often.
+  var rng = random.new(seed)
+  target = stride.from_doodle(any_doodle(edit rng), max(rng.between(20, 150), rng.between(20, 150)))
+  legs: Legs = min(rng.between(2, 6), rng.between(2, 6))
+  others = if rng.chance(0.5) { any_body(edit rng) } else { Body {} }
+  body = Body { ..others, legs }
+  chosen = choose(target, body, plan, Settings { seed }) else return
+  expect as_built(Design(chosen.winner, target, body)).clearance(legs) >= 5.0
 }
 
 test "wood alone only changes the toy if the usual one would jam in it" {
