@@ -23,6 +23,8 @@
 9. Without `--room`, `--legs`, `--bob` or `--wood`, those options cost me nothing: not a line of the
    report or the drawings, and no time.
 10. Every part, on both drawings, is as wide as the wood that I gave.
+11. On the legs that I gave, my toy stands on its feet all the way round, with every other joint at
+    least 5 mm higher.
 
 ## Other rules
 - Rods are 10 to 160 mm long, and the foot is at most 110 mm to the side of the leg's other holes, so
@@ -65,6 +67,10 @@
   - Both are of the templates' holes, at the tilt as printed. Either may be overstated by 0.02 mm, and
     is then rounded up: the sweep to millimeters, and the bob to tenths.
   - A toy is within these limits when those printed figures are no more than mine.
+- `--legs`, even alone, is one of my limits. A toy is within it if, at every angle of the crank, the center
+  of each axle, pin, pivot and knee is at least 5 mm above whichever foot is lowest at that moment. That's
+  of the toy as built, with a level body, as the bob is. Up to 0.024 mm more may be asked, and never less.
+  The 15 mm rule holds as well.
 - If the toy that I'd get with no limits is within them, I get it, with the same count of linkages
   tried. Otherwise a second search is steered by the limits, and I get the closest fit within them that
   either search met. The count covers both, and the report gives the first toy's miss, even if the second

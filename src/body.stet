@@ -1,6 +1,6 @@
 // What the toymaker has said about the toy's body, and which toys suit it.
 import ./linkage { Linkage, length_text }
-import ./measures { Measures }
+import ./measures { Measures, least_clearance }
 import ./stride { Point }
 import ./wood { Wood, usual_wood }
 
@@ -53,10 +53,10 @@ pub data Body { room: Room? = none, legs: Legs? = none, bob: Bob? = none, wood: 
 
 pub fn Body.wood_width(self) -> Wood { @wood else usual_wood }
 
-// Wide wood is a limit too, since some linkages would jam in it.
+// Legs and wide wood are limits too, since some linkages would hit the ground or jam.
 pub fn Body.has_limits(self) -> Bool { @needs_measures() or @wood_width() > usual_wood }
 
-fn Body.needs_measures(self) -> Bool { @room is not none or @bob is not none }
+fn Body.needs_measures(self) -> Bool { @room is not none or @legs is not none }
 
 pub data Verdict { is_allowed: Bool, penalty: F32 }
 
@@ -88,6 +88,11 @@ pub fn Body.allows(self, measures: Measures) -> Bool {
     measures.printed_bob() is some(bob) and bob <= most.tenths
   }
 
+  claim if result and @legs is not none { measures.clearance is some(height) and height >= 5.0 }
+
+  stands_clear = measures.clearance is some(height) and height >= least_clearance
+  if @legs is not none and not stands_clear { return false }
+
   if @room is some(room) {
     if measures.printed_width() > room.width or measures.printed_height() > room.height {
       return false
@@ -102,6 +107,7 @@ pub fn Body.allows(self, measures: Measures) -> Bool {
 // outside tight limits. With much more, they settle for the first toys that they find inside.
 const room_weight = 2.0
 const bob_weight = 10.0
+const ground_weight = 5.0
 
 // This only steers the search. Whether a toy may be chosen is up to `allows`.
 pub fn Body.penalty(self, measures: Measures) -> F32 {
@@ -116,6 +122,8 @@ pub fn Body.penalty(self, measures: Measures) -> F32 {
   if @bob is some(limit) and measures.bob is some(bob) {
     total += bob_weight * over(bob, F32(limit.tenths) / 10.0)
   }
+
+  if measures.clearance is some(height) { total += ground_weight * over(least_clearance, height) }
 
   total
 }

@@ -1,8 +1,9 @@
-// How much room a toy sweeps, and how far its body bobs, at any angle of its crank.
+// How much room a toy sweeps, how far its body bobs and how near it comes to the ground, at any
+// angle of its crank.
 //
-// The knee and the foot are taken to move steadily from one sampled angle to the next. Each linkage
-// gets enough angles that they never stray far from that, and a margin makes up for the rest. Here
-// the SIMD lanes hold one linkage's angles, since linkages need different numbers of them.
+// The joints are taken to move steadily from one sampled angle to the next. Each linkage gets
+// enough angles that they never stray far from that, and a margin makes up for the rest. Here the
+// SIMD lanes hold one linkage's angles, since linkages need different numbers of them.
 import math { tau }
 import ./batch { larger, smaller }
 import ./body { Legs }
@@ -32,13 +33,23 @@ const fewest_angles = 240
 // angles.
 const most_angles = 9 * fewest_angles
 
+// The axle's height at each angle of a turn, and a row of the next.
+const axle_heights: [F32; most_angles + lanes] = [0.0; most_angles + lanes]
+
 const turns: List<List<Direction>> = List.filled_by(most_angles / fewest_angles, i => {
   count = (i + 1) * fewest_angles
   List.filled_by(count, step => crank_direction(F64(step) / F64(count)))
 })
 
-// In millimeters. Only a toy with legs has a bob.
-pub data Measures { width: F32, height: F32, bob: F32? = none }
+// How far above the lowest foot every other joint has to stay, in millimeters.
+pub const least_clearance = 5.0
+
+// In millimeters. Only a toy with legs has a bob and a clearance.
+//
+// The clearance is the least height of an axle, pivot, pin or knee above the foot that's lowest at
+// that moment, or `least_clearance` if that's less. It's never overstated. The joint and the foot
+// each have a margin, a rounding and a stray, so it's understated by 0.024 at most.
+pub data Measures { width: F32, height: F32, bob: F32? = none, clearance: F32? = none }
 
 pub fn Measures.printed_width(self) -> Int { rounded_up(@width) }
 
@@ -65,7 +76,7 @@ simd fn measure(linkage: Linkage, tilt: Direction, legs: Legs?, wood: Wood) -> M
   (crank, pivot) = (millimeters(linkage.crank), tilt * millimeters(linkage.frame))
   var across = Spans(min(-crank, pivot.x), max(crank, pivot.x))
   var upward = Spans(min(-crank, pivot.y), max(crank, pivot.y))
-  var foot_heights = [F32(0); most_angles + lanes]
+  var foot_heights = [F32(0); most_angles + lanes], knees = Spans(F32.infinity(), -F32.infinity())
   for first in 0..directions.size by lanes {
     group = directions[first..first + lanes]
     var knee_x = zeros, knee_y = zeros, foot_x = zeros, foot_y = zeros
@@ -77,36 +88,81 @@ simd fn measure(linkage: Linkage, tilt: Direction, legs: Legs?, wood: Wood) -> M
 
     across.include(knee_x, foot_x)
     upward.include(knee_y, foot_y)
+    knees.include(knee_y, knee_y)
     foot_heights[first..first + lanes].copy_from(foot_y)
   }
 
+  border = 2.0 * (millimeters(wood_radius(wood)) + margin)
+  sweep = Measures { width: across.length() + border, height: upward.length() + border }
+  count = legs else return sweep
+
   foot_heights.copy_items(0, directions.size, lanes)
-  bob = if legs is some(count) {
-    bob_of(foot_heights[..directions.size + lanes], count)
+  feet = foot_heights[..directions.size + lanes]
+  ground = ground_from(axle_heights, feet, count)
+
+  // Most toys' pins and knees never come near the ground's highest, and needn't be followed.
+  // Nor need the axle, since some leg's pin is always as low.
+  is_low = min(-crank, knees.lowest()) - ground.highest() < least_clearance + 2.0 * margin
+  moving = if is_low {
+    moving_clearance(linkage, tilt, directions, feet, count)
   } else {
-    none
+    F32.infinity()
   }
 
-  border = 2.0 * (millimeters(wood_radius(wood)) + margin)
-  Measures { width: across.length() + border, height: upward.length() + border, bob }
+  clearance = min(pivot.y - ground.highest(), moving) - 2.0 * margin
+  Measures {
+    ..sweep,
+    bob: ground.length() + 2.0 * margin,
+    clearance: min(clearance, least_clearance),
+  }
 }
 
-// `heights` has one foot's height through a turn, and a row of the next turn.
+// The least height of any leg's pin or knee above the lowest foot.
+inline fn moving_clearance(
+  linkage: Linkage,
+  tilt: Direction,
+  directions: [Direction],
+  feet: [F32],
+  legs: Legs,
+) -> F32 {
+  var pins = [F32(0); most_angles + lanes], knees = [F32(0); most_angles + lanes]
+  for i, direction in directions {
+    pose = motion.pose(linkage, direction)
+    (pins[i], knees[i]) = (pose.pin.rotate(tilt).y, pose.knee.rotate(tilt).y)
+  }
+
+  pins.copy_items(0, directions.size, lanes)
+  knees.copy_items(0, directions.size, lanes)
+  var least = F32.infinity()
+  for leg in 0..legs {
+    first = leg * (directions.size / legs)
+    least = min(least, -ground_from(pins[first..], feet, legs).highest())
+    least = min(least, -ground_from(knees[first..], feet, legs).highest())
+  }
+
+  least
+}
+
+// The heights of the lowest foot, measured from a joint, until the next leg is where the first one
+// began. `feet` has one foot's height through a turn, and a row of the next turn.
 //
-// The body is lowest where the lowest foot is highest, which is usually between two angles, as one
-// foot takes over from another. Among feet that move steadily, some two of them settle that height.
-inline fn bob_of(heights: [F32], legs: Legs) -> F32 {
-  apart = (heights.size - lanes) / legs
+// The lowest foot is usually highest between two angles, as one foot takes over from another. Among
+// feet that move steadily, some two of them settle that height.
+inline fn ground_from(joint: [F32], feet: [F32], legs: Legs) -> Spans {
+  apart = (feet.size - lanes) / legs
   var ground = Spans(F32.infinity(), -F32.infinity())
   for first in 0..apart by lanes {
+    base = joint[first..][..lanes + 1]
     var low = [F32.infinity(); lanes], high = [F32.infinity(); lanes]
     for leg in 1..legs {
       for other in 0..leg {
-        a = heights[first + leg * apart..][..lanes + 1]
-        b = heights[first + other * apart..][..lanes + 1]
+        a = feet[first + leg * apart..][..lanes + 1]
+        b = feet[first + other * apart..][..lanes + 1]
         for k in 0..lanes {
-          low[k] = smaller(low[k], smaller(a[k], b[k]))
-          high[k] = smaller(high[k], peak_of_lower(a[k], a[k + 1], b[k], b[k + 1]))
+          (a_from, a_to) = (a[k] - base[k], a[k + 1] - base[k + 1])
+          (b_from, b_to) = (b[k] - base[k], b[k + 1] - base[k + 1])
+          low[k] = smaller(low[k], smaller(a_from, b_from))
+          high[k] = smaller(high[k], peak_of_lower(a_from, a_to, b_from, b_to))
         }
       }
     }
@@ -114,7 +170,7 @@ inline fn bob_of(heights: [F32], legs: Legs) -> F32 {
     ground.include(low, high)
   }
 
-  ground.length() + 2.0 * margin
+  ground
 }
 
 // The highest that the lower of two feet gets, as each moves steadily from one height to another.
@@ -163,11 +219,16 @@ inline fn Spans.include(edit self, a: Row, b: Row) {
   }
 }
 
-inline fn Spans.length(self) -> F32 {
-  var low = @low[0], high = @high[0]
-  for k in 1..lanes {
-    (low, high) = (smaller(low, @low[k]), larger(high, @high[k]))
-  }
-
-  high - low
+inline fn Spans.lowest(self) -> F32 {
+  var low = @low[0]
+  for k in 1..lanes { low = smaller(low, @low[k]) }
+  low
 }
+
+inline fn Spans.highest(self) -> F32 {
+  var high = @high[0]
+  for k in 1..lanes { high = larger(high, @high[k]) }
+  high
+}
+
+inline fn Spans.length(self) -> F32 { @highest() - @lowest() }

@@ -78,7 +78,45 @@ test "a third foot that's only lowest between two angles still holds the body up
     heights[step] = F32(height)
   }
 
-  expect F64(bob_of(heights, 3)).is_near(1.0 + 2.0 * margin, 1e-6)
+  expect F64(ground_from(axle_heights, heights, 3).length()).is_near(1.0, 1e-6)
+}
+
+fn has_true_clearance(toy: Toy, legs: Legs) -> Bool {
+  exact = toy.clearance(legs)
+  Measures(toy.rods, tilt_of(toy.tilt_degrees), legs, 14).clearance is some(measured)
+    and min(exact - 0.024, 5.0) <= F64(measured) <= min(exact, 5.0)
+}
+
+test "the clearance is the toy's, or up to 0.024 mm less, as far as 5 mm" (seed: u32, legs: Legs) {
+  var rng = random.new(seed)
+  toy = Toy { rods: any_linkage(edit rng), tilt_degrees: F64(rng.between(-1800, 1800)) / 10.0 }
+  expect has_true_clearance(toy, legs)
+}
+
+// The tilts close in on a clearance of 5 mm, from one that has more and one that has less.
+test "so it is for a toy that only just clears the ground, or only just doesn't" (
+  seed: u32,
+  legs: Legs,
+) {
+  var rng = random.new(seed)
+  rods = any_linkage(edit rng)
+  var clear = -1800, low = 1800
+  for tenths in -1800..1800 by 300 {
+    if is_measured_clear(rods, tenths, legs) { clear = tenths } else { low = tenths }
+  }
+
+  while (clear - low).abs() > 1 {
+    middle = (clear + low) / 2
+    if is_measured_clear(rods, middle, legs) { clear = middle } else { low = middle }
+  }
+
+  for tenths in [clear, low] {
+    expect has_true_clearance(Toy { rods, tilt_degrees: F64(tenths) / 10.0 }, legs)
+  }
+}
+
+fn is_measured_clear(rods: Linkage, tilt_tenths: Int, legs: Legs) -> Bool {
+  Measures(rods, tilt_of(F64(tilt_tenths) / 10.0), legs, 14).clearance == 5.0
 }
 
 test "the knee and the foot keep within the limit on their acceleration" (seed: u32) {

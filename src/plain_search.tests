@@ -56,8 +56,8 @@ fn jams(candidate: Candidate, goal: Goal) -> Bool {
 }
 
 fn if_allowed(candidate: Candidate, goal: Goal) -> Scored? {
-  Body { room, bob, wood, .. } = goal.body
-  if room is none and bob is none and (wood else 14) <= 14 { return none }
+  Body { room, legs, bob, wood } = goal.body
+  if room is none and legs is none and (wood else 14) <= 14 { return none }
   miss = fit.score(candidate, goal.stride)
   if not miss.is_finite() or jams(candidate, goal) { return none }
 
@@ -68,6 +68,7 @@ fn if_allowed(candidate: Candidate, goal: Goal) -> Scored? {
   }
 
   if bob is some(most) and (try found.printed_bob()) > most.tenths { return none }
+  if legs is not none and (try found.clearance) < 5.0 { return none }
   Scored { candidate, score: miss }
 }
 

@@ -117,10 +117,11 @@ pub fn any_doodle(edit rng: random.Rng) -> Text {
 pub fn any_body(edit rng: random.Rng) -> Body {
   room = Room { width: rng.between(150, 300), height: rng.between(150, 300) }
   both = Body { room, legs: rng.between(2, 6), bob: Bob { tenths: rng.between(10, 200) } }
-  limited = match rng.below(4) {
+  limited = match rng.below(5) {
     0 => Body { room }
     1 => Body { ..both, room: none }
     2 => return Body { wood: rng.between(15, 20) }
+    3 => Body { legs: both.legs }
     else => both
   }
 

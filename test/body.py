@@ -80,6 +80,8 @@ def check_toy(options, doodle=EXAMPLE):
     assert "Tried 1,048,576 linkages" in report and "Without your limits" in report, report
     wood = int(given[1]) if (given := re.search(r"--wood (\d+)", options)) else 14
     assert dowel_gap(poses, wood) > 1e-9, report
+    if legs := re.search(r"--legs (\d)", options):
+        assert clearance(poses, int(legs[1])) >= 5, report
     if room := re.search(r"--room (\d+)x(\d+)", options):
         joints = [joint for pose in poses for joint in pose]
         check_figure(report, r"(\d+) mm wide", 1, [joint.real for joint in joints], wood, room[1])
@@ -88,6 +90,10 @@ def check_toy(options, doodle=EXAMPLE):
         feet, apart = [pose[4].imag for pose in poses], STEPS // int(bob[1])
         check_figure(report, r"bobs by (\S+)", 0.1, [min(feet[i::apart]) for i in range(apart)], 0, bob[2])
     return report
+
+
+def miss(report):
+    return float(re.search(r"misses the stride by (\S+)", report)[1])
 
 
 # The checksums of the reports that the owner asked for.
@@ -128,7 +134,7 @@ for options, most in [
 ]:
     for seed in range(1, 6):
         report = check_toy(f"{options} --seed {seed}")
-        assert float(re.search(r"misses the stride by (\S+)", report)[1]) <= most, report
+        assert miss(report) <= most, report
 
 # The first search meets this toy on its way, and the steered one finds none as close.
 assert "misses the stride by 2.55 mm" in check_toy("--legs 2 --bob 3 --seed 4", "peak")
@@ -151,9 +157,8 @@ for doodle in ["hook", "zigzag"]:
 
 # On two legs, the closest fits to these would sit on their pivots.
 Path("tall").write_text("100 0\n0 0\n22 212\n60 300\n92 212\n")
-for options, doodle in [("--size 150 --legs 2 --room 200x150", EXAMPLE), ("--legs 2", "tall")]:
-    assert run(options, doodle).returncode == 0
-    assert (height := clearance(list(built_poses()), 2)) >= 5, (options, height)
+for options, doodle, most in [("--size 150 --legs 2 --room 200x150", EXAMPLE, 7.00), ("--legs 2", "tall", 1.50)]:
+    assert miss(check_toy(f"{options} --cross-check", doodle)) <= most
 
 # Neither the cores nor a cross-check change the toy, even with the most legs and the tightest bob.
 hardest = "--size 150 --room 200x200 --legs 6 --bob 0.1"
