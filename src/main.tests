@@ -65,6 +65,19 @@ test "the picture is of the linkage that's reported" with scenarios {
   })
 }
 
+test "the report and both drawings say to trim the dowels, just after stacking" with scenarios {
+  with_tool(() => {
+    step =
+      "Trim each dowel flush with the parts it joins. Only the axle may stick out, at the back."
+    shown = run_command("arch toy{each("", " --legs 2 --wood 20")}").stdout
+    expect shown.contains("each in its own layer.\n{step}\n")
+    for name in ["templates.svg", "assembly.svg"] {
+      drawing = read_file("toy/{name}") else panic("it's saved")
+      expect between(drawing, "each in its own layer.</text>\n", "\n").ends_with(">{step}</text>")
+    }
+  })
+}
+
 test "a doodle that runs on gives the toy of its first lap, and the report says so" with scenarios {
   with_tool(() => {
     write_file("lifted", "{arch}0 0\n")
