@@ -3,6 +3,7 @@
 import math { tau }
 import vectors { Vec2, vec2 }
 import ./linkage { Linkage }
+import ./scraping { between }
 
 pub data Toy { rods: Linkage, tilt_degrees: F64, wood: Int = 14 }
 
@@ -43,6 +44,50 @@ pub fn Toy.dowel_gap(self) -> F64 {
   })
 
   nearest - F64(@wood) / 2.0 - 2.0
+}
+
+// Each part's holes, as positions in `joints`.
+table Part | holes: List<Int> {
+  frame    | [0, 1]
+  crank    | [0, 2]
+  rocker   | [1, 3]
+  leg      | [2, 3, 4]
+}
+
+// The least gap between any dowel and any part that it passes, on a toy that's put together by the
+// steps in `words`. A dowel runs through every layer, unless they say to trim it.
+pub fn Toy.gap_by_steps(self, words: Str) -> F64 {
+  names = between(words, "Stack the ", " from back to front").replace(" and", ",")
+  layers = names.split_text(", ").map(name => Part.from_name(name) else panic("no {name}"))
+  is_trimmed = words.contains("Trim each dowel flush")
+  var nearest = F64.infinity()
+  for dowel in 0..4 {
+    for layer, part in layers {
+      // The axle may stick out at the back.
+      is_from_behind = dowel == 0 or layers[..layer].any(other => other.holes.has(dowel))
+      is_joined_ahead = layers[layer..].any(other => other.holes.has(dowel))
+      is_in_layer = not is_trimmed or (is_from_behind and is_joined_ahead)
+      if is_in_layer and not part.holes.has(dowel) {
+        nearest = min(nearest, @nearest_to_part(dowel, part))
+      }
+    }
+  }
+
+  nearest - F64(@wood) / 2.0 - 2.0
+}
+
+fn Toy.nearest_to_part(self, joint: Int, part: Part) -> F64 {
+  var nearest = F64.infinity()
+  for i, from in part.holes {
+    for to in part.holes[..i] {
+      nearest = min(nearest, -highest(tau, angle => {
+        at = @joints(angle)
+        -distance_to_rod(at[joint], at[from], at[to])
+      }))
+    }
+  }
+
+  nearest
 }
 
 fn distance_to_rod(point: Vec2<F64>, from: Vec2<F64>, to: Vec2<F64>) -> F64 {

@@ -1,8 +1,11 @@
 import random
+import ./assembly
 import ./body { Bob, Legs, Room }
 import ./built { Toy }
+import ./report
 import ./samples { any_body, any_doodle, arch }
 import ./search { Round }
+import ./templates
 import ./wood { Wood }
 
 const plan = Plan { pools: 2, draws: 32, rounds: [Round { pools: 1, generations: 2 }] }
@@ -60,6 +63,23 @@ test "on any legs, the toy stands on its feet with every other joint 5 mm higher
   body = Body { ..others, legs }
   chosen = choose(target, body, plan, Settings { seed }) else return
   expect as_built(Design(chosen.winner, target, body)).clearance(legs) >= 5.0
+}
+
+test "built by the steps on the report or on either drawing, no dowel hits any part" (
+  seed: u32,
+  wood: Wood?,
+) {
+  var rng = random.new(seed)
+  (target, body) = (stride.from_doodle(any_doodle(edit rng), 60), Body { wood })
+  chosen = choose(target, body, plan, Settings { seed }) else return
+  design = Design(chosen.winner, target, body)
+  for words in [
+    report.text(design, target, chosen.tried, none),
+    templates.svg(design),
+    assembly.svg(design, target),
+  ] {
+    expect as_built(design).gap_by_steps(words) > 0.0
+  }
 }
 
 test "wood alone only changes the toy if the usual one would jam in it" {
