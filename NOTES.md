@@ -35,6 +35,7 @@
   around it. The gray line that I cut to is just outside the wood. Above 14 mm, the heading moves up and
   the parts spread out. Below 14 mm, the holes' names are smaller, so that they stay on the wood.
 - Dowels clear the other parts if each one is trimmed to the layers from one of its parts to the other.
+  The report and both drawings say to do that, straight after the step that stacks the parts.
   Every linkage has room for that in wood up to 14 mm wide. Wider wood is one of my limits: a toy is
   within it if its 4 mm dowels never touch another part.
 - The axle, pin, pivot and knee stay 15 mm above the foot's lowest point, at the sampled angles and

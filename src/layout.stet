@@ -11,8 +11,8 @@ const left_edge = 250
 // How far down the title is, and each part's top hole. The widest leg leaves nothing to spare above
 // the assembly steps, so wide wood gets its room from the top of the sheet.
 pub table Rows | title: Int | frame: Int | crank: Int | rocker: Int | leg: Int {
-  usual        | 200        | 540        | 790        | 1040        | 1290
-  wide         | 140        | 450        | 720        | 990         | 1260
+  usual        | 200        | 510        | 760        | 1010        | 1260
+  wide         | 140        | 420        | 690        | 960         | 1230
 }
 
 pub fn rows_for(wood: Wood) -> Rows {

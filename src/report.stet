@@ -98,6 +98,7 @@ pub fn assembly_steps(design: Design) -> List<Text> {
   var steps: List<Text> = [
     "Lay the frame level with its axle on the left, and turn it {degrees}° {way}.",
     "Stack the frame, crank, rocker and leg from back to front, each in its own layer.",
+    "Trim each dowel flush with the parts it joins. Only the axle may stick out, at the back.",
     "Looking from the pin to the pivot, put the knee on the {design.linkage.knee_side.name}.",
     "Turn the crank {design.turn.name} to walk the stride as you drew it.",
   ]

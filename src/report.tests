@@ -17,6 +17,7 @@ test "the report gives each spacing, and how to put the toy together" {
 
     Lay the frame level with its axle on the left, and turn it 90.0° clockwise.
     Stack the frame, crank, rocker and leg from back to front, each in its own layer.
+    Trim each dowel flush with the parts it joins. Only the axle may stick out, at the back.
     Looking from the pin to the pivot, put the knee on the left.
     Turn the crank clockwise to walk the stride as you drew it.
 

@@ -150,11 +150,10 @@ pub fn svg(design: Design) -> Text {
       + drawn_parts(design.linkage, Layout(design.linkage, width), width)
   )
 
-  // The step for the legs has to fit too, between the widest leg and the sheet's margin.
-  line_height = if design.body.legs is none { 5.0 } else { 4.5 }
+  // Six steps just fit between the widest leg and the sheet's margin.
   var steps = List<Html>()
   for i, step in report.assembly_steps(design) {
-    steps.push("<text x='18' y='{251.0 + line_height * F64(i)}'>{step}</text>\n")
+    steps.push("<text x='18' y='{247.5 + 4.5 * F64(i)}'>{step}</text>\n")
   }
 
   // The sheet has only numbers and fixed words, so `xml()` would have nothing to replace.
@@ -181,8 +180,8 @@ fn heading(body: Body) -> Html {
   """
     <text x="18" y="{y}" font-size="6">Drilling templates{for_wood}</text>
     <text x="18" y="{y + 6}">Print at 100%. Keep each part printed side up, and join the holes that share a name.</text>
-    <path d="M25 {y + 10}v4m0 -2h100m0 -2v4" fill="none" stroke="black" stroke-width="0.2"></path>
-    <text x="128" y="{y + 13}.2">Check that this is 100 mm long.</text>
+    <path d="M25 {y + 8}v4m0 -2h100m0 -2v4" fill="none" stroke="black" stroke-width="0.2"></path>
+    <text x="128" y="{y + 11}.2">Check that this is 100 mm long.</text>
 
     """
 }

@@ -61,7 +61,7 @@ test "the steps are below the widest leg, and 8 mm or more from the sheet's edge
   wood: Wood = each(10..=20)
   sheet = svg(Design { ..upright_walker, linkage: rods, body: Body { legs: 4, wood } })
   steps = sheet.lines().filter(line => line.starts_with("<text x='18' y='"))
-  expect steps.size == 5 and steps[4].contains(">Make 4 of each part, ")
+  expect steps.size == 6 and steps[5].contains(">Make 4 of each part, ")
 
   // Letters reach less than their size of 3.5 mm above the baseline, and less than 1 mm below it.
   outline = F64(wood) / 2.0 + 0.3

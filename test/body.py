@@ -100,14 +100,14 @@ def miss(report):
 Path("box").write_text("0 0\n0 30\n100 30\n100 0\n")
 Path("peak").write_text("0 0\n54 44\n100 0\n0 0\n54 44\n")
 for checksum, doodle, options in [
-    ("1333213517 1548", EXAMPLE, "--room 189x220"),
-    ("2380360107 1596", "box", "--legs 6"),
-    ("508864834 1656", EXAMPLE, "--cross-check --legs 3 --bob 3.1 --room 300x250"),
-    ("423381405 1908", "peak", "--size 20 --legs 5 --bob 1"),
-    ("2919177331 1538", EXAMPLE, "--wood 19"),
-    ("2329192832 1645", EXAMPLE, "--wood 20 --legs 4 --cross-check"),
-    ("1495104952 1530", "box", "--wood 10 --size 45 --seed 3"),
-    ("279356964 1835", "peak", "--wood 14 --size 20"),
+    ("1331363400 1637", EXAMPLE, "--room 189x220"),
+    ("3036194870 1685", "box", "--legs 6"),
+    ("3942494732 1745", EXAMPLE, "--cross-check --legs 3 --bob 3.1 --room 300x250"),
+    ("3666670403 1997", "peak", "--size 20 --legs 5 --bob 1"),
+    ("496395100 1627", EXAMPLE, "--wood 19"),
+    ("769948784 1734", EXAMPLE, "--wood 20 --legs 4 --cross-check"),
+    ("4205055938 1619", "box", "--wood 10 --size 45 --seed 3"),
+    ("786696010 1924", "peak", "--wood 14 --size 20"),
 ]:
     report = run(options, doodle).stdout
     assert subprocess.check_output("cksum", input=report, encoding="utf-8").strip() == checksum, report

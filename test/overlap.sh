@@ -14,18 +14,18 @@ expect_report() {
 lap='96,1 75,0 50,0 25,0 6,1 0,5 3,12 13,20 28,27 46,31 64,31 80,26 93,17 100,7'
 
 # These run on: for part of a lap, for two more laps, and between two points.
-expect_report '3866715627 1566' "$lap 96,1 75,0 50,0"
-expect_report '4271032378 1628' "$lap $lap $lap" --size 90 --cross-check
-expect_report '869751708 1638' '64,0 0,0 32,40 96,40 128,2 -4,2'
+expect_report '2873540368 1655' "$lap 96,1 75,0 50,0"
+expect_report '505384548 1717' "$lap $lap $lap" --size 90 --cross-check
+expect_report '2090685165 1727' '64,0 0,0 32,40 96,40 128,2 -4,2'
 
 # These are kept whole: a figure of eight, a pen that leaves the other way, and a slight overshoot.
-expect_report '2682484610 1519' '0,0 30,15 50,0 30,-15 0,0 -30,15 -50,0 -30,-15'
-expect_report '159994354 1306' '94,0 0,0 50,20 96,2 100,0'
-expect_report '1942190732 1498' "$lap 96,1 93,1"
+expect_report '1098148533 1608' '0,0 30,15 50,0 30,-15 0,0 -30,15 -50,0 -30,-15'
+expect_report '2968682697 1395' '94,0 0,0 50,20 96,2 100,0'
+expect_report '1857207351 1587' "$lap 96,1 93,1"
 
 # A miss of 1.00 mm gets no warning. One of 1.01 does, and that doodle runs on too.
-expect_report '3250412150 1659' '0,0 49,46 100,0' --size 20
-expect_report '3510809306 1801' '0,0 54,44 100,0 0,0 54,44' --size 20
+expect_report '417584157 1748' '0,0 49,46 100,0' --size 20
+expect_report '2625387621 1890' '0,0 54,44 100,0 0,0 54,44' --size 20
 
 # A million points in one pass, and then half a million passes that don't run on. Going back over the
 # points for each of them would take far more than a minute.

@@ -27,9 +27,9 @@ expect_checksum() {
   done
 }
 
-expect_checksum '2526955885 39677'
-expect_checksum '1077733261 37351' --size 20 --seed -7
-expect_checksum '2034222701 41728' --size 150 --seed 9223372036854775807
+expect_checksum '29324050 40013'
+expect_checksum '4287080841 37686' --size 20 --seed -7
+expect_checksum '3057025053 42064' --size 150 --seed 9223372036854775807
 
 # The ends of --size's range, and a scribble of a million points.
 "$PROGRAM" "$example" toy --size 20 --cross-check > out
