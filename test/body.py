@@ -155,6 +155,11 @@ for doodle in ["hook", "zigzag"]:
     assert run("--size 45", doodle).returncode == 0 and dowel_gap(list(built_poses()), 20) < 0
     check_toy("--size 45 --wood 20 --cross-check", doodle)
 
+# Here the closest fits that don't touch would clear by only 0.011 and 0.017 mm.
+for options, doodle in [("--size 45 --room 75x80 --wood 20", EXAMPLE), ("--size 45 --wood 20", "hook")]:
+    check_toy(options, doodle)
+    assert (gap := dowel_gap(list(built_poses()), 20)) > 0.5 + 1e-9, (options, gap)
+
 # On two legs, the closest fits to these would sit on their pivots.
 Path("tall").write_text("100 0\n0 0\n22 212\n60 300\n92 212\n")
 for options, doodle, most in [("--size 150 --legs 2 --room 200x150", EXAMPLE, 7.00), ("--legs 2", "tall", 1.50)]:
