@@ -160,7 +160,7 @@ spec fn gap_squared(coupler: Int, rocker: Int, squared_reach: Int, a: Int, m: In
 }
 
 // No point of the crank comes within half the wood and half a dowel of the pivot, and no point of
-// the rocker comes that near the pin.
+// the rocker comes that near the pin. In wood over 14 mm wide, there's more than 0.5 mm to spare.
 pub proof fn dowels_miss_parts(
   linkage: Linkage,
   wood: Wood,
@@ -172,7 +172,7 @@ pub proof fn dowels_miss_parts(
 ) {
   require linkage.clears_dowels(wood), is_in_sweep(linkage, x, y, n), 0 <= a <= m, m > 0
 
-  spec needed = 5 * wood + 20
+  spec needed = 5 * wood + 20 + if wood > 14 { 5 } else { 0 }
   spec squared_reach = reach_squared(linkage, x, y, n)
   claim squared_reach > square(needed * n)
   claim gap_squared(linkage.coupler * n, linkage.rocker * n, squared_reach, a, m)
