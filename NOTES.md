@@ -25,6 +25,7 @@
 10. Every part, on both drawings, is as wide as the wood that I gave.
 11. On the legs that I gave, my toy stands on its feet all the way round, with every other joint at
     least 5 mm higher.
+12. In wood over 14 mm wide, every dowel clears the parts that it passes by more than 0.5 mm.
 
 ## Other rules
 - Rods are 10 to 160 mm long, and the foot is at most 110 mm to the side of the leg's other holes, so
@@ -37,7 +38,7 @@
 - Dowels clear the other parts if each one is trimmed to the layers from one of its parts to the other.
   The report and both drawings say to do that, straight after the step that stacks the parts.
   Every linkage has room for that in wood up to 14 mm wide. Wider wood is one of my limits: a toy is
-  within it if its 4 mm dowels never touch another part.
+  within it if its 4 mm dowels clear the parts that they pass by more than 0.5 mm.
 - The axle, pin, pivot and knee stay 15 mm above the foot's lowest point, at the sampled angles and
   before the tilt is rounded. Between those, the knee may dip about 0.1 mm lower. A linkage that doesn't
   clear the ground is passed over, even if its foot fits better.

@@ -38,13 +38,18 @@ fn as_built(design: Design) -> Toy {
   }
 }
 
+// The model's rounding mustn't turn a gap of exactly 0.5 mm into more.
+fn least_gap(wood: Int) -> F64 {
+  if wood > 14 { 0.5 + 1e-9 } else { 0.0 }
+}
+
 test "the toy that's built keeps within the limits at every angle" (seed: u32) {
   var rng = random.new(seed)
   (target, body) = (stride.from_doodle(any_doodle(edit rng), 60), any_body(edit rng))
   chosen = choose(target, body, plan, Settings { seed }) else return
   toy = as_built(Design(chosen.winner, target, body))
   expect fit.measure(chosen.winner.candidate, target).clears_ground
-  expect toy.dowel_gap() > 0.0
+  expect toy.dowel_gap() > least_gap(toy.wood)
   if body.room is some(room) {
     expect toy.width() <= F64(room.width) and toy.height() <= F64(room.height)
   }
@@ -78,23 +83,24 @@ test "built by the steps on the report or on either drawing, no dowel hits any p
     templates.svg(design),
     assembly.svg(design, target),
   ] {
-    expect as_built(design).gap_by_steps(words) > 0.0
+    expect as_built(design).gap_by_steps(words) > least_gap(wood else 14)
   }
 }
 
-test "wood alone only changes the toy if the usual one would jam in it" {
+test "wood alone only changes the toy if the usual one could jam in it" {
   target = stride.from_doodle("54 25\n43 55\n79 37\n93 44\n95 4\n", 45)
   longer = Plan { pools: 4, draws: 64, rounds: [Round { pools: 4, generations: 60 }] }
   settings = Settings { seed: 33, cross_check: true }
   usual = choose(target, Body {}, longer, settings) else panic("some candidate clears the ground")
 
-  wood: Wood = each(10, 14, 17, 18, 20)
+  wood: Wood = each(10, 14, 16, 17, 18, 20)
   chosen = choose(target, Body { wood }, longer, settings) else panic("some candidate doesn't jam")
-  expect Toy { rods: chosen.winner.candidate.linkage, tilt_degrees: 0.0, wood }.dowel_gap() > 0.0
-  if wood <= 17 {
+  expect as_built(Design(chosen.winner, target, Body { wood })).dowel_gap() > least_gap(wood)
+  if wood <= 16 {
     expect chosen == usual
   } else {
-    expect Toy { rods: usual.winner.candidate.linkage, tilt_degrees: 0.0, wood }.dowel_gap() < 0.0
+    gap = as_built(Design(usual.winner, target, Body { wood })).dowel_gap()
+    expect if wood == 17 { 0.0 < gap < 0.5 } else { gap < 0.0 }
     expect chosen.passed_over == usual.winner.score and chosen.tried == 2 * usual.tried
   }
 }

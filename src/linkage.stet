@@ -14,7 +14,7 @@
 // rounded between the search and the paper, and whether a linkage turns is decided exactly.
 part proofs/linkage
 
-import ./wood { Wood, wood_radius }
+import ./wood { Wood, usual_wood, wood_radius }
 
 pub const shortest_rod = 100  // Closer holes would leave too little wood between them.
 pub const longest_rod = 1600  // This and the next let all the parts fit on one sheet.
@@ -26,6 +26,9 @@ pub const widest_leg = 1100
 pub const shortest_coupler = 180
 
 const dowel_radius = 20
+
+// In wide wood a dowel has to clear by more than this, since nobody drills exactly.
+const drilling_allowance = 5
 
 pub type Rod = Int where shortest_rod <= it <= longest_rod
 pub type Along = Int where -longest_rod <= it <= longest_rod
@@ -81,10 +84,11 @@ pub fn Dimensions.has_workable_leg(self) -> Bool {
     and @knee_to_foot_squared() >= shortest_rod * shortest_rod
 }
 
-// Whether the pin's dowel misses the rocker, and the crank misses the pivot's dowel. Both come
-// nearest when the crank points at the pivot.
+// Whether the pin's dowel misses the rocker, and the crank misses the pivot's dowel, with room to
+// spare if the wood is wide. Both come nearest when the crank points at the pivot.
 pub fn Dimensions.clears_dowels(self, wood: Wood) -> Bool {
-  (needed, reach) = (wood_radius(wood) + dowel_radius, @frame - @crank)
+  spare = if wood > usual_wood { drilling_allowance } else { 0 }
+  (needed, reach) = (wood_radius(wood) + dowel_radius + spare, @frame - @crank)
   if reach <= needed { return false }
 
   // By the law of cosines, the pin is then `along / scale` from the pivot toward the knee. Past

@@ -51,16 +51,23 @@ test "the rule agrees with turning the crank in small steps" (
   }
 }
 
-test "a dowel that would just touch a part doesn't clear it" {
+test "in wide wood, a dowel that's just 0.5 mm from a part doesn't clear it" {
   // The crank's end comes up to the pivot's dowel.
-  expect not rods(220, 100, 220, 120).clears_dowels(20)
-  expect rods(221, 100, 221, 120).clears_dowels(20)
-  expect rods(220, 100, 220, 120).clears_dowels(19)
+  expect not rods(225, 100, 225, 120).clears_dowels(20)
+  expect rods(226, 100, 226, 120).clears_dowels(20)
+  expect rods(225, 100, 225, 120).clears_dowels(19)
+  expect not rods(200, 100, 200, 120).clears_dowels(15)
+  expect rods(201, 100, 201, 120).clears_dowels(15)
 
-  // The pin is 12 mm from the rocker, 9 mm along from the pivot and 16 from the knee.
-  expect not rods(250, 100, 200, 250).clears_dowels(20)
-  expect rods(251, 100, 200, 250).clears_dowels(20)
-  expect rods(250, 100, 200, 250).clears_dowels(19)
+  // The pin is 12.5 mm from the middle of the rocker, which is 30 mm from each end.
+  expect not rods(425, 100, 325, 600).clears_dowels(20)
+  expect rods(426, 100, 325, 600).clears_dowels(20)
+  expect rods(425, 100, 325, 600).clears_dowels(19)
+}
+
+test "in the usual wood, a dowel only has to miss the part" {
+  expect not rods(190, 100, 190, 120).clears_dowels(14)
+  expect rods(191, 100, 191, 120).clears_dowels(14)
 }
 
 test "dowels have room just when they do on the toy that's built" (seed: u32, wood: Wood) {

@@ -79,7 +79,7 @@ def check_toy(options, doodle=EXAMPLE):
     report, poses = result.stdout, list(built_poses())
     assert "Tried 1,048,576 linkages" in report and "Without your limits" in report, report
     wood = int(given[1]) if (given := re.search(r"--wood (\d+)", options)) else 14
-    assert dowel_gap(poses, wood) > 1e-9, report
+    assert dowel_gap(poses, wood) > (0.5 if wood > 14 else 0) + 1e-9, report
     if legs := re.search(r"--legs (\d)", options):
         assert clearance(poses, int(legs[1])) >= 5, report
     if room := re.search(r"--room (\d+)x(\d+)", options):
@@ -156,9 +156,8 @@ for doodle in ["hook", "zigzag"]:
     check_toy("--size 45 --wood 20 --cross-check", doodle)
 
 # Here the closest fits that don't touch would clear by only 0.011 and 0.017 mm.
-for options, doodle in [("--size 45 --room 75x80 --wood 20", EXAMPLE), ("--size 45 --wood 20", "hook")]:
-    check_toy(options, doodle)
-    assert (gap := dowel_gap(list(built_poses()), 20)) > 0.5 + 1e-9, (options, gap)
+check_toy("--size 45 --room 75x80 --wood 20")
+check_toy("--size 45 --wood 20", "hook")
 
 # On two legs, the closest fits to these would sit on their pivots.
 Path("tall").write_text("100 0\n0 0\n22 212\n60 300\n92 212\n")
