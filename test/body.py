@@ -157,12 +157,14 @@ for doodle in ["hook", "zigzag"]:
 
 # Here the closest fits that don't touch would clear by only 0.011 and 0.017 mm.
 check_toy("--size 45 --room 75x80 --wood 20")
-check_toy("--size 45 --wood 20", "hook")
+report = check_toy("--size 45 --wood 20", "hook")
+assert "it would miss by 1.60 mm.\nIn 20 mm wood, that toy could jam.\n\n" in report, report
 
 # On two legs, the closest fits to these would sit on their pivots.
 Path("tall").write_text("100 0\n0 0\n22 212\n60 300\n92 212\n")
 for options, doodle, most in [("--size 150 --legs 2 --room 200x150", EXAMPLE, 7.00), ("--legs 2", "tall", 1.50)]:
-    assert miss(check_toy(f"{options} --cross-check", doodle)) <= most
+    report = check_toy(options, doodle)
+    assert miss(report) <= most and " mm.\nOn 2 legs, that toy would come too near the ground.\n\n" in report, report
 
 # Neither the cores nor a cross-check change the toy, even with the most legs and the tightest bob.
 hardest = "--size 150 --room 200x200 --legs 6 --bob 0.1"
