@@ -87,6 +87,21 @@ test "built by the steps on the report or on either drawing, no dowel hits any p
   }
 }
 
+test "the report warns of just the harm that the toy passed over would come to" (seed: u32) {
+  var rng = random.new(seed)
+  target = stride.from_doodle(any_doodle(edit rng), rng.between(100, 150))
+  (legs, wood) = (rng.between(2, 3), rng.between(10, 20))
+  body = Body { ..any_body(edit rng), legs, wood }
+  usual = choose(target, Body {}, plan, Settings { seed }) else return
+  chosen = choose(target, body, plan, Settings { seed }) else return
+  shown = report.text(Design(chosen.winner, target, body), target, 1, chosen.passed_over)
+
+  toy = as_built(Design(usual.winner, target, body))
+  (clearance, is_too_near) = (toy.clearance(legs), shown.contains("too near the ground"))
+  expect if is_too_near { clearance < 5.05 } else { clearance >= 5.0 }
+  expect shown.contains("could jam") == (toy.dowel_gap() <= least_gap(wood))
+}
+
 test "wood alone only changes the toy if the usual one could jam in it" {
   target = stride.from_doodle("54 25\n43 55\n79 37\n93 44\n95 4\n", 45)
   longer = Plan { pools: 4, draws: 64, rounds: [Round { pools: 4, generations: 60 }] }
