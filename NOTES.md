@@ -1,10 +1,7 @@
 # Notes
 
 ## Open questions
-- In wood over 14 mm wide, a few linkages jam, because the pin's dowel hits the rocker or the crank hits
-  the pivot's dowel. The ticket for `--wood` doesn't mention that. Rule 1 comes first, so such wood counts
-  as one of your limits, and a toy that would jam is passed over. The report then only says "Without your
-  limits, it would miss by…". Should it name the wood as the reason?
+None.
 
 ## Rules that must always hold
 1. The toy that I build turns all the way round. Its rods meet at every angle of the crank, and not
@@ -77,6 +74,8 @@
   tried. Otherwise a second search is steered by the limits, and I get the closest fit within them that
   either search met. The count covers both, and the report gives the first toy's miss, even if the second
   search happened to beat it. If there's none, the run exits with 1, with no report, and saves nothing.
+- Straight after that miss, the report says if the first toy would come too near the ground on my legs,
+  and then if it could jam in my wood. Each goes by the limit above, whatever else that toy is over.
 - A room is digits on each side of a small `x`. A bob is digits, with at most one after a point, so `.5`
   is taken, and `1.20`, `1.` and `1e1` are bad input.
 - The drawings say nothing of a poor fit, a doodle that runs on, the sweep, the bob or a toy that was

@@ -90,8 +90,7 @@ pub fn Body.allows(self, measures: Measures) -> Bool {
 
   claim if result and @legs is not none { measures.clearance is some(height) and height >= 5.0 }
 
-  stands_clear = measures.clearance is some(height) and height >= least_clearance
-  if @legs is not none and not stands_clear { return false }
+  if @legs is not none and not measures.stands_clear() { return false }
 
   if @room is some(room) {
     if measures.printed_width() > room.width or measures.printed_height() > room.height {

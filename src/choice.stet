@@ -7,8 +7,8 @@ import ./goal { Goal, closer, score_of }
 import ./search { Plan, Settings }
 import ./stride { Stride }
 
-// `passed_over` is the miss of the toy that would have won with no limits, if it's over them.
-pub data Choice { winner: Scored, tried: Int, passed_over: F32? = none }
+// `passed_over` is the toy that would have won with no limits, if it's over them.
+pub data Choice { winner: Scored, tried: Int, passed_over: Design? = none }
 
 spec fn suits(toy: Scored, stride: Stride, body: Body) -> Bool {
   not body.has_limits() or Goal { stride, body }.allows(toy.candidate)
@@ -37,7 +37,11 @@ pub fn choose(stride: Stride, body: Body, plan: Plan, settings: Settings) -> Cho
       if suits(usual, stride, body) {
         result is some(kept) and identical(kept, Choice { winner: usual, tried: outcome.tried })
       } else if result is some(other) {
-        other.passed_over is some(miss) and identical(miss, usual.score)
+        other.passed_over is some(toy)
+          and toy.linkage == usual.candidate.linkage
+          and toy.body == body
+          and identical(toy.miss, usual.score)
+          and identical(toy.placement.tilt, model.tilt(usual.candidate, stride))
       }
     }
   }
@@ -58,6 +62,6 @@ pub fn choose(stride: Stride, body: Body, plan: Plan, settings: Settings) -> Cho
   Choice {
     winner: try closer(free.allowed, steered.allowed),
     tried: free.tried + steered.tried,
-    passed_over: free.best?.score,
+    passed_over: free.best.map(usual => Design(usual, stride, body)),
   }
 }

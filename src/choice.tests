@@ -25,7 +25,8 @@ test "the usual toy is kept at just its own figures, and passed over a step belo
   if narrower + lower + steadier == 0 {
     expect chosen == usual
   } else {
-    expect chosen.winner != usual.winner and chosen.passed_over == usual.winner.score
+    expect chosen.winner != usual.winner
+    expect chosen.passed_over == Design(usual.winner, target, body)
     expect chosen.tried == 2 * usual.tried
   }
 }
@@ -116,6 +117,7 @@ test "wood alone only changes the toy if the usual one could jam in it" {
   } else {
     gap = as_built(Design(usual.winner, target, Body { wood })).dowel_gap()
     expect if wood == 17 { 0.0 < gap < 0.5 } else { gap < 0.0 }
-    expect chosen.passed_over == usual.winner.score and chosen.tried == 2 * usual.tried
+    expect chosen.passed_over == Design(usual.winner, target, Body { wood })
+    expect chosen.tried == 2 * usual.tried
   }
 }

@@ -90,7 +90,7 @@ fn save_drawings(sheet: Str, picture: Str, folder: Path) {
 }
 
 // The files come first, so that a closed pipe can't stop them from being saved.
-fn deliver(chosen: Design, target: stride.Stride, tried: Int, passed_over: F32?, folder: Path) {
+fn deliver(chosen: Design, target: stride.Stride, tried: Int, passed_over: Design?, folder: Path) {
   // The templates, the picture and the report are all of the one design.
   claim before templates.svg(drawn) { identical(drawn, chosen) }
   claim before assembly.svg(drawn, _) { identical(drawn, chosen) }

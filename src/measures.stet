@@ -51,6 +51,10 @@ pub const least_clearance = 5.0
 // each have a margin, a rounding and a stray, so it's understated by 0.024 at most.
 pub data Measures { width: F32, height: F32, bob: F32? = none, clearance: F32? = none }
 
+pub fn Measures.stands_clear(self) -> Bool {
+  @clearance is some(height) and height >= least_clearance
+}
+
 pub fn Measures.printed_width(self) -> Int { rounded_up(@width) }
 
 pub fn Measures.printed_height(self) -> Int { rounded_up(@height) }

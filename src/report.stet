@@ -14,8 +14,8 @@ type Degrees = Decimal(1)
 const ran_on_line = "Your doodle runs on past its start, so the rest was left out."
 const poor_fit_line = "That's a poor fit. Compare the two pictures before you cut any wood."
 
-// `passed_over` is the miss of the toy that the limits ruled out, if they did.
-pub fn text(design: Design, stride: Stride, tried: Int, passed_over: F32?) -> Text {
+// `passed_over` is the toy that the limits ruled out, if they did.
+pub fn text(design: Design, stride: Stride, tried: Int, passed_over: Design?) -> Text {
   // The plots are of the stride and of this design's foot.
   claim before plot.side_by_side(left, right) {
     identical(left.points, stride.marks[..]) and design.is_foot_path(right.points)
@@ -52,7 +52,7 @@ pub fn text(design: Design, stride: Stride, tried: Int, passed_over: F32?) -> Te
     """
 }
 
-fn search_summary(design: Design, stride: Stride, tried: Int, passed_over: F32?) -> List<Text> {
+fn search_summary(design: Design, stride: Stride, tried: Int, passed_over: Design?) -> List<Text> {
   var lines = List<Text>()
   if stride.ran_on { lines.push(ran_on_line) }
   lines.push("Tried {tried.with_commas()} linkages at {angle_count} crank angles each.")
@@ -70,9 +70,19 @@ fn search_summary(design: Design, stride: Stride, tried: Int, passed_over: F32?)
     lines.push("On {legs} legs, the body bobs by {length_text(bob)} mm.")
   }
 
-  if passed_over is some(miss) {
-    lines.push("Without your limits, it would miss by {miss_text(miss)} mm.")
+  if passed_over is some(usual) { lines += passed_over_lines(usual) }
+
+  lines
+}
+
+fn passed_over_lines(toy: Design) -> List<Text> {
+  var lines: List<Text> = ["Without your limits, it would miss by {miss_text(toy.miss)} mm."]
+  if toy.body.legs is some(legs) and not toy.measures().stands_clear() {
+    lines.push("On {legs} legs, that toy would come too near the ground.")
   }
+
+  wood = toy.body.wood_width()
+  if not toy.linkage.clears_dowels(wood) { lines.push("In {wood} mm wood, that toy could jam.") }
 
   lines
 }

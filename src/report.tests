@@ -1,6 +1,9 @@
 import ./body { Body, Room }
 import ./fit { Placement }
-import ./samples { arch, upright_walker }
+import ./linkage { Dimensions, Linkage }
+import ./samples { arch, upright_walker, walker }
+import ./scraping { between }
+import ./stride { Point }
 
 test "the report gives each spacing, and how to put the toy together" {
   (_, words) = text(upright_walker, stride.from_doodle(arch, 60), 524_288, none).cut_text("Tried")
@@ -57,9 +60,17 @@ test "the tilt is printed to the nearest tenth of a degree" {
   }
 }
 
+// It stands well clear of the ground, and of its dowels.
+const usual_toy = Design {
+  ..upright_walker,
+  placement: Placement { ..upright_walker.placement, tilt: Point { x: 1.0, y: 0.0 } },
+  miss: 0.53,
+}
+
 test "the sweep, the bob and the toy that was passed over follow the warning, in that order" {
   body = Body { room: Room { width: 200, height: 200 }, legs: 4 }
-  expect text(Design { ..upright_walker, body }, stride.from_doodle(arch, 20), 9, 0.53).contains("""
+  (design, target) = (Design { ..upright_walker, body }, stride.from_doodle(arch, 20))
+  expect text(design, target, 9, Design { ..usual_toy, body }).contains("""
     before you cut any wood.
     The toy sweeps 157 mm wide and 108 mm high.
     On 4 legs, the body bobs by 17.5 mm.
@@ -67,4 +78,23 @@ test "the sweep, the bob and the toy that was passed over follow the warning, in
 
       frame
     """)
+}
+
+test "the ground and then the wood are given as reasons, each only if it's true of that toy" {
+  // In 20 mm wood this crank comes within 0.5 mm of the pivot. Upside down, the foot is on top.
+  rods: Linkage = Dimensions { ..walker, frame: 225, crank: 100, coupler: 225, rocker: 160 }
+  (legs, wood, level) = (each(3, 5), each(14, 20), each(1.0, -1.0))
+  body = Body { legs, wood }
+  placement = Placement { ..usual_toy.placement, tilt: Point { x: F32(level), y: 0.0 } }
+  passed_over = Design { ..usual_toy, linkage: rods, placement, body }
+  shown = text(Design { ..upright_walker, body }, stride.from_doodle(arch, 60), 9, passed_over)
+
+  ground = if level < 0.0 {
+    "On {legs} legs, that toy would come too near the ground.\n"
+  } else {
+    ""
+  }
+
+  jam = if wood == 20 { "In 20 mm wood, that toy could jam.\n" } else { "" }
+  expect between(shown, "it would miss by 0.53 mm.\n", "\n  frame") == ground + jam
 }

@@ -78,6 +78,7 @@ def check_toy(options, doodle=EXAMPLE):
     assert result.returncode == 0, (options, result.stderr)
     report, poses = result.stdout, list(built_poses())
     assert "Tried 1,048,576 linkages" in report and "Without your limits" in report, report
+    assert not any(b"that toy" in drawing for drawing in drawings())
     wood = int(given[1]) if (given := re.search(r"--wood (\d+)", options)) else 14
     assert dowel_gap(poses, wood) > (0.5 if wood > 14 else 0) + 1e-9, report
     if legs := re.search(r"--legs (\d)", options):
@@ -160,11 +161,17 @@ check_toy("--size 45 --room 75x80 --wood 20")
 report = check_toy("--size 45 --wood 20", "hook")
 assert "it would miss by 1.60 mm.\nIn 20 mm wood, that toy could jam.\n\n" in report, report
 
-# On two legs, the closest fits to these would sit on their pivots.
+# On two legs, the tall doodle's usual toy would sit on its pivot.
 Path("tall").write_text("100 0\n0 0\n22 212\n60 300\n92 212\n")
-for options, doodle, most in [("--size 150 --legs 2 --room 200x150", EXAMPLE, 7.00), ("--legs 2", "tall", 1.50)]:
-    report = check_toy(options, doodle)
-    assert miss(report) <= most and " mm.\nOn 2 legs, that toy would come too near the ground.\n\n" in report, report
+assert run("", "tall").returncode == 0 and clearance(list(built_poses()), 2) < 0
+report = check_toy("--legs 2", "tall")
+assert miss(report) <= 1.50, report
+assert "it would miss by 1.14 mm.\nOn 2 legs, that toy would come too near the ground.\n\n" in report, report
+
+# So would the example's closest fit in this room. Its usual toy is only too large.
+assert run("--size 150").returncode == 0 and clearance(list(built_poses()), 2) > 5.05
+report = check_toy("--size 150 --legs 2 --room 200x150")
+assert miss(report) <= 7.00 and "that toy" not in report, report
 
 # Neither the cores nor a cross-check change the toy, even with the most legs and the tightest bob.
 hardest = "--size 150 --room 200x200 --legs 6 --bob 0.1"
