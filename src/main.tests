@@ -195,6 +195,14 @@ test "the doodle isn't saved over" with scenarios {
   })
 }
 
+test "a folder that ends in /. is that folder, whether or not it exists yet" with scenarios {
+  with_tool(() => {
+    if each(false, true) { expect run_command("arch toy --size 90").exit_code == 0 }
+    expect run_command("arch toy/.") == run_command("arch other")
+    expect read_file("toy/templates.svg") == read_file("other/templates.svg")
+  })
+}
+
 test "a folder that can't be made is reported" with scenarios {
   with_tool(() => {
     result = run_command("arch bad/toy")
