@@ -203,6 +203,25 @@ test "a folder that ends in /. is that folder, whether or not it exists yet" wit
   })
 }
 
+table Ending | text: Str {
+  dot        | "/."
+  slash      | "/"
+}
+
+test "however many dots and slashes end a folder's name, it's the same folder" (
+  first: Ending,
+  second: Ending?,
+  third: Ending?,
+) with scenarios {
+  with_tool(() => {
+    folder = each("toy", "new/.toy.", ".")
+    spelled = folder + first.text + (second?.text else "") + (third?.text else "")
+    result = run_command("arch {spelled}")
+    sheet = read_file(if folder == "." { "templates.svg" } else { "{folder}/templates.svg" })
+    expect result == run_command("arch other") and sheet == read_file("other/templates.svg")
+  })
+}
+
 test "a folder that can't be made is reported" with scenarios {
   with_tool(() => {
     result = run_command("arch bad/toy")

@@ -38,6 +38,19 @@ awk 'BEGIN { for (i = 0; i < 1000000; i++) print sin(i), cos(1.7 * i) }' > scrib
 "$PROGRAM" scribble toy --cross-check > out
 expect_text out 'Saved templates.svg'
 
+# However the folder is spelled, links in it are treated the same.
+for ending in '' / /. /./ //. /./.; do
+  rm -rf linked && mkdir linked && touch linked/sheet && ln -s sheet linked/templates.svg
+  "$PROGRAM" "$example" "linked$ending" > out
+  expect_text linked/templates.svg 'Drilling templates'
+
+  cp "$example" doodle && ln -sf ../doodle linked/assembly.svg
+  code=0
+  "$PROGRAM" doodle "linked$ending" 2> err || code=$?
+  [ "$code" = 2 ]
+  expect_text err 'would replace the doodle'
+done
+
 code=0
 "$PROGRAM" missing toy 2> err || code=$?
 [ "$code" = 2 ]
