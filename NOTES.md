@@ -86,4 +86,5 @@ None.
 - Each file is replaced whole, and runs that share a folder take turns to save. A run that fails or is
   killed while it saves leaves the old templates or the new, and may leave a notice in place of the
   picture. It never leaves the picture of another toy.
+- A folder that ends in `/.` is the folder before that, whether or not it exists yet.
 - A run is refused as bad input if one of the files that it would save is the doodle, even by a link.

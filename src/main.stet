@@ -42,6 +42,15 @@ Options is cli.Cli {
 
 fn Options.body(self) -> Body { Body { room: @room, legs: @legs, bob: @bob, wood: @wood } }
 
+// Joining a name to the Path toy/. would make a /./, which is a marker in a Path. In a Setting it's
+// only the folder itself, so the slash is added first.
+fn Options.folder_path(self) -> Path {
+  if not @folder.text().ends_with("/.") { return @folder.path() }
+
+  with_slash: system.Setting = "{@folder.setting()}/"
+  "{with_slash}"
+}
+
 table Problem   | exit_code: u8 {
   nothing_found | 1
   bad_input     | 2
@@ -147,7 +156,8 @@ fn run(options: Options, plan: Plan) {
   claim read_stride.calls.size <= 1 and choose.calls.size <= 1
 
   target = read_stride(options.doodle.path(), options.size)
-  check_doodle_is_safe(options.doodle.path(), options.folder.path())
+  folder = options.folder_path()
+  check_doodle_is_safe(options.doodle.path(), folder)
   body = options.body()
   settings = Settings { seed: options.seed, cross_check: options.cross_check }
   found = choose(target, body, plan, settings) else fail Failure {
@@ -161,7 +171,7 @@ fn run(options: Options, plan: Plan) {
 
   chosen = Design(found.winner, target, body)
   proof linkage.usual_wood_never_jams(chosen.linkage, body.wood_width())
-  deliver(chosen, target, found.tried, found.passed_over, options.folder.path()) catch e {
+  deliver(chosen, target, found.tried, found.passed_over, folder) catch e {
     fail Failure { problem: :lost_output, message: "{e}" }
   }
 }

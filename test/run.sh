@@ -44,9 +44,9 @@ for ending in '' / /. /./ //. /./.; do
   "$PROGRAM" "$example" "linked$ending" > out
   expect_text linked/templates.svg 'Drilling templates'
 
-  cp "$example" doodle && ln -sf ../doodle linked/assembly.svg
+  cp "$example" linked/doodle && ln -sf doodle linked/assembly.svg
   code=0
-  "$PROGRAM" doodle "linked$ending" 2> err || code=$?
+  "$PROGRAM" linked/doodle "linked$ending" 2> err || code=$?
   [ "$code" = 2 ]
   expect_text err 'would replace the doodle'
 done
