@@ -140,6 +140,9 @@ for options, most in [
 # The first search meets this toy on its way, and the steered one finds none as close.
 assert "misses the stride by 2.55 mm" in check_toy("--legs 2 --bob 3 --seed 4", "peak")
 
+# The search tilts this toy into its room by a worse pairing, whose miss is the one that's given.
+assert miss(check_toy("--size 25 --room 55x85")) == 1.82
+
 # The example gets its usual toy in any wood, and the wood counts toward its sweep.
 usual = run("").stdout
 for wood in range(10, 21):
