@@ -100,6 +100,10 @@ def miss(report):
 # The checksums of the reports that the owner asked for.
 Path("box").write_text("0 0\n0 30\n100 30\n100 0\n")
 Path("peak").write_text("0 0\n54 44\n100 0\n0 0\n54 44\n")
+Path("tall").write_text("100 0\n0 0\n22 212\n60 300\n92 212\n")
+Path("claw").write_text("60 47\n100 38\n95 5\n92 56\n15 58\n")
+Path("wedge").write_text("19 59\n8 41\n35 9\n")
+Path("boot").write_text("83 5\n60 16\n58 46\n67 1\n")
 for checksum, doodle, options in [
     ("1331363400 1637", EXAMPLE, "--room 189x220"),
     ("3036194870 1685", "box", "--legs 6"),
@@ -109,6 +113,11 @@ for checksum, doodle, options in [
     ("769948784 1734", EXAMPLE, "--wood 20 --legs 4 --cross-check"),
     ("4205055938 1619", "box", "--wood 10 --size 45 --seed 3"),
     ("786696010 1924", "peak", "--wood 14 --size 20"),
+    ("3925355634 2003", "tall", ""),
+    ("1206940675 2111", "tall", "--legs 3 --cross-check"),
+    ("4225032241 2191", "claw", "--size 20 --legs 2"),
+    ("4070318453 2138", "wedge", "--size 45 --wood 19"),
+    ("1465148162 2037", "boot", "--size 45 --wood 14"),
 ]:
     report = run(options, doodle).stdout
     assert subprocess.check_output("cksum", input=report, encoding="utf-8").strip() == checksum, report
@@ -165,7 +174,6 @@ report = check_toy("--size 45 --wood 20", "hook")
 assert "it would miss by 1.60 mm.\nIn 20 mm wood, that toy could jam.\n\n" in report, report
 
 # On two legs, the tall doodle's usual toy would sit on its pivot.
-Path("tall").write_text("100 0\n0 0\n22 212\n60 300\n92 212\n")
 assert run("", "tall").returncode == 0 and clearance(list(built_poses()), 2) < 0
 report = check_toy("--legs 2", "tall")
 assert miss(report) <= 1.50, report

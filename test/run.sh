@@ -38,6 +38,23 @@ awk 'BEGIN { for (i = 0; i < 1000000; i++) print sin(i), cos(1.7 * i) }' > scrib
 "$PROGRAM" scribble toy --cross-check > out
 expect_text out 'Saved templates.svg'
 
+# A folder may end in /., whether it has other files, doesn't exist yet or holds the doodle.
+mkdir horse && echo 'A horse.' > horse/note.txt
+[ "$("$PROGRAM" "$example" horse/. | cksum)" = '1843839209 1593' ]
+expect_text horse/templates.svg 'Drilling templates'
+expect_text horse/note.txt 'A horse.'
+
+printf '0 0\n0 30\n100 30\n100 0\n' > box
+[ "$("$PROGRAM" box new/toy/. --size 45 | cksum)" = '1793109165 1584' ]
+expect_text new/toy/templates.svg 'Drilling templates'
+
+cp "$example" horse/templates.svg
+code=0
+"$PROGRAM" horse/templates.svg horse/. 2> err || code=$?
+[ "$code" = 2 ]
+expect_text err 'doodle'
+cmp "$example" horse/templates.svg
+
 # However the folder is spelled, links in it are treated the same.
 for ending in '' / /. /./ //. /./.; do
   rm -rf linked && mkdir linked && touch linked/sheet && ln -s sheet linked/templates.svg
