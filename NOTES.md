@@ -88,3 +88,4 @@ None.
   picture. It never leaves the picture of another toy.
 - A folder that ends in `/.` is the folder before that, whether or not it exists yet.
 - A run is refused as bad input if one of the files that it would save is the doodle, even by a link.
+  A symbolic link that leads out of the folder is never followed, and the run exits with 3.
