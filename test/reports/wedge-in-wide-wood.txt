@@ -1,0 +1,38 @@
+Your stride                             The foot's path
+      ⢀⡼⣇                                    ⣠⠤⢤⡀
+     ⢀⡞ ⠸⡄                                 ⣠⠊   ⠈⢆
+    ⢠⠏   ⢳                                ⢰⠃     ⠈⡆
+   ⣰⠋    ⠈⣇                               ⡏       ⠸⡀
+  ⡴⠃      ⠸⡄                              ⡇        ⢇
+⢀⡜⠁        ⢧                              ⡇        ⠸⡀
+⢾⡀         ⠘⡆                             ⢧         ⢇
+ ⠱⣄         ⢹⡀                            ⠸⡄        ⠸⡀
+  ⠈⠳⡄        ⢧                             ⠱⡀        ⢧
+    ⠙⢦⡀      ⠘⡆                             ⠹⡄       ⠘⡄
+      ⠹⣄      ⢹⡀                             ⠘⢦       ⢱
+       ⠈⠳⡄     ⢇                               ⠳⣄     ⠈⣇
+         ⠘⢦⡀   ⠸⡄                               ⠈⠳⣄    ⠸⡄
+           ⠙⣆   ⢳                                  ⠑⢄⡀  ⢳
+            ⠈⠳⣄ ⠈⣇                                   ⠑⣄ ⠈⢇
+              ⠈⢦⡀⠸⡄                                   ⠈⢳⡀⠘⡄
+                ⠙⢦⢳                                     ⠱⡄⢱
+                 ⠈⠻⡇                                     ⠙⠾⠆
+
+Tried 524,288 linkages at 64 crank angles each.
+The foot misses the stride by 1.04 mm (root mean square).
+
+  frame   axle to pivot   51.1 mm
+  crank   axle to pin     13.4 mm
+  rocker  pivot to knee   49.1 mm
+  leg     pin to knee     18.0 mm
+          pin to foot     23.7 mm
+          knee to foot    25.4 mm
+  wood    width           19.0 mm
+
+Lay the frame level with its axle on the left, and turn it 23.7° counterclockwise.
+Stack the frame, crank, rocker and leg from back to front, each in its own layer.
+Trim each dowel flush with the parts it joins. Only the axle may stick out, at the back.
+Looking from the pin to the pivot, put the knee on the right.
+Turn the crank counterclockwise to walk the stride as you drew it.
+
+Saved templates.svg, to print at 100%, and assembly.svg, which shows the toy.
