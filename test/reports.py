@@ -3,7 +3,7 @@
 
 The expected reports are in reports/, so a failure shows the lines that changed.
 """
-from harness import BOX, EXAMPLE, PEAK, PROJECT, TALL, Checks, main, points
+from harness import BOX, EXAMPLE, HOOK, PEAK, PROJECT, TALL, Checks, main, points
 
 
 class Reports(Checks):
@@ -11,6 +11,11 @@ class Reports(Checks):
         with self.subTest(name):
             expected = (PROJECT / f"test/reports/{name}.txt").read_bytes().decode()
             self.assertEqual(expected, self.report(options, doodle))
+
+    def test_a_doodle_may_be_flat_or_spelled_in_other_ways(self):
+        self.expect("flat", points("0,0 50,0 100,0"))
+        box = "\ufeff# a box\r\n0,0\r\n\r\n 0 , 30  # a corner\r\n1e2\t30\r\n+100 0.0\r\n"
+        self.expect("box-spelled-oddly", box, "--size 150 --seed -7")
 
     def test_doodles_that_run_on_are_trimmed(self):
         self.expect("runs-on-part-of-a-lap", EXAMPLE + points("96,1 75,0 50,0"))
@@ -44,6 +49,25 @@ class Reports(Checks):
         self.expect("claw-on-2-legs", points("60,47 100,38 95,5 92,56 15,58"), "--size 20 --legs 2")
         self.expect("wedge-in-wide-wood", points("19,59 8,41 35,9"), "--size 45 --wood 19")
         self.expect("boot-in-usual-wood", points("83,5 60,16 58,46 67,1"), "--size 45 --wood 14")
+
+    def test_a_toy_that_is_passed_over_gets_its_miss_and_any_harm_that_it_would_come_to(self):
+        self.expect("room-and-bob", EXAMPLE, "--room 150x150 --legs 4 --bob 2")
+        self.expect("tall-on-2-legs", TALL, "--legs 2")
+        self.expect("hook-in-wide-wood", HOOK, "--size 45 --wood 20")
+        self.expect("too-low-and-could-jam", points("70,0 23,83 73,94 27,64 36,21"), "--size 75 --legs 2 --wood 20")
+
+
+class Refusals(Checks):
+    def expect(self, result, code, words):
+        self.assertEqual(result[:2], (code, ""))
+        self.assertIn(words, result[2])
+
+    def test_a_bad_line_is_named_counting_comments_and_blank_lines(self):
+        self.expect(self.run_program(doodle="# a step\n0 0\n\n50 20 5\n100 0\n"), 2, "line 4")
+
+    def test_a_file_in_the_way_of_the_folder_is_named(self):
+        (self.folder / "note.txt").write_text("A horse.\n")
+        self.expect(self.run_program(saving_in="note.txt/toy"), 3, "note.txt")
 
 
 main()
