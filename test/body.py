@@ -1,14 +1,12 @@
 #!/usr/bin/env python3
 """Runs the full search with a body's limits, and measures each toy from its templates alone."""
-import cmath
-import math
 import os
 import re
 import subprocess
-import xml.etree.ElementTree as ElementTree
 from pathlib import Path
 
-SVG = "{http://www.w3.org/2000/svg}"
+from rebuilt import Toy
+
 EXAMPLE = Path(__file__).parent / "../examples/stride.txt"
 STEPS = 72_000
 
@@ -23,24 +21,7 @@ def drawings():
 
 
 def built_poses():
-    """The axle, pivot, pin, knee and foot through a turn, as complex numbers in millimeters."""
-    sheet = ElementTree.parse("toy/templates.svg").getroot()
-    parts = [
-        [complex(float(hole.get("cx")), -float(hole.get("cy"))) for hole in part.iter(SVG + "circle")]
-        for part in sheet.iter(SVG + "g")
-    ]
-    frame, crank, rocker, coupler = (abs(holes[1] - holes[0]) for holes in parts)
-    foot = (parts[3][2] - parts[3][0]) / (parts[3][1] - parts[3][0])
-    words = " ".join(sheet.itertext())
-    degrees, way = re.search(r"turn it ([\d.]+)° (\w+)", words).groups()
-    pivot = cmath.rect(frame, math.radians(float(degrees)) * (-1 if way == "clockwise" else 1))
-    side = 1 if "knee on the left" in words else -1
-    for step in range(STEPS):
-        pin = cmath.rect(crank, math.tau * step / STEPS)
-        reach, heading = cmath.polar(pivot - pin)
-        heading += side * math.acos((coupler**2 + reach**2 - rocker**2) / (2 * coupler * reach))
-        leg = cmath.rect(coupler, heading)
-        yield 0j, pivot, pin, pin + leg, pin + leg * foot
+    return Toy.from_templates("toy/templates.svg").poses(STEPS)
 
 
 def check_figure(report, pattern, step, values, border, limit):
@@ -76,7 +57,7 @@ def check_toy(options, doodle=EXAMPLE):
     """Returns the report of a toy that the limits had to steer."""
     result = run(options, doodle)
     assert result.returncode == 0, (options, result.stderr)
-    report, poses = result.stdout, list(built_poses())
+    report, poses = result.stdout, built_poses()
     assert "Tried 1,048,576 linkages" in report and "Without your limits" in report, report
     assert not any(b"that toy" in drawing for drawing in drawings())
     wood = int(given[1]) if (given := re.search(r"--wood (\d+)", options)) else 14
@@ -144,7 +125,7 @@ check_toy("--wood 20 --room 100x80")
 Path("hook").write_text("54 25\n43 55\n79 37\n93 44\n95 4\n")
 Path("zigzag").write_text("81 0\n54 47\n84 36\n4 23\n")
 for doodle in ["hook", "zigzag"]:
-    assert run("--size 45", doodle).returncode == 0 and dowel_gap(list(built_poses()), 20) < 0
+    assert run("--size 45", doodle).returncode == 0 and dowel_gap(built_poses(), 20) < 0
     check_toy("--size 45 --wood 20 --cross-check", doodle)
 
 # Here the closest fits that don't touch would clear by only 0.011 and 0.017 mm.
@@ -153,13 +134,13 @@ report = check_toy("--size 45 --wood 20", "hook")
 assert "it would miss by 1.60 mm.\nIn 20 mm wood, that toy could jam.\n\n" in report, report
 
 # On two legs, the tall doodle's usual toy would sit on its pivot.
-assert run("", "tall").returncode == 0 and clearance(list(built_poses()), 2) < 0
+assert run("", "tall").returncode == 0 and clearance(built_poses(), 2) < 0
 report = check_toy("--legs 2", "tall")
 assert miss(report) <= 1.50, report
 assert "it would miss by 1.14 mm.\nOn 2 legs, that toy would come too near the ground.\n\n" in report, report
 
 # So would the example's closest fit in this room. Its usual toy is only too large.
-assert run("--size 150").returncode == 0 and clearance(list(built_poses()), 2) > 5.05
+assert run("--size 150").returncode == 0 and clearance(built_poses(), 2) > 5.05
 report = check_toy("--size 150 --legs 2 --room 200x150")
 assert miss(report) <= 7.00 and "that toy" not in report, report
 
