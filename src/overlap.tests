@@ -65,7 +65,7 @@ test "a pass counts only once the pen has been near all four sides" {
   expect left_of("0 0, 100 0, 0 40, 0 -3, 20 -8") == "0 0, 100 0, 0 40, 0 -3"
 }
 
-// These two are open questions in NOTES.md.
+// These two may surprise a toymaker, but they are what the rule says.
 test "a wobble out of the 5% on the way back counts as running on" {
   expect left_of("0 0, 100 0, 50 9, 4.9 0.5, 5.1 0.5, 1 0") == "0 0, 100 0, 50 9, 4.9 0.5"
 }
