@@ -1,8 +1,8 @@
 // Draws the assembled toy as an SVG picture, with its foot's path laid over the stride.
 import markup
 import ./bounds { Bounds }
+import ./decimals { tenths_text }
 import ./design { Design }
-import ./linkage { length_text }
 import ./report
 import ./stride { Point, Stride }
 import ./wood { Wood, wood_radius }
@@ -85,7 +85,7 @@ fn red_line(path: [Point]) -> Html {
 
 fn part(holes: [Point], color: Str, wood: Wood) -> Html {
   """
-    <polyline points="{closed_loop(holes)}" fill="{color}" stroke="{color}" stroke-width="{length_text(2 * wood_radius(wood))}" opacity="0.7"></polyline>
+    <polyline points="{closed_loop(holes)}" fill="{color}" stroke="{color}" stroke-width="{tenths_text(2 * wood_radius(wood))}" opacity="0.7"></polyline>
 
     """
 }

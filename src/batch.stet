@@ -160,12 +160,3 @@ pub inline fn is_linkage(
 }
 
 inline fn square(number: i32) -> i32 { number *% number }
-
-// This is quicker than `min`, which looks for NaNs.
-pub inline fn smaller(a: F32, b: F32) -> F32 {
-  if a < b { a } else { b }
-}
-
-pub inline fn larger(a: F32, b: F32) -> F32 {
-  if a > b { a } else { b }
-}

@@ -1,5 +1,6 @@
 // What the toymaker has said about the toy's body, and which toys suit it.
-import ./linkage { Linkage, length_text }
+import ./decimals { tenths_text }
+import ./linkage { Linkage }
 import ./measures { Measures, least_clearance }
 import ./stride { Point }
 import ./wood { Wood, usual_wood }
@@ -33,7 +34,7 @@ pub type BobTenths = Int where 1 <= it <= 1500
 pub data Bob { tenths: BobTenths }
 
 pub Bob is Shown {
-  fn text(self) -> Text { length_text(@tenths) }
+  fn text(self) -> Text { tenths_text(@tenths) }
 }
 
 pub Bob is FromText {

@@ -34,15 +34,6 @@ pub type Rod = Int where shortest_rod <= it <= longest_rod
 pub type Along = Int where -longest_rod <= it <= longest_rod
 pub type Across = Int where -widest_leg <= it <= widest_leg
 
-type Millimeters = Decimal(1)
-
-// Writes a length as it's printed, such as 12.0 for 120 tenths.
-pub fn length_text(tenths: Int) -> Text {
-  claim if tenths >= 0 { result == "{tenths / 10}.{tenths % 10}" }
-
-  Millimeters.units(tenths).text()
-}
-
 // Where the knee is, looking from the pin to the pivot.
 pub type Side = left | right
 

@@ -97,5 +97,3 @@ test nearest_root {
   30 => 5  // 5.48
   31 => 6  // 5.57
 }
-
-expect [120, 5, -5].map(tenths => length_text(tenths)) == ["12.0", "0.5", "-0.5"]

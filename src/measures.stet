@@ -5,9 +5,9 @@
 // enough angles that they never stray far from that, and a margin makes up for the rest. Here the
 // SIMD lanes hold one linkage's angles, since linkages need different numbers of them.
 import math { tau }
-import ./batch { larger, smaller }
 import ./body { Legs }
 import ./fit
+import ./floats { larger, smaller }
 import ./linkage { Linkage }
 import ./motion { Direction, crank_direction, millimeters }
 import ./stride { Point }

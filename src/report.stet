@@ -1,15 +1,13 @@
 // What the command prints about the design that it found.
+import ./decimals { tenths_text }
 import ./design { Design }
 import ./fit
-import ./linkage { length_text }
 import ./motion { angle_count }
 import ./plot { Loop }
 import ./stride { Stride, StrideSize }
 
 // A miss of more than this share of the stride's size gets a warning.
 const poor_fit_percent = 5
-
-type Degrees = Decimal(1)
 
 const ran_on_line = "Your doodle runs on past its start, so the rest was left out."
 const poor_fit_line = "That's a poor fit. Compare the two pictures before you cut any wood."
@@ -67,7 +65,7 @@ fn search_summary(design: Design, stride: Stride, tried: Int, passed_over: Desig
 
   if design.body.legs is some(legs) {
     bob = design.measures().printed_bob() else panic("a toy with legs has a bob")
-    lines.push("On {legs} legs, the body bobs by {length_text(bob)} mm.")
+    lines.push("On {legs} legs, the body bobs by {tenths_text(bob)} mm.")
   }
 
   if passed_over is some(usual) { lines += passed_over_lines(usual) }
@@ -95,7 +93,7 @@ fn is_poor_fit(miss: F32, size: StrideSize) -> Bool {
 
 fn miss_text(miss: F32) -> Text { miss.to_fixed(2) }
 
-fn column(tenths: Int) -> Text { "{length_text(tenths).pad_start(5)} mm" }
+fn column(tenths: Int) -> Text { "{tenths_text(tenths).pad_start(5)} mm" }
 
 pub fn fit_sentence(design: Design) -> Text {
   "The foot misses the stride by {miss_text(design.miss)} mm (root mean square)."
@@ -103,7 +101,7 @@ pub fn fit_sentence(design: Design) -> Text {
 
 pub fn assembly_steps(design: Design) -> List<Text> {
   tilt = design.placement.tilt
-  degrees = Degrees.units(fit.printed_tilt(tilt).abs())
+  degrees = tenths_text(fit.printed_tilt(tilt).abs())
   way = if tilt.y.atan2(tilt.x) < 0.0 { "clockwise" } else { "counterclockwise" }
   var steps: List<Text> = [
     "Lay the frame level with its axle on the left, and turn it {degrees}° {way}.",

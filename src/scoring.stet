@@ -10,9 +10,10 @@ import masks { Lane16 }
 import ./batch { Batch }
 import ./fit { Candidate, Scored, Turn, ground_clearance }
 import ./fit_model as model
+import ./floats { smaller }
 import ./goal { Goal, improves_on, score_of }
 import ./linkage { Linkage, Side }
-import ./motion { Direction, angle_count, crank_directions, millimeters }
+import ./motion { angle_count, crank_directions, millimeters }
 import ./stride { Point, Stride, mark_count }
 
 const lanes = 16
@@ -539,7 +540,7 @@ inline fn misses(
   }
 
   for k in 0..lanes {
-    miss[k] = batch.smaller((squares[k] / perimeter[k]).sqrt(), F32.infinity())
+    miss[k] = smaller((squares[k] / perimeter[k]).sqrt(), F32.infinity())
   }
 
   miss

@@ -1,9 +1,10 @@
 // Draws the drilling templates as one full-size SVG sheet, whose unit is the millimeter.
 import markup
 import ./body { Body }
+import ./decimals { tenths_text }
 import ./design { Design }
 import ./layout { Bar, Layout, Leg, Spot, sheet_height, sheet_width }
-import ./linkage { Linkage, length_text }
+import ./linkage { Linkage }
 import ./report
 import ./wood { Wood, wood_radius }
 
@@ -223,7 +224,7 @@ fn leg(rods: Linkage, spots: Leg, wood: Wood) -> Html {
 fn spacing(from: Joint, to: Joint, tenths: Size) -> Html {
   claim result.text() == labeled(from.name, to.name, tenths)
 
-  "{from.name} to {to.name} {length_text(tenths)} mm"
+  "{from.name} to {to.name} {tenths_text(tenths)} mm"
 }
 
 fn part(name: Part, label: Html, spots: [Spot], marks: Html, wood: Wood) -> Html {
@@ -241,7 +242,7 @@ fn title(name: Part, label: Html, y: Size) -> Html {
   claim result.text() == titled(name.name, label.text(), y)
 
   """
-    <text x="18" y="{length_text(y)}">{name.name}: {label}</text>
+    <text x="18" y="{tenths_text(y)}">{name.name}: {label}</text>
 
     """
 }
@@ -263,14 +264,14 @@ fn stroke(spots: [Spot], color: Color, width: Size) -> Html {
   claim result.text() == stroked(spots, color.name, width)
 
   """
-    <polyline points="{corners(spots)}" fill="white" stroke="{color.name}" stroke-width="{length_text(width)}"></polyline>
+    <polyline points="{corners(spots)}" fill="white" stroke="{color.name}" stroke-width="{tenths_text(width)}"></polyline>
 
     """
 }
 
 fn corners(spots: [Spot]) -> Text {
   around = spots + spots[..1]
-  around.map(spot => "{length_text(spot.x)},{length_text(spot.y)}").join(" ")
+  around.map(spot => "{tenths_text(spot.x)},{tenths_text(spot.y)}").join(" ")
 }
 
 fn drill_mark(joint: Joint, at: Spot, wood: Wood) -> Html {
@@ -285,7 +286,7 @@ fn circle(at: Spot) -> Html {
   claim result.text() == circled(at)
 
   """
-    <circle cx="{length_text(at.x)}" cy="{length_text(at.y)}" r="2" fill="none" stroke="black" stroke-width="0.15"></circle>
+    <circle cx="{tenths_text(at.x)}" cy="{tenths_text(at.y)}" r="2" fill="none" stroke="black" stroke-width="0.15"></circle>
     """
 }
 
@@ -294,7 +295,7 @@ fn cross(at: Spot) -> Html {
   claim result.text() == crossed(at)
 
   """
-    <path d="M{length_text(at.x)} {length_text(at.y)}m-3 0h6m-3 -3v6" fill="none" stroke="black" stroke-width="0.1"></path>
+    <path d="M{tenths_text(at.x)} {tenths_text(at.y)}m-3 0h6m-3 -3v6" fill="none" stroke="black" stroke-width="0.1"></path>
     """
 }
 
@@ -316,6 +317,6 @@ fn caption(joint: Joint, at: Spot, wood: Wood) -> Html {
 
   Lettering { size, drop } = lettering(wood)
   """
-    <text x="{length_text(at.x)}" y="{length_text(at.y + drop)}" font-size="{length_text(size)}" text-anchor="middle">{joint.name}</text>
+    <text x="{tenths_text(at.x)}" y="{tenths_text(at.y + drop)}" font-size="{tenths_text(size)}" text-anchor="middle">{joint.name}</text>
     """
 }
