@@ -193,22 +193,3 @@ pub proof fn usual_wood_never_jams(linkage: Linkage, wood: Wood) {
     )
   }
 }
-
-// The pin is nearest to the pivot, and farthest from it, when the crank lies along the frame.
-proof fn reach_has_limits(frame: Int, crank: Int, x: Int, y: Int) {
-  require 0 < crank < frame, square(x) + square(y) <= square(crank)
-
-  claim square(frame - crank) <= square(frame - x) + square(y) <= square(frame + crank)
-}
-
-proof fn bends_well_at_any_scale(coupler: Int, rocker: Int, reach: Int, n: Int) {
-  require 7 * (square(coupler) + square(rocker) - square(reach)).abs() <= 12 * coupler * rocker
-
-  claim 7 * (square(coupler * n) + square(rocker * n) - square(reach * n)).abs()
-    <= 12 * (coupler * n) * (rocker * n)
-
-  // Scaling multiplies the margin at each end of the knee's range by n squared.
-  spec excess = square(coupler) + square(rocker) - square(reach)
-  prove square(n) * (12 * coupler * rocker - 7 * excess) >= 0
-  prove square(n) * (12 * coupler * rocker + 7 * excess) >= 0
-}

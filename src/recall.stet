@@ -1,5 +1,7 @@
 // Remembers the scores of a pool's recent children. Once a pool has drawn together, it breeds the
 // same few candidates over and over.
+part proofs/recall
+
 import masks
 import ./batch { Batch, Row, Scores, capacity }
 import ./fit { Candidate, Turn }
@@ -41,13 +43,6 @@ spec fn Entry.is_right(self, knee_side: Side, turn: Turn, goal: Goal) -> Bool {
 
 pub spec fn Recall.is_right(self, knee_side: Side, turn: Turn, goal: Goal) -> Bool {
   every entry in @entries { entry.is_right(knee_side, turn, goal) }
-}
-
-// No two candidates of one kind have the same key.
-proof fn entry_is_right(entry: Entry, scored: Candidate, goal: Goal) {
-  require is_key_of(entry.rods, entry.rest, scored), identical(entry.score, goal.score(scored))
-
-  claim entry.is_right(scored.linkage.knee_side, scored.turn, goal)
 }
 
 pub fn Recall.new() -> Recall { Recall {} }
