@@ -47,10 +47,7 @@ const sample_count = angle_count + 2 * lead
 
 // Working space, which each call fills afresh. The samples are a List since loops over an array
 // are unrolled, and then outgrow the instruction cache.
-type Scratch {
-  samples: List<Sample>,
-  tilts: [Point; batch.capacity] = [Point { x: 0.0, y: 0.0 }; batch.capacity],
-} where samples.size == sample_count
+type Scratch { samples: List<Sample> } where samples.size == sample_count
 
 fn Scratch.new() -> Scratch { Scratch { samples: List.filled(sample_count, Sample {}) } }
 
@@ -80,11 +77,23 @@ pub spec fn are_scores(found: batch.Scores, candidates: Batch, goal: Goal) -> Bo
   }) and every lane in candidates.size..batch.capacity { identical(found[lane], F32.infinity()) }
 }
 
-// The same, for the fit alone.
-spec fn are_fits(found: batch.Scores, candidates: Batch, stride: Stride) -> Bool {
+// How well each candidate fits the stride, with no regard to limits, and at what tilt.
+data Fits {
+  scores: batch.Scores = [F32.infinity(); batch.capacity],
+  tilts: [Point; batch.capacity] = [no_tilt; batch.capacity],
+}
+
+const no_tilt = Point { x: 0.0, y: 0.0 }
+
+// Spare lanes score infinity, and have no tilt.
+spec fn are_fits(fits: Fits, candidates: Batch, stride: Stride) -> Bool {
   (every lane in 0..candidates.size {
-    identical(found[lane], model.score(candidates.candidate(lane), stride))
-  }) and every lane in candidates.size..batch.capacity { identical(found[lane], F32.infinity()) }
+    identical(fits.scores[lane], model.score(candidates.candidate(lane), stride))
+      and identical(fits.tilts[lane], model.tilt(candidates.candidate(lane), stride))
+  })
+    and every lane in candidates.size..batch.capacity {
+      identical(fits.scores[lane], F32.infinity()) and identical(fits.tilts[lane], no_tilt)
+    }
 }
 
 // Scores batches against one goal. With `cross_check`, the plain version scores every candidate
@@ -109,15 +118,16 @@ pub fn Judge.scores(edit self, candidates: Batch) -> batch.Scores {
   claim identical(@goal, old @goal)
   claim @goal.is_closest(@allowed, candidates) and score_of(@allowed) <= score_of(old @allowed)
 
-  var found = scores(candidates, @goal.stride, edit @scratch)
-  proof without_limits(found, candidates, @goal)
+  fits = score_fits(candidates, @goal.stride, edit @scratch)
+  proof without_limits(fits, candidates, @goal)
+  var found = copy fits.scores
   if @goal.body.has_limits() {
     for lane in 0..candidates.size {
       invariant every k in 0..lane {
         score_of(@allowed) <= @goal.allowed_miss(candidates.candidate(k))
       }
 
-      found[lane] = @weigh(candidates.candidate(lane), found[lane], @scratch.tilts[lane])
+      found[lane] = @weigh(candidates.candidate(lane), fits.scores[lane], fits.tilts[lane])
     }
   }
 
@@ -155,47 +165,46 @@ pub fn Judge.check(self, candidates: Batch, found: batch.Scores) {
   }
 }
 
-fn plain_scores(candidates: Batch, stride: Stride) -> batch.Scores {
+fn plain_fits(candidates: Batch, stride: Stride) -> Fits {
   claim are_fits(result, candidates, stride)
   claim never panics
   claim terminates
 
-  var all = [F32.infinity(); batch.capacity]
-  for lane in 0..candidates.size { all[lane] = fit.score(candidates.candidate(lane), stride) }
-  all
-}
-
-// Scores the fit alone, and leaves each candidate's tilt in `scratch`. Spare lanes score infinity.
-simd fn scores(candidates: Batch, stride: Stride, edit scratch: Scratch) -> batch.Scores {
-  claim are_fits(result, candidates, stride)
-  claim same as plain_scores except [scratch]
-  claim every lane in 0..candidates.size {
-    identical(scratch.tilts[lane], model.tilt(candidates.candidate(lane), stride))
+  var fits = Fits {}
+  for lane in 0..candidates.size {
+    plain = fit.measure(candidates.candidate(lane), stride)
+    (fits.scores[lane], fits.tilts[lane]) = (plain.score(), plain.placement.tilt)
   }
 
+  fits
+}
+
+simd fn score_fits(candidates: Batch, stride: Stride, edit scratch: Scratch) -> Fits {
+  claim are_fits(result, candidates, stride)
+  claim same as plain_fits except [scratch]
+
   edit samples = scratch.samples[..]
-  var all = [F32.infinity(); batch.capacity], first: Size = 0
+  var fits = Fits {}, first: Size = 0
   while first < candidates.size and first <= batch.capacity - lanes {
     invariant samples.size == sample_count and first % lanes == 0 and first <= batch.capacity
     invariant every lane in 0..min(first, candidates.size) {
-      identical(all[lane], model.score(candidates.candidate(lane), stride))
+      identical(fits.scores[lane], model.score(candidates.candidate(lane), stride))
     }
 
     invariant every lane in 0..min(first, candidates.size) {
-      identical(scratch.tilts[lane], model.tilt(candidates.candidate(lane), stride))
+      identical(fits.tilts[lane], model.tilt(candidates.candidate(lane), stride))
     }
 
     (found, tilt) = score_group(candidates, first, stride, edit samples)
-    all[first..first + lanes].copy_from(found)
-    for k in 0..lanes {
-      scratch.tilts[first + k] = Point { x: tilt.x[k], y: tilt.y[k] }
-    }
+    fits.scores[first..first + lanes].copy_from(found)
+    for k in 0..lanes { fits.tilts[first + k] = Point { x: tilt.x[k], y: tilt.y[k] } }
 
     first += lanes
   }
 
-  all[candidates.size..].fill(F32.infinity())
-  all
+  fits.scores[candidates.size..].fill(F32.infinity())
+  fits.tilts[candidates.size..].fill(no_tilt)
+  fits
 }
 
 // Returns each lane's score and tilt.

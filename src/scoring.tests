@@ -6,7 +6,7 @@ import ./linkage { Dimensions, Linkage }
 import ./samples { any_body, any_candidates, any_doodle, arch, batch_of }
 
 fn expect_same_bits(candidates: [Candidate], target: Stride, edit scratch: Scratch) {
-  found = scores(batch_of(candidates), target, edit scratch)
+  found = score_fits(batch_of(candidates), target, edit scratch).scores
   expect found[..candidates.size].map(score => score.bits())
     == candidates.map(candidate => fit.score(candidate, target).bits())
   expect found[candidates.size..].all(score => score == F32.infinity())
@@ -26,14 +26,14 @@ test "batches that are empty, short, full or spill over, with scratch space that
   }
 
   empty = Batch(:left, :clockwise, [batch.zeros; batch.number_count], 0)
-  expect scores(empty, target, edit scratch).all(score => score == F32.infinity())
+  expect score_fits(empty, target, edit scratch).scores.all(score => score == F32.infinity())
 }
 
 // Otherwise the tests above might only compare infinities.
 test "the sample candidates include both some that clear the ground and some that don't" {
   var rng = random.new(1), clear = 0
   for _ in 0..4 {
-    all = plain_scores(batch_of(any_candidates(edit rng, 25)), stride.from_doodle(arch, 60))
+    all = plain_fits(batch_of(any_candidates(edit rng, 25)), stride.from_doodle(arch, 60)).scores
     clear += all.count(score => score.is_finite())
   }
 
@@ -85,7 +85,7 @@ test "a cross-check stops at a score that's one bit off" {
   candidates = batch_of(any_candidates(edit rng, batch.capacity))
   sought = Goal { stride: target }
   judge = Judge(sought, cross_check: true)
-  var found = plain_scores(candidates, target)
+  var found = plain_fits(candidates, target).scores
   judge.check(candidates, found)
 
   lane = found.find_last_where(score => score.is_finite()) else panic("some clear the ground")

@@ -262,10 +262,10 @@ spec fn has_misses(miss: Row, group: [Candidate], stride: Stride) -> Bool {
   }
 }
 
-proof fn without_limits(found: batch.Scores, candidates: Batch, goal: Goal) {
-  require are_fits(found, candidates, goal.stride)
+proof fn without_limits(fits: Fits, candidates: Batch, goal: Goal) {
+  require are_fits(fits, candidates, goal.stride)
 
-  claim goal.body.has_limits() or are_scores(found, candidates, goal)
+  claim goal.body.has_limits() or are_scores(fits.scores, candidates, goal)
 }
 
 // The rough measure of ground clearance.
