@@ -2,13 +2,13 @@
 import masks
 import random
 import ./batch {
-  Batch, Lanes, Rows, Scores, holds_candidate, first_lanes, number_count, picked, start_row, zeros,
+  Batch, Lanes, Rows, Scores, first_lanes, holds_candidate, number_count, picked, start_row, zeros,
 }
 import ./fit { Scored }
 import ./goal { Goal }
+import ./judge { Judge, are_scores }
 import ./linkage { longest_rod }
 import ./recall { Recall }
-import ./scoring { Judge, are_scores }
 import ./stride { mark_count }
 
 pub const pool_size = batch.capacity

@@ -6,8 +6,8 @@ import masks
 import ./batch { Batch, Row, Scores, capacity }
 import ./fit { Candidate, Turn }
 import ./goal { Goal, score_of }
+import ./judge { Judge }
 import ./linkage { Side }
-import ./scoring { Judge }
 
 const slot_bits = 9
 const slot_count = 1 << slot_bits

@@ -8,10 +8,9 @@ part proofs/scoring
 
 import masks { Lane16 }
 import ./batch { Batch }
-import ./fit { Candidate, Scored, Turn, ground_clearance }
+import ./fit { Candidate, Turn, ground_clearance }
 import ./fit_model as model
 import ./floats { smaller }
-import ./goal { Goal, improves_on, score_of }
 import ./linkage { Linkage, Side }
 import ./motion { angle_count, crank_directions, millimeters }
 import ./stride { Point, Stride, mark_count }
@@ -47,9 +46,9 @@ const sample_count = angle_count + 2 * lead
 
 // Working space, which each call fills afresh. The samples are a List since loops over an array
 // are unrolled, and then outgrow the instruction cache.
-type Scratch { samples: List<Sample> } where samples.size == sample_count
+pub type Scratch { samples: List<Sample> } where samples.size == sample_count
 
-fn Scratch.new() -> Scratch { Scratch { samples: List.filled(sample_count, Sample {}) } }
+pub fn Scratch.new() -> Scratch { Scratch { samples: List.filled(sample_count, Sample {}) } }
 
 // The linkages' lengths in millimeters, in the forms that each angle needs.
 data Rods {
@@ -70,15 +69,8 @@ data Legs { pin: Points, step: Points }
 
 data Placements { center: Points, tilt: Points }
 
-// Each candidate has just the score that the plain version gives it, and spare lanes have infinity.
-pub spec fn are_scores(found: batch.Scores, candidates: Batch, goal: Goal) -> Bool {
-  (every lane in 0..candidates.size {
-    identical(found[lane], goal.score(candidates.candidate(lane)))
-  }) and every lane in candidates.size..batch.capacity { identical(found[lane], F32.infinity()) }
-}
-
 // How well each candidate fits the stride, with no regard to limits, and at what tilt.
-data Fits {
+pub data Fits {
   scores: batch.Scores = [F32.infinity(); batch.capacity],
   tilts: [Point; batch.capacity] = [no_tilt; batch.capacity],
 }
@@ -86,7 +78,7 @@ data Fits {
 const no_tilt = Point { x: 0.0, y: 0.0 }
 
 // Spare lanes score infinity, and have no tilt.
-spec fn are_fits(fits: Fits, candidates: Batch, stride: Stride) -> Bool {
+pub spec fn are_fits(fits: Fits, candidates: Batch, stride: Stride) -> Bool {
   (every lane in 0..candidates.size {
     identical(fits.scores[lane], model.score(candidates.candidate(lane), stride))
       and identical(fits.tilts[lane], model.tilt(candidates.candidate(lane), stride))
@@ -94,75 +86,6 @@ spec fn are_fits(fits: Fits, candidates: Batch, stride: Stride) -> Bool {
     and every lane in candidates.size..batch.capacity {
       identical(fits.scores[lane], F32.infinity()) and identical(fits.tilts[lane], no_tilt)
     }
-}
-
-// Scores batches against one goal. With `cross_check`, the plain version scores every candidate
-// too, and any difference is a panic.
-pub type Judge {
-  pub readonly goal: read Goal,
-  // The closest fit so far within the goal's limits, if it has any.
-  pub readonly allowed: Scored? = none,
-  cross_check: Bool,
-  scratch: Scratch,
-}
-  claim @goal.is_allowed(@allowed)
-
-pub fn Judge.new(goal: Goal, cross_check: Bool) -> Judge {
-  claim identical(result.goal, goal)
-
-  Judge { goal, cross_check, scratch: Scratch() }
-}
-
-pub fn Judge.scores(edit self, candidates: Batch) -> batch.Scores {
-  claim are_scores(result, candidates, @goal)
-  claim identical(@goal, old @goal)
-  claim @goal.is_closest(@allowed, candidates) and score_of(@allowed) <= score_of(old @allowed)
-
-  fits = score_fits(candidates, @goal.stride, edit @scratch)
-  proof without_limits(fits, candidates, @goal)
-  var found = copy fits.scores
-  if @goal.body.has_limits() {
-    for lane in 0..candidates.size {
-      invariant every k in 0..lane {
-        score_of(@allowed) <= @goal.allowed_miss(candidates.candidate(k))
-      }
-
-      found[lane] = @weigh(candidates.candidate(lane), fits.scores[lane], fits.tilts[lane])
-    }
-  }
-
-  @check(candidates, found)
-  found
-}
-
-// Measures a candidate, notes it if it's the closest yet within the limits, and returns its score.
-fn Judge.weigh(edit self, candidate: Candidate, miss: F32, tilt: Point) -> F32 {
-  proved require identical(miss, model.score(candidate, @goal.stride))
-  proved require identical(tilt, model.tilt(candidate, @goal.stride))
-  claim identical(result, @goal.score(candidate))
-  claim score_of(@allowed) <= @goal.allowed_miss(candidate)
-  claim score_of(@allowed) <= score_of(old @allowed)
-
-  is_closer = improves_on(miss, @allowed)
-  if not miss.is_finite() or not (is_closer or @goal.is_steered) { return miss }
-
-  verdict = @goal.body.verdict(candidate.linkage, tilt) else return miss
-  if is_closer and verdict.is_allowed { @allowed = Scored { candidate, score: miss } }
-  @goal.steered(miss, verdict)
-}
-
-pub fn Judge.check(self, candidates: Batch, found: batch.Scores) {
-  if not @cross_check { return }
-
-  for lane, score in found {
-    expected = if lane < candidates.size {
-      @goal.plain_score(candidates.candidate(lane))
-    } else {
-      F32.infinity()
-    }
-
-    if score.bits() != expected.bits() { panic("a SIMD score differs from the plain version's") }
-  }
 }
 
 fn plain_fits(candidates: Batch, stride: Stride) -> Fits {
@@ -179,7 +102,7 @@ fn plain_fits(candidates: Batch, stride: Stride) -> Fits {
   fits
 }
 
-simd fn score_fits(candidates: Batch, stride: Stride, edit scratch: Scratch) -> Fits {
+pub simd fn score_fits(candidates: Batch, stride: Stride, edit scratch: Scratch) -> Fits {
   claim are_fits(result, candidates, stride)
   claim same as plain_fits except [scratch]
 

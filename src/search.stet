@@ -4,8 +4,8 @@
 // differential evolution. After each round only the most promising pools go on, for longer.
 import ./fit { Scored }
 import ./goal { Goal, closer, score_of }
+import ./judge { Judge }
 import ./pools { Pool, pool_size }
-import ./scoring { Judge }
 import ./survey
 
 pub data Round { pools: Size, generations: Size } where pools > 0

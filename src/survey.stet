@@ -5,9 +5,9 @@ import ./batch { Batch, number_count }
 import ./dealing { Dealer }
 import ./fit { Candidate, Scored, Turn }
 import ./goal { Goal }
+import ./judge { Judge }
 import ./linkage { Side }
 import ./pools { Pool, pool_size }
-import ./scoring { Judge }
 import ./stride
 
 // The pools take turns at each knee side and each way of turning.

@@ -262,12 +262,6 @@ spec fn has_misses(miss: Row, group: [Candidate], stride: Stride) -> Bool {
   }
 }
 
-proof fn without_limits(fits: Fits, candidates: Batch, goal: Goal) {
-  require are_fits(fits, candidates, goal.stride)
-
-  claim goal.body.has_limits() or are_scores(fits.scores, candidates, goal)
-}
-
 // The rough measure of ground clearance.
 
 spec fn is_above_lowest_foot(height: F32, candidate: Candidate, stride: Stride) -> Bool {
