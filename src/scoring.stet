@@ -4,7 +4,7 @@
 // negation rounds nothing, so those are moved about freely. Regrouping a sum, moving a halving or
 // fusing a multiply here alone would break the proof. `stet doc src/scoring.stet --code` prints the
 // code without it.
-part proofs/scoring
+part scoring/joints, scoring/dragging, proofs/scoring
 
 import masks { Lane16 }
 import ./batch { Batch }
@@ -49,23 +49,6 @@ const sample_count = angle_count + 2 * lead
 pub type Scratch { samples: List<Sample> } where samples.size == sample_count
 
 pub fn Scratch.new() -> Scratch { Scratch { samples: List.filled(sample_count, Sample {}) } }
-
-// The linkages' lengths in millimeters, in the forms that each angle needs.
-data Rods {
-  frame: Row = zeros,
-  crank: Row = zeros,
-  rocker: Row = zeros,
-  coupler_squared: Row = zeros,
-  half_excess: Row = zeros,  // of the coupler's square over the rocker's
-  foot_along: Row = zeros,   // as a share of the coupler
-  foot_across: Row = zeros,
-}
-
-// Where the knee is, in shares of the line from the pin to the pivot, on either side of it.
-data Crossings { along: Row = zeros, across: Row = zeros }
-
-// Where each pin is, and the step from there to its knee.
-data Legs { pin: Points, step: Points }
 
 data Placements { center: Points, tilt: Points }
 
@@ -155,132 +138,6 @@ inline fn score_group(
 
   miss = misses(samples, perimeter, placements, group, proof_only(stride))
   (unless_dragging(miss, rods, samples, placements, group, proof_only(stride)), placements.tilt)
-}
-
-inline fn Rods.new(candidates: Batch, first: Size, group: Group) -> Rods {
-  require first + lanes <= batch.capacity
-  proved require is_group(group, candidates, first)
-  claim has_rods(result, group)
-
-  [frame, crank, coupler, rocker, foot_along, foot_across, _] = candidates.rows
-  var rods = Rods {}
-  for k in 0..lanes {
-    (near, far) = (F32(coupler[first + k]) / 10.0, F32(rocker[first + k]) / 10.0)
-    rods.frame[k] = F32(frame[first + k]) / 10.0
-    rods.crank[k] = F32(crank[first + k]) / 10.0
-    rods.rocker[k] = far
-    rods.coupler_squared[k] = near * near
-    rods.half_excess[k] = 0.5 * (near * near - far * far)
-    rods.foot_along[k] = F32(foot_along[first + k]) / 10.0 / near
-    rods.foot_across[k] = F32(foot_across[first + k]) / 10.0 / near
-  }
-
-  rods
-}
-
-// The pin is as far from the pivot at an angle as at its mirror image across the frame, so the two
-// share a division and a square root. Those are slow, and are started two angles and one ahead.
-inline fn solve_joints(rods: Rods, side: Side, edit samples: [Sample], group: Group) {
-  require samples.size == sample_count
-  proved require has_rods(rods, group)
-    and every candidate in group { candidate.linkage.knee_side == side }
-  claim has_joints(samples, group)
-
-  directions = crank_directions[..angle_count]
-  var crossings = rods.crossings(rods.inverse_reach(directions[0]))
-  var inverse = rods.inverse_reach(directions[1])
-  for i in 0..angle_count / 2 + 1 {
-    // The root is ready for this angle, and the division for the next.
-    invariant every k in 0..lanes { crossings.holds(k, rods, crank_directions[i]) }
-    invariant every k in 0..lanes {
-      identical(inverse[k], inverse_at(rods, k, crank_directions[i + 1]))
-    }
-
-    invariant every j in 0..i { samples[j].has_pose(group, j) }
-    invariant every j in angle_count - i + 1..angle_count { samples[j].has_pose(group, j) }
-
-    next_inverse = rods.inverse_reach(directions[i + 2])
-    next_crossings = rods.crossings(inverse)
-    (legs, mirrored) = rods.legs(directions[i], crossings, side)
-    proof joints_are_poses(rods, side, crossings, legs, mirrored, group, i)
-
-    // Half a turn is its own mirror image, and there the second of these is the one to keep.
-    samples[angle_count - i].set_joints(rods, mirrored)
-    samples[i].set_joints(rods, legs)
-    (crossings, inverse) = (next_crossings, next_inverse)
-  }
-
-  samples[angle_count].foot = samples[0].foot
-}
-
-// Returns one over the squared distance from the pin to the pivot.
-inline fn Rods.inverse_reach(self, direction: Point) -> Row {
-  claim every k in 0..lanes { identical(result[k], inverse_at(self, k, direction)) }
-
-  var inverse = zeros
-  for k in 0..lanes {
-    (x, y) = (@frame[k] - direction.x * @crank[k], direction.y * @crank[k])
-    inverse[k] = 1.0 / (x * x + y * y)
-  }
-
-  inverse
-}
-
-inline fn Rods.crossings(self, inverse_reach: Row) -> Crossings {
-  claim every k in 0..lanes {
-    identical(result.along[k], along_at(self, k, inverse_reach[k]))
-  }
-
-  claim every k in 0..lanes {
-    identical(result.across[k], across_at(self, k, inverse_reach[k]))
-  }
-
-  var crossings = Crossings {}
-  for k in 0..lanes {
-    along = 0.5 + @half_excess[k] * inverse_reach[k]
-    crossings.along[k] = along
-    crossings.across[k] = (@coupler_squared[k] * inverse_reach[k] - along * along).sqrt()
-  }
-
-  crossings
-}
-
-// Returns the legs with the crank in this direction, and in its mirror image.
-inline fn Rods.legs(self, direction: Point, crossings: Crossings, side: Side) -> (Legs, Legs) {
-  claim every k in 0..lanes { result.0.holds(k, self, direction, crossings, side) }
-  claim every k in 0..lanes { result.1.mirrors(k, self, direction, crossings, side) }
-
-  is_left = side is :left
-  var pin = Points {}, step = Points {}, mirrored_pin = Points {}, mirrored_step = Points {}
-  for k in 0..lanes {
-    (x, y) = (direction.x * @crank[k], direction.y * @crank[k])
-    (reach, along, root) = (@frame[k] - x, crossings.along[k], crossings.across[k])
-    across = if is_left { root } else { -root }
-    (pin.x[k], pin.y[k]) = (x, y)
-    (step.x[k], step.y[k]) = (reach * along + y * across, reach * across - y * along)
-    (mirrored_pin.x[k], mirrored_pin.y[k]) = (x, -y)
-    mirrored_step.x[k] = reach * along - y * across
-    mirrored_step.y[k] = reach * across + y * along
-  }
-
-  (Legs { pin, step }, Legs { pin: mirrored_pin, step: mirrored_step })
-}
-
-inline fn Sample.set_joints(edit self, rods: Rods, legs: Legs) {
-  claim every k in 0..lanes {
-    identical(@knee.at(k), legs.knee(k)) and identical(@foot.at(k), legs.foot(k, rods))
-  }
-
-  (pin, leg) = (legs.pin, legs.step)
-  var knee = Points {}, foot = Points {}
-  for k in 0..lanes {
-    (knee.x[k], knee.y[k]) = (pin.x[k] + leg.x[k], pin.y[k] + leg.y[k])
-    foot.x[k] = pin.x[k] + leg.x[k] * rods.foot_along[k] - leg.y[k] * rods.foot_across[k]
-    foot.y[k] = pin.y[k] + leg.y[k] * rods.foot_along[k] + leg.x[k] * rods.foot_across[k]
-  }
-
-  @knee = knee
-  @foot = foot
 }
 
 // Returns each path's perimeter and center.
@@ -494,139 +351,4 @@ inline fn plus_gaps(squares: Row, arm: Points, tilt: Points, target: Points, len
   }
 
   sum
-}
-
-// In millimeters, and hundreds of times what rounding can move a knee off the rocker's circle.
-const knee_slack = 1.0
-
-// Whether every lane clears the ground even by a rough and cautious measure, as a refined pool's
-// usually do. A few of the feet can't be lower than all of them, nor a knee below its circle.
-inline fn all_stand_high(
-  rods: Rods,
-  samples: [Sample],
-  placements: Placements,
-  group: Group,
-  stride: ProofOnly<Stride>,
-) -> Bool {
-  require samples.size == sample_count
-  proved require has_rods(rods, group)
-    and has_joints(samples, group)
-    and has_placements(placements, group, stride)
-  claim if result {
-    every k in 0..group.size { model.clears_ground(group[k], stride) }
-  }
-
-  var low_foot = [F32.infinity(); lanes]
-  for eighth in 0..8 {
-    invariant every k in 0..group.size { is_above_lowest_foot(low_foot[k], group[k], stride) }
-
-    step = eighth * (angle_count / 8)
-    proof {
-      prove every k in 0..group.size {
-        is_above_lowest_foot(
-          model.placed(group[k], stride, model.pose(group[k].linkage, step).foot).y,
-          group[k],
-          stride,
-        )
-      } by {
-        foot_is_not_lower(group[k], stride, step, angle_count)
-      }
-    }
-
-    low_foot = lower(low_foot, placements.heights(samples[step].foot))
-  }
-
-  (axle, pivot) = (placements.heights(Points {}), placements.heights(Points { x: rods.frame }))
-  prove every k in 0..group.size {
-    if stands_high(group[k], stride, low_foot[k]) { model.clears_ground(group[k], stride) }
-  } by {
-    rough_measure_is_cautious(group[k], stride, low_foot[k])
-  }
-
-  high = masks.bitmask_x16(k => {
-    lowest_allowed = low_foot[k] + ground_clearance
-    placements.is_ordinary(k)
-      & (axle[k] - rods.crank[k] >= lowest_allowed)
-      & (pivot[k] - rods.rocker[k] - knee_slack >= lowest_allowed)
-  })
-
-  high == 0xffff
-}
-
-// A knee's circle only keeps its size if the tilt has a length of 1, and rounding only stays small
-// if the center is near. No real stride is known to upset either, but the proof has to be sure.
-inline fn Placements.is_ordinary(self, k: Lane16) -> Bool {
-  (@tilt.x[k] * @tilt.x[k] + @tilt.y[k] * @tilt.y[k] <= 1.001)
-    & (@tilt.x[k].abs() <= 2.0)
-    & (@tilt.y[k].abs() <= 2.0)
-    & (@center.x[k].abs() <= 4000.0)
-    & (@center.y[k].abs() <= 4000.0)
-}
-
-// Returns `miss`, with infinity in each lane where a joint comes too near the ground.
-inline fn unless_dragging(
-  miss: Row,
-  rods: Rods,
-  samples: [Sample],
-  placements: Placements,
-  group: Group,
-  stride: ProofOnly<Stride>,
-) -> Row {
-  require samples.size == sample_count
-  proved require has_rods(rods, group)
-    and has_joints(samples, group)
-    and has_placements(placements, group, stride)
-  proved require has_misses(miss, group, stride)
-  claim every k in 0..group.size { identical(result[k], model.score(group[k], stride)) }
-
-  if all_stand_high(rods, samples, placements, group, stride) { return miss }
-
-  var lowest_foot = [F32.infinity(); lanes], lowest_knee = [F32.infinity(); lanes]
-  for i, sample in samples[..angle_count] {
-    invariant every k in 0..group.size {
-      identical(lowest_foot[k], model.lowest_foot(group[k], stride, i))
-    }
-
-    invariant every k in 0..group.size {
-      identical(lowest_knee[k], model.lowest_knee(group[k], stride, i))
-    }
-
-    lowest_foot = lower(lowest_foot, placements.heights(sample.foot))
-    lowest_knee = lower(lowest_knee, placements.heights(sample.knee))
-  }
-
-  (axle, pivot) = (placements.heights(Points {}), placements.heights(Points { x: rods.frame }))
-  var score = zeros
-  for k in 0..lanes {
-    lowest_allowed = lowest_foot[k] + ground_clearance
-    is_clear = (lowest_knee[k] >= lowest_allowed)
-      & (axle[k] - rods.crank[k] >= lowest_allowed)
-      & (pivot[k] >= lowest_allowed)
-    score[k] = if is_clear { miss[k] } else { F32.infinity() }
-  }
-
-  score
-}
-
-inline fn Placements.heights(self, points: Points) -> Row {
-  claim every k in 0..lanes {
-    identical(result[k], (points.at(k) - @center.at(k)).rotate(@tilt.at(k)).y)
-  }
-
-  var height = zeros
-  for k in 0..lanes {
-    height[k] =
-      (points.x[k] - @center.x[k]) * @tilt.y[k] + (points.y[k] - @center.y[k]) * @tilt.x[k]
-  }
-
-  height
-}
-
-inline fn lower(a: Row, b: Row) -> Row {
-  claim every k in 0..lanes { identical(result[k], min(a[k], b[k])) }
-
-  var low = zeros
-  for k in 0..lanes { low[k] = min(a[k], b[k]) }
-
-  low
 }
