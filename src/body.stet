@@ -1,7 +1,7 @@
 // What the toymaker has said about the toy's body, and which toys suit it.
 import ./decimals { tenths_text }
 import ./linkage { Linkage }
-import ./measures { Measures, least_clearance }
+import ./measures { Measures, least_standing_clearance }
 import ./stride { Point }
 import ./wood { Wood, usual_wood }
 
@@ -89,9 +89,11 @@ pub fn Body.allows(self, measures: Measures) -> Bool {
     measures.printed_bob() is some(bob) and bob <= most.tenths
   }
 
-  claim if result and @legs is not none { measures.clearance is some(height) and height >= 5.0 }
+  claim if result and @legs is not none {
+    measures.capped_clearance is some(height) and height >= 5.0
+  }
 
-  if @legs is not none and not measures.stands_clear() { return false }
+  if @legs is not none and not measures.stands_on_feet() { return false }
 
   if @room is some(room) {
     if measures.printed_width() > room.width or measures.printed_height() > room.height {
@@ -107,7 +109,7 @@ pub fn Body.allows(self, measures: Measures) -> Bool {
 // outside tight limits. With much more, they settle for the first toys that they find inside.
 const room_weight = 2.0
 const bob_weight = 10.0
-const ground_weight = 5.0
+const standing_weight = 5.0
 
 // This only steers the search. Whether a toy may be chosen is up to `allows`.
 pub fn Body.penalty(self, measures: Measures) -> F32 {
@@ -123,7 +125,9 @@ pub fn Body.penalty(self, measures: Measures) -> F32 {
     total += bob_weight * over(bob, F32(limit.tenths) / 10.0)
   }
 
-  if measures.clearance is some(height) { total += ground_weight * over(least_clearance, height) }
+  if measures.capped_clearance is some(height) {
+    total += standing_weight * over(least_standing_clearance, height)
+  }
 
   total
 }

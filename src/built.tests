@@ -102,7 +102,7 @@ pub fn Toy.bob(self, legs: Int) -> F64 {
 }
 
 // The least height of an axle, pivot, pin or knee above the foot that's lowest at that moment.
-pub fn Toy.clearance(self, legs: Int) -> F64 {
+pub fn Toy.standing_clearance(self, legs: Int) -> F64 {
   var least = F64.infinity()
   for joint in 0..4 {
     deepest =

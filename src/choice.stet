@@ -24,7 +24,7 @@ pub fn choose(stride: Stride, body: Body, plan: Plan, settings: Settings) -> Cho
 
   claim 1 <= search.run.calls.size <= if body.has_limits() { 2 } else { 1 }
 
-  // The winner is within the limits and clears the ground, and its miss has no penalty in it.
+  // The winner is within the limits and avoids dragging, and its miss has no penalty in it.
   claim if result?.winner is some(toy) {
     suits(toy, stride, body)
       and toy.score.is_finite()

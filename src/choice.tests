@@ -12,7 +12,7 @@ const plan = Plan { pools: 2, draws: 32, rounds: [Round { pools: 1, generations:
 
 test "the usual toy is kept at just its own figures, and passed over a step below any of them" {
   (target, settings) = (stride.from_doodle(arch, 60), Settings { seed: 1, cross_check: true })
-  usual = choose(target, Body {}, plan, settings) else panic("some candidate clears the ground")
+  usual = choose(target, Body {}, plan, settings) else panic("some candidate avoids dragging")
   own = Design(usual.winner, target, Body { legs: 2 }).measures()
   (narrower, lower, steadier) = each((0, 0, 0), (1, 0, 0), (0, 1, 0), (0, 0, 1))
   body = Body {
@@ -49,7 +49,7 @@ test "the toy that's built keeps within the limits at every angle" (seed: u32) {
   (target, body) = (stride.from_doodle(any_doodle(edit rng), 60), any_body(edit rng))
   chosen = choose(target, body, plan, Settings { seed }) else return
   toy = as_built(Design(chosen.winner, target, body))
-  expect fit.measure(chosen.winner.candidate, target).clears_ground
+  expect fit.measure(chosen.winner.candidate, target).avoids_dragging
   expect toy.dowel_gap() > least_gap(toy.wood)
   if body.room is some(room) {
     expect toy.width() <= F64(room.width) and toy.height() <= F64(room.height)
@@ -68,7 +68,7 @@ test "on any legs, the toy stands on its feet with every other joint 5 mm higher
   others = if rng.chance(0.5) { any_body(edit rng) } else { Body {} }
   body = Body { ..others, legs }
   chosen = choose(target, body, plan, Settings { seed }) else return
-  expect as_built(Design(chosen.winner, target, body)).clearance(legs) >= 5.0
+  expect as_built(Design(chosen.winner, target, body)).standing_clearance(legs) >= 5.0
 }
 
 test "built by the steps on the report or on either drawing, no dowel hits any part" (
@@ -98,7 +98,7 @@ test "the report warns of just the harm that the toy passed over would come to" 
   shown = report.text(Design(chosen.winner, target, body), target, 1, chosen.passed_over)
 
   toy = as_built(Design(usual.winner, target, body))
-  (clearance, is_too_near) = (toy.clearance(legs), shown.contains("too near the ground"))
+  (clearance, is_too_near) = (toy.standing_clearance(legs), shown.contains("too near the ground"))
   expect if is_too_near { clearance < 5.05 } else { clearance >= 5.0 }
   expect shown.contains("could jam") == (toy.dowel_gap() <= least_gap(wood))
 }
@@ -107,7 +107,7 @@ test "wood alone only changes the toy if the usual one could jam in it" {
   target = stride.from_doodle("54 25\n43 55\n79 37\n93 44\n95 4\n", 45)
   longer = Plan { pools: 4, draws: 64, rounds: [Round { pools: 4, generations: 60 }] }
   settings = Settings { seed: 33, cross_check: true }
-  usual = choose(target, Body {}, longer, settings) else panic("some candidate clears the ground")
+  usual = choose(target, Body {}, longer, settings) else panic("some candidate avoids dragging")
 
   wood: Wood = each(10, 14, 16, 17, 18, 20)
   chosen = choose(target, Body { wood }, longer, settings) else panic("some candidate doesn't jam")

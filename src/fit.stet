@@ -10,8 +10,9 @@ import ./linkage { Linkage }
 import ./motion { Pose, angle_count, crank_directions, millimeters }
 import ./stride { Point, Stride, mark_count }
 
-// How far the other joints stay above the foot's lowest point, in millimeters.
-pub const ground_clearance = 15.0
+// A linkage drags on the ground unless its other joints stay this many millimeters above the lowest
+// point of its foot's path. That's so with legs or without. Standing on legs is a separate rule.
+pub const drag_margin = 15.0
 
 pub type Mark = Int where 0 <= it < mark_count
 
@@ -39,12 +40,12 @@ pub fn printed_tilt(tilt: Point) -> Int {
 }
 
 // `miss` is in millimeters.
-pub data Fit { miss: F32, placement: Placement, clears_ground: Bool }
+pub data Fit { miss: F32, placement: Placement, avoids_dragging: Bool }
 
 // Lower is better. A linkage that would drag on the ground scores infinity, and so would one
 // whose miss couldn't be worked out, since a NaN can't be ranked.
 pub fn Fit.score(self) -> F32 {
-  if @clears_ground and not @miss.is_nan() { @miss } else { F32.infinity() }
+  if @avoids_dragging and not @miss.is_nan() { @miss } else { F32.infinity() }
 }
 
 pub fn score(candidate: Candidate, stride: Stride) -> F32 {
@@ -64,7 +65,7 @@ spec fn are_chords(chords: [Chord], linkage: Linkage) -> Bool {
 
 pub fn measure(candidate: Candidate, stride: Stride) -> Fit {
   claim identical(result.miss, model.miss(candidate, stride))
-  claim result.clears_ground == model.clears_ground(candidate, stride)
+  claim result.avoids_dragging == model.avoids_dragging(candidate, stride)
   claim identical(result.placement.center, model.center(candidate.linkage))
   claim identical(result.placement.tilt, model.tilt(candidate, stride))
 
@@ -109,7 +110,7 @@ pub fn measure(candidate: Candidate, stride: Stride) -> Fit {
   Fit {
     miss: (squares / perimeter).sqrt(),
     placement,
-    clears_ground: clears_ground(candidate, poses, placement, proof_only(stride)),
+    avoids_dragging: avoids_dragging(candidate, poses, placement, proof_only(stride)),
   }
 }
 
@@ -170,7 +171,7 @@ fn best_tilt(
   sum / sum.length()
 }
 
-fn clears_ground(
+fn avoids_dragging(
   candidate: Candidate,
   poses: [Pose],
   placement: Placement,
@@ -180,7 +181,7 @@ fn clears_ground(
     and every i in 0..angle_count { identical(poses[i], model.pose(candidate.linkage, i)) }
   proved require identical(placement.center, model.center(candidate.linkage))
   proved require identical(placement.tilt, model.tilt(candidate, stride))
-  claim result == model.clears_ground(candidate, stride)
+  claim result == model.avoids_dragging(candidate, stride)
 
   proof unfold model.pose(candidate.linkage, 0)
   var lowest_foot = F32.infinity(), lowest_knee = F32.infinity()
@@ -193,7 +194,7 @@ fn clears_ground(
   }
 
   lowest_pin = placement.place(poses[0].axle).y - millimeters(candidate.linkage.crank)
-  lowest_allowed = lowest_foot + ground_clearance
+  lowest_allowed = lowest_foot + drag_margin
   lowest_knee >= lowest_allowed
     and lowest_pin >= lowest_allowed
     and placement.place(poses[0].pivot).y >= lowest_allowed

@@ -51,7 +51,7 @@ test "the miss agrees with a model, and no other tilt does better" (seed: u32) {
   }
 }
 
-test "a linkage scores infinity just when a joint comes too near the ground" (seed: u32) {
+test "a linkage scores infinity just when it would drag on the ground" (seed: u32) {
   var rng = random.new(seed)
   target = stride.from_doodle(any_doodle(edit rng), 60)
   candidate = any_candidate(edit rng)

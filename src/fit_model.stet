@@ -3,7 +3,7 @@
 //
 // A function that takes `steps` is about that many of the crank's angles, counting from the first.
 import vectors { vec2 }
-import ./fit { Candidate, Placement, ground_clearance }
+import ./fit { Candidate, drag_margin }
 import ./linkage { Linkage }
 import ./motion { Pose, angle_count, crank_directions, millimeters }
 import ./stride { Point, Stride, mark_count }
@@ -107,10 +107,10 @@ pub spec fn lowest_knee(candidate: Candidate, stride: Stride, steps: Int) -> F32
   )
 }
 
-pub spec fn clears_ground(candidate: Candidate, stride: Stride) -> Bool {
+pub spec fn avoids_dragging(candidate: Candidate, stride: Stride) -> Bool {
   opaque
 
-  allowed = lowest_foot(candidate, stride, angle_count) + ground_clearance
+  allowed = lowest_foot(candidate, stride, angle_count) + drag_margin
   axle = placed(candidate, stride, vec2(0.0, 0.0))
   pivot = placed(candidate, stride, vec2(millimeters(candidate.linkage.frame), 0.0))
   lowest_knee(candidate, stride, angle_count) >= allowed
@@ -123,7 +123,7 @@ pub spec fn score(candidate: Candidate, stride: Stride) -> F32 {
 
   claim result >= 0.0
 
-  if clears_ground(candidate, stride) and not miss(candidate, stride).is_nan() {
+  if avoids_dragging(candidate, stride) and not miss(candidate, stride).is_nan() {
     miss(candidate, stride)
   } else {
     F32.infinity()

@@ -25,7 +25,7 @@ pub spec fn Goal.verdict(self, candidate: Candidate) -> Verdict? {
   @body.verdict(candidate.linkage, model.tilt(candidate, @stride))
 }
 
-// There are limits, and the candidate is within them and clears the ground.
+// There are limits, and the candidate is within them and avoids dragging.
 pub spec fn Goal.allows(self, candidate: Candidate) -> Bool {
   @verdict(candidate) is some(verdict) and verdict.is_allowed
 }

@@ -14,7 +14,7 @@ test "a cross-check stops at a score that's one bit off" {
   for k in 0..candidates.size { found[k] = fit.score(candidates.candidate(k), target) }
   judge.check(candidates, found)
 
-  lane = found.find_last_where(score => score.is_finite()) else panic("some clear the ground")
+  lane = found.find_last_where(score => score.is_finite()) else panic("some avoid dragging")
   found[lane] = F32.from_bits(found[lane].bits() ^ 1)
   expect tasks.isolated(() => judge.check(candidates, found)) fails tasks.StopReport { .. }
 }

@@ -41,18 +41,19 @@ const turns: List<List<Direction>> = List.filled_by(most_angles / fewest_angles,
   List.filled_by(count, step => crank_direction(F64(step) / F64(count)))
 })
 
-// How far above the lowest foot every other joint has to stay, in millimeters.
-pub const least_clearance = 5.0
+// On legs, a toy stands on its feet if every other joint stays this many millimeters above
+// whichever foot is lowest at that moment. The rule on dragging, in fit.stet, holds as well.
+pub const least_standing_clearance = 5.0
 
 // In millimeters. Only a toy with legs has a bob and a clearance.
 //
 // The clearance is the least height of an axle, pivot, pin or knee above the foot that's lowest at
-// that moment, or `least_clearance` if that's less. It's never overstated. The joint and the foot
-// each have a margin, a rounding and a stray, so it's understated by 0.024 at most.
-pub data Measures { width: F32, height: F32, bob: F32? = none, clearance: F32? = none }
+// that moment, or `least_standing_clearance` if that's less. It's never overstated. The joint and
+// the foot each have a margin, a rounding and a stray, so it's understated by 0.024 at most.
+pub data Measures { width: F32, height: F32, bob: F32? = none, capped_clearance: F32? = none }
 
-pub fn Measures.stands_clear(self) -> Bool {
-  @clearance is some(height) and height >= least_clearance
+pub fn Measures.stands_on_feet(self) -> Bool {
+  @capped_clearance is some(height) and height >= least_standing_clearance
 }
 
 pub fn Measures.printed_width(self) -> Int { rounded_up(@width) }
@@ -106,7 +107,7 @@ simd fn measure(linkage: Linkage, tilt: Direction, legs: Legs?, wood: Wood) -> M
 
   // Most toys' pins and knees never come near the ground's highest, and needn't be followed.
   // Nor need the axle, since some leg's pin is always as low.
-  is_low = min(-crank, knees.lowest()) - ground.highest() < least_clearance + 2.0 * margin
+  is_low = min(-crank, knees.lowest()) - ground.highest() < least_standing_clearance + 2.0 * margin
   moving = if is_low {
     moving_clearance(linkage, tilt, directions, feet, count)
   } else {
@@ -117,7 +118,7 @@ simd fn measure(linkage: Linkage, tilt: Direction, legs: Legs?, wood: Wood) -> M
   Measures {
     ..sweep,
     bob: ground.length() + 2.0 * margin,
-    clearance: min(clearance, least_clearance),
+    capped_clearance: min(clearance, least_standing_clearance),
   }
 }
 

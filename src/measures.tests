@@ -82,8 +82,8 @@ test "a third foot that's only lowest between two angles still holds the body up
 }
 
 fn has_true_clearance(toy: Toy, legs: Legs) -> Bool {
-  exact = toy.clearance(legs)
-  Measures(toy.rods, tilt_of(toy.tilt_degrees), legs, 14).clearance is some(measured)
+  exact = toy.standing_clearance(legs)
+  Measures(toy.rods, tilt_of(toy.tilt_degrees), legs, 14).capped_clearance is some(measured)
     and min(exact - 0.024, 5.0) <= F64(measured) <= min(exact, 5.0)
 }
 
@@ -94,7 +94,7 @@ test "the clearance is the toy's, or up to 0.024 mm less, as far as 5 mm" (seed:
 }
 
 // The tilts close in on a clearance of 5 mm, from one that has more and one that has less.
-test "so it is for a toy that only just clears the ground, or only just doesn't" (
+test "so it is for a toy that only just stands on its feet, or only just doesn't" (
   seed: u32,
   legs: Legs,
 ) {
@@ -116,7 +116,7 @@ test "so it is for a toy that only just clears the ground, or only just doesn't"
 }
 
 fn is_measured_clear(rods: Linkage, tilt_tenths: Int, legs: Legs) -> Bool {
-  Measures(rods, tilt_of(F64(tilt_tenths) / 10.0), legs, 14).clearance == 5.0
+  Measures(rods, tilt_of(F64(tilt_tenths) / 10.0), legs, 14).capped_clearance == 5.0
 }
 
 test "the knee and the foot keep within the limit on their acceleration" (seed: u32) {

@@ -68,7 +68,7 @@ fn if_allowed(candidate: Candidate, goal: Goal) -> Scored? {
   }
 
   if bob is some(most) and (try found.printed_bob()) > most.tenths { return none }
-  if legs is not none and (try found.clearance) < 5.0 { return none }
+  if legs is not none and (try found.capped_clearance) < 5.0 { return none }
   Scored { candidate, score: miss }
 }
 

@@ -75,7 +75,7 @@ fn search_summary(design: Design, stride: Stride, tried: Int, passed_over: Desig
 
 fn passed_over_lines(toy: Design) -> List<Text> {
   var lines: List<Text> = ["Without your limits, it would miss by {miss_text(toy.miss)} mm."]
-  if toy.body.legs is some(legs) and not toy.measures().stands_clear() {
+  if toy.body.legs is some(legs) and not toy.measures().stands_on_feet() {
     lines.push("On {legs} legs, that toy would come too near the ground.")
   }
 

@@ -8,7 +8,7 @@ part scoring/joints, scoring/dragging, proofs/scoring
 
 import masks { Lane16 }
 import ./batch { Batch }
-import ./fit { Candidate, Turn, ground_clearance }
+import ./fit { Candidate, Turn, drag_margin }
 import ./fit_model as model
 import ./floats { smaller }
 import ./linkage { Linkage, Side }

@@ -28,7 +28,7 @@ test "batches that are empty, short, full or spill over, with scratch space that
 }
 
 // Otherwise the tests above might only compare infinities.
-test "the sample candidates include both some that clear the ground and some that don't" {
+test "the sample candidates include both some that drag and some that don't" {
   var rng = random.new(1), clear = 0
   for _ in 0..4 {
     all = plain_fits(batch_of(any_candidates(edit rng, 25)), stride.from_doodle(arch, 60)).scores
@@ -58,7 +58,7 @@ test "scores have the plain bits even for a stride whose numbers underflow or ov
   expect_same_bits(any_candidates(edit rng, 4), target, edit scratch)
 }
 
-// Mixed groups nearly always have a lane that drags, and so miss the quick test of the clearance.
+// Mixed groups nearly always have a lane that drags, and so miss the quick test for that.
 test "groups of one candidate have the plain bits too, as its foot moves across the leg" (
   seed: u32,
 ) {

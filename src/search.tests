@@ -1,5 +1,5 @@
 import random
-import ./body { Body, Bob, Room }
+import ./body { Bob, Body, Room }
 import ./plain_search
 import ./samples { any_body, any_doodle, arch }
 import ./stride
@@ -7,7 +7,7 @@ import ./stride
 const checked = Settings { seed: 1, cross_check: true }
 
 fn best_of(target: Goal, plan: Plan, settings: Settings) -> Scored {
-  run(target, plan, settings).best else panic("some candidate clears the ground")
+  run(target, plan, settings).best else panic("some candidate avoids dragging")
 }
 
 test "refining turns a rough fit into a close one" {

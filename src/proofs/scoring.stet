@@ -262,7 +262,7 @@ spec fn has_misses(miss: Row, group: [Candidate], stride: Stride) -> Bool {
   }
 }
 
-// The rough measure of ground clearance.
+// The rough measure of whether a linkage avoids dragging.
 
 spec fn is_above_lowest_foot(height: F32, candidate: Candidate, stride: Stride) -> Bool {
   not (height < model.lowest_foot(candidate, stride, angle_count))
@@ -289,15 +289,15 @@ spec fn stands_high(candidate: Candidate, stride: Stride, low_foot: F32) -> Bool
   axle = model.placed(candidate, stride, Point { x: 0.0, y: 0.0 })
   pivot = model.placed(candidate, stride, Point { x: millimeters(linkage.frame), y: 0.0 })
   is_ordinary(model.center(linkage), model.tilt(candidate, stride))
-    and axle.y - millimeters(linkage.crank) >= low_foot + ground_clearance
-    and pivot.y - millimeters(linkage.rocker) - knee_slack >= low_foot + ground_clearance
+    and axle.y - millimeters(linkage.crank) >= low_foot + drag_margin
+    and pivot.y - millimeters(linkage.rocker) - knee_slack >= low_foot + drag_margin
 }
 
 proof fn rough_measure_is_cautious(candidate: Candidate, stride: Stride, low_foot: F32) {
   require is_above_lowest_foot(low_foot, candidate, stride),
     stands_high(candidate, stride, low_foot)
 
-  claim model.clears_ground(candidate, stride)
+  claim model.avoids_dragging(candidate, stride)
 
   spec pivot =
     model.placed(candidate, stride, Point { x: millimeters(candidate.linkage.frame), y: 0.0 })
@@ -305,13 +305,13 @@ proof fn rough_measure_is_cautious(candidate: Candidate, stride: Stride, low_foo
   joints_are_in_place(candidate, stride, angle_count)
   prove pivot.y >= bottom
   adding_keeps_order(model.lowest_foot(candidate, stride, angle_count), low_foot, bottom)
-  unfold model.clears_ground(candidate, stride)
+  unfold model.avoids_dragging(candidate, stride)
 }
 
 proof fn adding_keeps_order(low: F32, high: F32, joint: F32) {
-  require not low.is_nan(), not (high < low), joint >= high + ground_clearance
+  require not low.is_nan(), not (high < low), joint >= high + drag_margin
 
-  claim low + ground_clearance <= high + ground_clearance
+  claim low + drag_margin <= high + drag_margin
 }
 
 // No foot's height is a NaN, and no knee is below the rocker's circle by as much as the slack.

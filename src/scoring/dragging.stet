@@ -4,7 +4,7 @@ part of scoring
 // In millimeters, and hundreds of times what rounding can move a knee off the rocker's circle.
 const knee_slack = 1.0
 
-// Whether every lane clears the ground even by a rough and cautious measure, as a refined pool's
+// Whether every lane avoids dragging even by a rough and cautious measure, as a refined pool's
 // usually do. A few of the feet can't be lower than all of them, nor a knee below its circle.
 inline fn all_stand_high(
   rods: Rods,
@@ -18,7 +18,7 @@ inline fn all_stand_high(
     and has_joints(samples, group)
     and has_placements(placements, group, stride)
   claim if result {
-    every k in 0..group.size { model.clears_ground(group[k], stride) }
+    every k in 0..group.size { model.avoids_dragging(group[k], stride) }
   }
 
   var low_foot = [F32.infinity(); lanes]
@@ -43,13 +43,13 @@ inline fn all_stand_high(
 
   (axle, pivot) = (placements.heights(Points {}), placements.heights(Points { x: rods.frame }))
   prove every k in 0..group.size {
-    if stands_high(group[k], stride, low_foot[k]) { model.clears_ground(group[k], stride) }
+    if stands_high(group[k], stride, low_foot[k]) { model.avoids_dragging(group[k], stride) }
   } by {
     rough_measure_is_cautious(group[k], stride, low_foot[k])
   }
 
   high = masks.bitmask_x16(k => {
-    lowest_allowed = low_foot[k] + ground_clearance
+    lowest_allowed = low_foot[k] + drag_margin
     placements.is_ordinary(k)
       & (axle[k] - rods.crank[k] >= lowest_allowed)
       & (pivot[k] - rods.rocker[k] - knee_slack >= lowest_allowed)
@@ -68,7 +68,7 @@ inline fn Placements.is_ordinary(self, k: Lane16) -> Bool {
     & (@center.y[k].abs() <= 4000.0)
 }
 
-// Returns `miss`, with infinity in each lane where a joint comes too near the ground.
+// Returns `miss`, with infinity in each lane whose linkage drags.
 inline fn unless_dragging(
   miss: Row,
   rods: Rods,
@@ -103,7 +103,7 @@ inline fn unless_dragging(
   (axle, pivot) = (placements.heights(Points {}), placements.heights(Points { x: rods.frame }))
   var score = zeros
   for k in 0..lanes {
-    lowest_allowed = lowest_foot[k] + ground_clearance
+    lowest_allowed = lowest_foot[k] + drag_margin
     is_clear = (lowest_knee[k] >= lowest_allowed)
       & (axle[k] - rods.crank[k] >= lowest_allowed)
       & (pivot[k] >= lowest_allowed)
