@@ -86,14 +86,14 @@ pub fn Body.allows(self, measures: Measures) -> Bool {
   }
 
   claim if result and @bob is some(most) {
-    measures.printed_bob() is some(bob) and bob <= most.tenths
+    measures.stance is some(stance) and stance.printed_bob() <= most.tenths
   }
 
   claim if result and @legs is not none {
-    measures.capped_clearance is some(height) and height >= 5.0
+    measures.stance is some(stance) and stance.capped_clearance >= 5.0
   }
 
-  if @legs is not none and not measures.stands_on_feet() { return false }
+  if @legs is not none and not (measures.stance?.is_on_feet() else false) { return false }
 
   if @room is some(room) {
     if measures.printed_width() > room.width or measures.printed_height() > room.height {
@@ -102,7 +102,7 @@ pub fn Body.allows(self, measures: Measures) -> Bool {
   }
 
   limit = @bob else return true
-  measures.printed_bob() is some(tenths) and tenths <= limit.tenths
+  measures.stance is some(stance) and stance.printed_bob() <= limit.tenths
 }
 
 // How many millimeters of miss count as much as one over a limit. With much less, pools settle
@@ -121,12 +121,12 @@ pub fn Body.penalty(self, measures: Measures) -> F32 {
     total += room_weight * over(measures.height, F32(room.height))
   }
 
-  if @bob is some(limit) and measures.bob is some(bob) {
-    total += bob_weight * over(bob, F32(limit.tenths) / 10.0)
-  }
+  if measures.stance is some(stance) {
+    if @bob is some(limit) {
+      total += bob_weight * over(stance.bob, F32(limit.tenths) / 10.0)
+    }
 
-  if measures.capped_clearance is some(height) {
-    total += standing_weight * over(least_standing_clearance, height)
+    total += standing_weight * over(least_standing_clearance, stance.capped_clearance)
   }
 
   total

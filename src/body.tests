@@ -1,5 +1,8 @@
+import ./measures { Stance }
+
 const tight = Body { room: Room { width: 150, height: 120 }, legs: 4, bob: Bob { tenths: 20 } }
-const at_limits = Measures { width: 150.0, height: 120.0, bob: 2.0, capped_clearance: 5.0 }
+const steady = Stance { bob: 2.0, capped_clearance: 5.0 }
+const at_limits = Measures { width: 150.0, height: 120.0, stance: steady }
 
 test "a toy that's just at its limits is allowed, with no penalty" {
   expect tight.allows(at_limits) and tight.penalty(at_limits) == 0.0
@@ -9,11 +12,11 @@ test "one that's a hair over any of them isn't, but legs alone only limit the cl
   measures = each(
     Measures { ..at_limits, width: 150.001 },
     Measures { ..at_limits, height: 120.001 },
-    Measures { ..at_limits, bob: 2.001 },
-    Measures { ..at_limits, capped_clearance: 4.999 },
+    Measures { ..at_limits, stance: Stance { ..steady, bob: 2.001 } },
+    Measures { ..at_limits, stance: Stance { ..steady, capped_clearance: 4.999 } },
   )
   expect not tight.allows(measures) and tight.penalty(measures) > 0.0
-  expect Body { legs: 4 }.allows(measures) == (measures.capped_clearance == 5.0)
+  expect Body { legs: 4 }.allows(measures) == (measures.stance?.capped_clearance == 5.0)
 }
 
 test "limits are read as they're written" {

@@ -18,7 +18,7 @@ test "the usual toy is kept at just its own figures, and passed over a step belo
   body = Body {
     room: Room { width: own.printed_width() - narrower, height: own.printed_height() - lower },
     legs: 2,
-    bob: Bob { tenths: (own.printed_bob() else panic("it has legs")) - steadier },
+    bob: Bob { tenths: (own.stance?.printed_bob() else panic("it has legs")) - steadier },
   }
 
   chosen = choose(target, body, plan, settings) else panic("some candidate is within the limits")

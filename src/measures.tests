@@ -20,21 +20,21 @@ const example: Linkage = Dimensions {
 test "the example's toy needs 189 by 220 mm, and bobs by 3.1 mm on three legs" {
   measures = Measures(example, tilt_of(40.9), 3, 14)
   expect (measures.printed_width(), measures.printed_height()) == (189, 220)
-  expect measures.printed_bob() == 31
+  expect measures.stance?.printed_bob() == 31
 }
 
 test "wider or narrower wood changes its sweep by as much, and not its bob" {
   (wood, width, height) = each((10, 185, 216), (19, 194, 225), (20, 195, 226))
   measures = Measures(example, tilt_of(40.9), 3, wood)
   expect (measures.printed_width(), measures.printed_height()) == (width, height)
-  expect measures.printed_bob() == 31
+  expect measures.stance?.printed_bob() == 31
 }
 
 test "the sweep and the bob are rounded up" {
   measures = Measures { width: 150.0, height: 150.00002 }
   expect (measures.printed_width(), measures.printed_height()) == (150, 151)
-  expect Measures { ..measures, bob: 2.0 }.printed_bob() == 20
-  expect Measures { ..measures, bob: 2.0000003 }.printed_bob() == 21
+  expect Stance { bob: 2.0, capped_clearance: 5.0 }.printed_bob() == 20
+  expect Stance { bob: 2.0000003, capped_clearance: 5.0 }.printed_bob() == 21
 }
 
 test "the measures are the toy's at its printed tilt, or up to 0.02 mm more" (
@@ -52,7 +52,7 @@ test "the measures are the toy's at its printed tilt, or up to 0.02 mm more" (
   measures = Measures(toy.rods, tilt_of(toy.tilt_degrees + 0.098 * (rng.float() - 0.5)), legs, wood)
   expect is_barely_over(measures.width, toy.width())
   expect is_barely_over(measures.height, toy.height())
-  expect measures.bob is some(bob) and is_barely_over(bob, toy.bob(legs))
+  expect measures.stance?.bob is some(bob) and is_barely_over(bob, toy.bob(legs))
 }
 
 test "so they are when two joints reach almost as far, at almost the same angle" {
@@ -78,12 +78,12 @@ test "a third foot that's only lowest between two angles still holds the body up
     heights[step] = F32(height)
   }
 
-  expect F64(ground_from(axle_heights, heights, 3).length()).is_near(1.0, 1e-6)
+  expect F64(ground_below_axle(heights, 80, 3).length()).is_near(1.0, 1e-6)
 }
 
 fn has_true_clearance(toy: Toy, legs: Legs) -> Bool {
   exact = toy.standing_clearance(legs)
-  Measures(toy.rods, tilt_of(toy.tilt_degrees), legs, 14).capped_clearance is some(measured)
+  Measures(toy.rods, tilt_of(toy.tilt_degrees), legs, 14).stance?.capped_clearance is some(measured)
     and min(exact - 0.024, 5.0) <= F64(measured) <= min(exact, 5.0)
 }
 
@@ -116,7 +116,7 @@ test "so it is for a toy that only just stands on its feet, or only just doesn't
 }
 
 fn is_measured_clear(rods: Linkage, tilt_tenths: Int, legs: Legs) -> Bool {
-  Measures(rods, tilt_of(F64(tilt_tenths) / 10.0), legs, 14).capped_clearance == 5.0
+  Measures(rods, tilt_of(F64(tilt_tenths) / 10.0), legs, 14).stance?.capped_clearance == 5.0
 }
 
 test "the knee and the foot keep within the limit on their acceleration" (seed: u32) {

@@ -67,8 +67,8 @@ fn if_allowed(candidate: Candidate, goal: Goal) -> Scored? {
     return none
   }
 
-  if bob is some(most) and (try found.printed_bob()) > most.tenths { return none }
-  if legs is not none and (try found.capped_clearance) < 5.0 { return none }
+  if bob is some(most) and (try found.stance).printed_bob() > most.tenths { return none }
+  if legs is not none and (try found.stance).capped_clearance < 5.0 { return none }
   Scored { candidate, score: miss }
 }
 

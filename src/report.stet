@@ -64,8 +64,8 @@ fn search_summary(design: Design, stride: Stride, tried: Int, passed_over: Desig
   }
 
   if design.body.legs is some(legs) {
-    bob = design.measures().printed_bob() else panic("a toy with legs has a bob")
-    lines.push("On {legs} legs, the body bobs by {tenths_text(bob)} mm.")
+    stance = design.measures().stance else panic("a toy with legs has a stance")
+    lines.push("On {legs} legs, the body bobs by {tenths_text(stance.printed_bob())} mm.")
   }
 
   if passed_over is some(usual) { lines += passed_over_lines(usual) }
@@ -75,7 +75,7 @@ fn search_summary(design: Design, stride: Stride, tried: Int, passed_over: Desig
 
 fn passed_over_lines(toy: Design) -> List<Text> {
   var lines: List<Text> = ["Without your limits, it would miss by {miss_text(toy.miss)} mm."]
-  if toy.body.legs is some(legs) and not toy.measures().stands_on_feet() {
+  if toy.body.legs is some(legs) and toy.measures().stance?.is_on_feet() == false {
     lines.push("On {legs} legs, that toy would come too near the ground.")
   }
 
