@@ -3,7 +3,7 @@ import ./decimals { tenths_text }
 import ./linkage { Linkage }
 import ./measures { Measures, least_standing_clearance }
 import ./stride { Point }
-import ./wood { Wood, usual_wood }
+import ./wood { Wood, is_wide, usual_wood }
 
 pub type RoomSide = Int where 1 <= it <= 1000
 
@@ -55,7 +55,7 @@ pub data Body { room: Room? = none, legs: Legs? = none, bob: Bob? = none, wood: 
 pub fn Body.wood_width(self) -> Wood { @wood else usual_wood }
 
 // Legs and wide wood are limits too, since some linkages would hit the ground or jam.
-pub fn Body.has_limits(self) -> Bool { @needs_measures() or @wood_width() > usual_wood }
+pub fn Body.has_limits(self) -> Bool { @needs_measures() or is_wide(@wood_width()) }
 
 fn Body.needs_measures(self) -> Bool { @room is not none or @legs is not none }
 

@@ -1,6 +1,6 @@
 // Where each hole goes on the template sheet, in whole tenths of a millimeter from its top left.
 import ./linkage { Linkage }
-import ./wood { Wood, usual_wood }
+import ./wood { Wood, is_wide }
 
 // A4's width and US Letter's height, so that it prints on either.
 pub const sheet_width = 2100
@@ -16,7 +16,7 @@ pub table Rows | title: Int | frame: Int | crank: Int | rocker: Int | leg: Int {
 }
 
 pub fn rows_for(wood: Wood) -> Rows {
-  if wood > usual_wood { :wide } else { :usual }
+  if is_wide(wood) { :wide } else { :usual }
 }
 
 pub data Spot { x: Int, y: Int }

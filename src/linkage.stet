@@ -14,7 +14,7 @@
 // rounded between the search and the paper, and whether a linkage turns is decided exactly.
 part proofs/linkage
 
-import ./wood { Wood, usual_wood, wood_radius }
+import ./wood { Wood, is_wide, wood_radius }
 
 pub const shortest_rod = 100  // Closer holes would leave too little wood between them.
 pub const longest_rod = 1600  // This and the next let all the parts fit on one sheet.
@@ -78,7 +78,7 @@ pub fn Dimensions.has_workable_leg(self) -> Bool {
 // Whether the pin's dowel misses the rocker, and the crank misses the pivot's dowel, with room to
 // spare if the wood is wide. Both come nearest when the crank points at the pivot.
 pub fn Dimensions.clears_dowels(self, wood: Wood) -> Bool {
-  spare = if wood > usual_wood { drilling_allowance } else { 0 }
+  spare = if is_wide(wood) { drilling_allowance } else { 0 }
   (needed, reach) = (wood_radius(wood) + dowel_radius + spare, @frame - @crank)
   if reach <= needed { return false }
 
