@@ -10,10 +10,6 @@ import ./stride { Stride }
 // `passed_over` is the toy that would have won with no limits, if it's over them.
 pub data Choice { winner: Scored, tried: Int, passed_over: Design? = none }
 
-spec fn suits(toy: Scored, stride: Stride, body: Body) -> Bool {
-  not body.has_limits() or Goal { stride, body }.allows(toy.candidate)
-}
-
 pub fn choose(stride: Stride, body: Body, plan: Plan, settings: Settings) -> Choice? {
   // The limits only steer a second search, and there's none without them.
   claim before search.run(sought, _, _) {
@@ -26,7 +22,7 @@ pub fn choose(stride: Stride, body: Body, plan: Plan, settings: Settings) -> Cho
 
   // The winner is within the limits and avoids dragging, and its miss has no penalty in it.
   claim if result?.winner is some(toy) {
-    suits(toy, stride, body)
+    Goal { stride, body }.is_within_limits(toy.candidate)
       and toy.score.is_finite()
       and identical(toy.score, model.score(toy.candidate, stride))
   }
@@ -34,7 +30,7 @@ pub fn choose(stride: Stride, body: Body, plan: Plan, settings: Settings) -> Cho
   // The first search's toy is only passed over if it's over the limits.
   claim every search.run(sought) returned outcome {
     if not sought.is_steered and outcome.best is some(usual) {
-      if suits(usual, stride, body) {
+      if sought.is_within_limits(usual.candidate) {
         result is some(kept) and identical(kept, Choice { winner: usual, tried: outcome.tried })
       } else if result is some(other) {
         other.passed_over is some(toy)
@@ -52,7 +48,7 @@ pub fn choose(stride: Stride, body: Body, plan: Plan, settings: Settings) -> Cho
   }
 
   free = search.run(Goal { stride, body }, plan, settings)
-  if free.best is some(winner) and Design(winner, stride, body).is_within_limits() {
+  if free.best is some(winner) and Design(winner, stride, body).verdict().is_within_limits() {
     return Choice { winner, tried: free.tried }
   }
 

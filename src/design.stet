@@ -2,6 +2,7 @@
 import ./body { Body }
 import ./fit { Placement, Scored, Turn }
 import ./fit_model as model
+import ./limits { Verdict }
 import ./linkage { Linkage }
 import ./measures { Measures }
 import ./motion { Pose }
@@ -68,7 +69,4 @@ pub fn Design.measures(self) -> Measures {
   Measures(@linkage, @placement.tilt, @body.legs, @body.wood_width())
 }
 
-pub fn Design.is_within_limits(self) -> Bool {
-  verdict = @body.verdict(@linkage, @placement.tilt) else return true
-  verdict.is_allowed
-}
+pub fn Design.verdict(self) -> Verdict { Verdict(@body, @linkage, @placement.tilt) }

@@ -1,13 +1,15 @@
 // What the search is for: the closest fit to a stride, among the toys that suit a body.
 import ./batch { Batch }
-import ./body { Body, Verdict }
+import ./body { Body }
 import ./fit { Candidate, Scored }
 import ./fit_model as model
+import ./limits { Verdict }
 import ./stride { Stride }
 
 // Unless it `is_steered`, a search goes just as it would with no limits, and only notes the closest
 // fit that it happens to meet within them.
 pub data Goal { stride: Stride, body: Body = Body {}, is_steered: Bool = false }
+  where not is_steered or body.has_limits()
 
 // What the search ranks candidates by. Lower is better.
 pub spec fn Goal.score(self, candidate: Candidate) -> F32 {
@@ -16,33 +18,45 @@ pub spec fn Goal.score(self, candidate: Candidate) -> F32 {
   claim result >= 0.0
 
   miss = model.score(candidate, @stride)
-  if @verdict(candidate) is some(verdict) { @steered(miss, verdict) } else { miss }
+  if @is_steered and miss.is_finite() { miss + @penalty(candidate) } else { miss }
 }
 
-// A candidate that drags on the ground isn't measured.
-pub spec fn Goal.verdict(self, candidate: Candidate) -> Verdict? {
-  if not model.score(candidate, @stride).is_finite() { return none }
-  @body.verdict(candidate.linkage, model.tilt(candidate, @stride))
+// The proofs don't rule out a panic while a toy is measured, so these two count such a toy as
+// hopeless.
+spec fn Goal.penalty(self, candidate: Candidate) -> F32 {
+  (linkage, tilt) = (candidate.linkage, model.tilt(candidate, @stride))
+  if Verdict(@body, linkage, tilt) returns _ {
+    Verdict(@body, linkage, tilt).penalty
+  } else {
+    F32.infinity()
+  }
 }
 
-// There are limits, and the candidate is within them and avoids dragging.
-pub spec fn Goal.allows(self, candidate: Candidate) -> Bool {
-  @verdict(candidate) is some(verdict) and verdict.is_allowed
+pub spec fn Goal.is_within_limits(self, candidate: Candidate) -> Bool {
+  (linkage, tilt) = (candidate.linkage, model.tilt(candidate, @stride))
+  Verdict(@body, linkage, tilt) returns _ and Verdict(@body, linkage, tilt).is_within_limits()
 }
 
+// The candidate's miss if it's within the limits and avoids dragging, or else infinity. With no
+// limits it's always infinity, since there's then nothing to note but the best score.
 pub spec fn Goal.allowed_miss(self, candidate: Candidate) -> F32 {
   opaque
 
   claim result >= 0.0
   claim if result.is_finite() {
-    @allows(candidate) and identical(result, model.score(candidate, @stride))
+    @is_within_limits(candidate) and identical(result, model.score(candidate, @stride))
   }
 
-  if @allows(candidate) { model.score(candidate, @stride) } else { F32.infinity() }
+  miss = model.score(candidate, @stride)
+  if @body.has_limits() and miss.is_finite() and @is_within_limits(candidate) {
+    miss
+  } else {
+    F32.infinity()
+  }
 }
 
-// What was found, if anything, is within the limits, and has its own miss.
-pub spec fn Goal.is_allowed(self, found: Scored?) -> Bool {
+// What was found, if anything, has its own miss and belongs among the toys within the limits.
+pub spec fn Goal.is_true_find(self, found: Scored?) -> Bool {
   if found is some(toy) {
     toy.score.is_finite() and identical(toy.score, @allowed_miss(toy.candidate))
   } else {
@@ -60,13 +74,8 @@ pub fn Goal.plain_score(self, candidate: Candidate) -> F32 {
 
   found = fit.measure(candidate, @stride)
   miss = found.score()
-  if not miss.is_finite() { return miss }
-  verdict = @body.verdict(candidate.linkage, found.placement.tilt) else return miss
-  @steered(miss, verdict)
-}
-
-pub fn Goal.steered(self, miss: F32, verdict: Verdict) -> F32 {
-  if @is_steered { miss + verdict.penalty } else { miss }
+  if not @is_steered or not miss.is_finite() { return miss }
+  miss + Verdict(@body, candidate.linkage, found.placement.tilt).penalty
 }
 
 pub spec fn score_of(best: Scored?) -> F32 {

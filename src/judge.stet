@@ -5,6 +5,7 @@ import ./batch { Batch }
 import ./fit { Candidate, Scored }
 import ./fit_model as model
 import ./goal { Goal, improves_on, score_of }
+import ./limits { Verdict }
 import ./scoring { Fits, Scratch, are_fits, score_fits }
 import ./stride { Point }
 
@@ -24,7 +25,7 @@ pub type Judge {
   cross_check: Bool,
   scratch: Scratch,
 }
-  claim @goal.is_allowed(@allowed)
+  claim @goal.is_true_find(@allowed)
 
 pub fn Judge.new(goal: Goal, cross_check: Bool) -> Judge {
   claim identical(result.goal, goal)
@@ -56,6 +57,7 @@ pub fn Judge.scores(edit self, candidates: Batch) -> batch.Scores {
 
 // Measures a candidate, notes it if it's the closest yet within the limits, and returns its score.
 fn Judge.weigh(edit self, candidate: Candidate, miss: F32, tilt: Point) -> F32 {
+  proved require @goal.body.has_limits()
   proved require identical(miss, model.score(candidate, @goal.stride))
   proved require identical(tilt, model.tilt(candidate, @goal.stride))
   claim identical(result, @goal.score(candidate))
@@ -65,9 +67,14 @@ fn Judge.weigh(edit self, candidate: Candidate, miss: F32, tilt: Point) -> F32 {
   is_closer = improves_on(miss, @allowed)
   if not miss.is_finite() or not (is_closer or @goal.is_steered) { return miss }
 
-  verdict = @goal.body.verdict(candidate.linkage, tilt) else return miss
-  if is_closer and verdict.is_allowed { @allowed = Scored { candidate, score: miss } }
-  @goal.steered(miss, verdict)
+  // No measure could make up for a jam, and measuring is slow.
+  if not candidate.linkage.clears_dowels(@goal.body.wood_width()) {
+    return if @goal.is_steered { F32.infinity() } else { miss }
+  }
+
+  verdict = Verdict(@goal.body, candidate.linkage, tilt)
+  if is_closer and verdict.is_within_limits() { @allowed = Scored { candidate, score: miss } }
+  if @goal.is_steered { miss + verdict.penalty } else { miss }
 }
 
 pub fn Judge.check(self, candidates: Batch, found: batch.Scores) {

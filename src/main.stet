@@ -6,14 +6,13 @@ import cli
 import io
 import system
 import ./assembly
-import ./body { Body, Bob, Legs, Room }
+import ./body { Bob, Body, Legs, Room }
 import ./choice { choose }
 import ./design { Design }
 import ./fit_model as model
-import ./linkage
 import ./report
 import ./search { Plan, Settings }
-import ./stride { DoodleError, StrideSize }
+import ./stride { StrideSize }
 import ./templates
 import ./wood { Wood }
 
@@ -145,8 +144,21 @@ fn run(options: Options, plan: Plan) {
 
   // The figures that the report gives are no more than the toymaker's.
   claim before deliver(chosen, _, _, _, _) {
-    if chosen.measures() returns figures {
-      if chosen.body.allows(figures) returns is_allowed { is_allowed }
+    if options.room is some(most) and chosen.measures() returns figures {
+      figures.printed_width() <= most.width and figures.printed_height() <= most.height
+    }
+  }
+
+  claim before deliver(chosen, _, _, _, _) {
+    if options.bob is some(most) and chosen.measures() returns figures {
+      figures.stance is some(stance) and stance.printed_bob() <= most.tenths
+    }
+  }
+
+  // On legs, the toy stands on its feet.
+  claim before deliver(chosen, _, _, _, _) {
+    if options.legs is not none and chosen.measures() returns figures {
+      figures.stance is some(stance) and stance.capped_clearance >= 5.0
     }
   }
 
@@ -170,7 +182,6 @@ fn run(options: Options, plan: Plan) {
   }
 
   chosen = Design(found.winner, target, body)
-  proof linkage.usual_wood_never_jams(chosen.linkage, body.wood_width())
   deliver(chosen, target, found.tried, found.passed_over, folder) catch e {
     fail Failure { problem: :lost_output, message: "{e}" }
   }

@@ -4,6 +4,7 @@ import random
 import ./body { Body }
 import ./fit { Candidate, Scored, Turn }
 import ./goal { Goal }
+import ./limits
 import ./linkage { Across, Along, Dimensions, Linkage, Rod, Side }
 import ./measures { Measures }
 import ./samples
@@ -48,7 +49,7 @@ fn score(candidate: Candidate, goal: Goal) -> F32 {
   miss = fit.score(candidate, goal.stride)
   if not goal.is_steered or not miss.is_finite() { return miss }
   if jams(candidate, goal) { return F32.infinity() }
-  miss + goal.body.penalty(measures_of(candidate, goal))
+  miss + limits.penalty(goal.body, measures_of(candidate, goal))
 }
 
 fn jams(candidate: Candidate, goal: Goal) -> Bool {

@@ -75,12 +75,14 @@ fn search_summary(design: Design, stride: Stride, tried: Int, passed_over: Desig
 
 fn passed_over_lines(toy: Design) -> List<Text> {
   var lines: List<Text> = ["Without your limits, it would miss by {miss_text(toy.miss)} mm."]
-  if toy.body.legs is some(legs) and toy.measures().stance?.is_on_feet() == false {
+  verdict = toy.verdict()
+  if verdict.stands_too_low and toy.body.legs is some(legs) {
     lines.push("On {legs} legs, that toy would come too near the ground.")
   }
 
-  wood = toy.body.wood_width()
-  if not toy.linkage.clears_dowels(wood) { lines.push("In {wood} mm wood, that toy could jam.") }
+  if verdict.could_jam {
+    lines.push("In {toy.body.wood_width()} mm wood, that toy could jam.")
+  }
 
   lines
 }

@@ -58,7 +58,7 @@ pub fn run(goal: Goal, plan: Plan, settings: Settings) -> Outcome {
   claim never uses Judge.scores except [survey.start_pools, refine]
 
   // Likewise for the closest fit within the limits.
-  claim goal.is_allowed(result.allowed)
+  claim goal.is_true_find(result.allowed)
   claim every survey.start_pools returned pools { is_closest_of(result.allowed, pools) }
   claim every refine returned found { score_of(result.allowed) <= score_of(found) }
 
@@ -67,7 +67,7 @@ pub fn run(goal: Goal, plan: Plan, settings: Settings) -> Outcome {
   for round in plan.rounds {
     invariant every survey.start_pools returned pools { has_best_of(alive, pools) }
     invariant every refine(pools) returned _ { has_best_of(alive, pools) }
-    invariant goal.is_allowed(allowed)
+    invariant goal.is_true_find(allowed)
 
     keep_best(edit alive, round.pools)
     allowed = closer(allowed, refine(edit alive, round.generations, goal, settings.cross_check))
@@ -79,8 +79,8 @@ pub fn run(goal: Goal, plan: Plan, settings: Settings) -> Outcome {
 }
 
 fn closest_allowed(alive: [Pool], goal: ProofOnly<Goal>) -> Scored? {
-  proved require every pool in alive { goal.is_allowed(pool.allowed) }
-  claim goal.is_allowed(result) and is_closest_of(result, alive)
+  proved require every pool in alive { goal.is_true_find(pool.allowed) }
+  claim goal.is_true_find(result) and is_closest_of(result, alive)
 
   var closest: Scored? = none
   for pool in alive { closest = closer(closest, pool.allowed) }
@@ -117,7 +117,7 @@ fn refine(edit alive: [Pool], generations: Size, goal: Goal, cross_check: Bool) 
   proved require every pool in alive { pool.is_scored(goal) }
   claim every pool in alive { pool.is_scored(goal) }
   claim every i in 0..alive.size { alive[i].scores[0] <= (old alive)[i].scores[0] }
-  claim goal.is_allowed(result) and is_closest_of(result, alive)
+  claim goal.is_true_find(result) and is_closest_of(result, alive)
 
   // Each pool is left as it evolved.
   claim every i in 0..alive.size {
@@ -134,7 +134,7 @@ fn evolved(start: Pool, generations: Size, goal: Goal, cross_check: Bool) -> Poo
 
   // Nothing that's bred is better than what's returned.
   claim every pools.breed returned bred { result.beats_all(bred.0, goal) }
-  claim goal.is_allowed(result.allowed)
+  claim goal.is_true_find(result.allowed)
   claim every Judge.scores(_, scored) returned _ { goal.is_closest(result.allowed, scored) }
 
   var pool = start, judge = Judge(goal, cross_check)

@@ -25,7 +25,7 @@ pub fn start_pools(
 ) -> List<Pool> {
   require draws >= pool_size
   claim result.size == count and every pool in result { pool.is_scored(goal) }
-  claim every pool in result { goal.is_allowed(pool.allowed) }
+  claim every pool in result { goal.is_true_find(pool.allowed) }
 
   // No job's pool is left out.
   claim every job in 0..count.ceil_div(span) * kind_count {
@@ -70,7 +70,7 @@ fn run_job(
     every k in 0..candidates.size { is_matched(scores[k], result) }
   }
 
-  claim every pool in result { goal.is_allowed(pool.allowed) }
+  claim every pool in result { goal.is_true_find(pool.allowed) }
   claim every Judge.scores(_, scored) returned _ {
     result.size > 0 and goal.is_closest(result[0].allowed, scored)
   }
@@ -97,7 +97,7 @@ fn survey(
     every k in 0..candidates.size { is_matched(scores[k], result) }
   }
 
-  claim every pool in result { (old judge.goal).is_allowed(pool.allowed) }
+  claim every pool in result { (old judge.goal).is_true_find(pool.allowed) }
   claim every Judge.scores(_, scored) returned _ {
     result.size > 0 and (old judge.goal).is_closest(result[0].allowed, scored)
   }
