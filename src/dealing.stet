@@ -6,9 +6,14 @@
 // lengths made a linkage draws only its start, and the others draw new lengths.
 import masks { Lane16 }
 import random { Rng }
-import ./batch { Batch, make_linkage, number_count, start_row }
+import ./batch { Batch }
 import ./fit { Turn }
 import ./linkage { Side, longest_rod, shortest_rod, widest_leg }
+import ./numbers {
+  Lengths, are_in_family, coupler_row, crank_row, foot_across_row, foot_along_row, frame_row,
+  holds_candidate, is_linkage, length_count, lengths_at, number_count, rocker_row, set_lengths,
+  start_row,
+}
 import ./stride { mark_count }
 
 pub const lanes = 16
@@ -19,8 +24,7 @@ type Row = [i32; lanes]
 
 const zeros: Row = [0; lanes]
 
-// The first six rows of a batch.
-type Lengths = [Row; start_row]
+type LengthRows = [Row; length_count]
 
 // One step can finish a candidate in every lane.
 const queue_capacity = batch.capacity + lanes
@@ -32,7 +36,7 @@ pub type Dealer {
   pub readonly knee_side: Side,
   pub readonly turn: Turn,
   streams: Streams,
-  lengths: Lengths = [zeros; start_row],
+  lengths: LengthRows = [zeros; length_count],
   has_linkage: u16 = 0,
   wanted: [Size; lanes],
   wants_more: u16,
@@ -43,33 +47,9 @@ pub type Dealer {
   queued: Size = 0,
 }
   claim every lane in 0..lanes {
-    if has_lane(@has_linkage, lane) { holds_linkage(@lengths, lane) }
+    if has_lane(@has_linkage, lane) { are_in_family(lengths_at(@lengths, lane)) }
   }
-  claim @queued <= queue_capacity and every place in 0..@queued { is_queued(@queue, place) }
-
-spec fn holds_linkage(lengths: Lengths, lane: Lane16) -> Bool {
-  make_linkage(
-    lengths[0][lane],
-    lengths[1][lane],
-    lengths[2][lane],
-    lengths[3][lane],
-    lengths[4][lane],
-    lengths[5][lane],
-  )
-}
-
-spec fn is_queued(queue: Queue, at: Int) -> Bool {
-  0 <= at < queue_capacity
-    and make_linkage(
-      queue[0][at],
-      queue[1][at],
-      queue[2][at],
-      queue[3][at],
-      queue[4][at],
-      queue[5][at],
-    )
-    and 0 <= queue[start_row][at] < mark_count
-}
+  claim @queued <= queue_capacity and every place in 0..@queued { holds_candidate(@queue, place) }
 
 // `owners` has the lane that each candidate is for.
 pub data Hand { candidates: Batch, owners: [u8; batch.capacity] }
@@ -131,7 +111,7 @@ pub fn Dealer.final_rng(self, lane: Lane16) -> Rng { @final_streams.rng(lane) }
 
 // Takes one step with the library's own generator.
 fn Dealer.step_plainly(edit self) {
-  var starts = zeros, lengths = [zeros; start_row]
+  var starts = zeros, lengths = [zeros; length_count]
   for k in 0..lanes {
     var rng = @streams.rng(k)
     if has_lane(@has_linkage, k) {
@@ -139,12 +119,16 @@ fn Dealer.step_plainly(edit self) {
       if has_lane(@wants_just_one, k) { @final_streams.set_rng(k, rng) }
     } else {
       frame = rng.between(shortest_rod + 1, longest_rod)
-      lengths[0][k] = i32(frame)
-      lengths[1][k] = i32(rng.between(shortest_rod, frame))
-      lengths[2][k] = i32(rng.between(shortest_rod, longest_rod))
-      lengths[3][k] = i32(rng.between(shortest_rod, longest_rod))
-      lengths[4][k] = i32(rng.between(-longest_rod, longest_rod))
-      lengths[5][k] = i32(rng.between(-widest_leg, widest_leg))
+      drawn = Lengths {
+        frame: i32(frame),
+        crank: i32(rng.between(shortest_rod, frame)),
+        coupler: i32(rng.between(shortest_rod, longest_rod)),
+        rocker: i32(rng.between(shortest_rod, longest_rod)),
+        foot_along: i32(rng.between(-longest_rod, longest_rod)),
+        foot_across: i32(rng.between(-widest_leg, widest_leg)),
+      }
+
+      set_lengths(edit lengths, k, drawn)
     }
 
     @streams.set_rng(k, rng)
@@ -167,14 +151,13 @@ simd fn Dealer.step_quickly(edit self) {
     starts = scaled(first, [mark_count; lanes], edit fractions)
     frames = scaled(first, [longest_rod - shortest_rod; lanes], edit fractions)
     for k in 0..lanes { crank_counts[k] = frames[k] + 2 }
-    lengths = [
-      plus(frames, shortest_rod + 1),
-      plus(scaled(streams.next(), crank_counts, edit fractions), shortest_rod),
-      streams.between(shortest_rod, longest_rod, edit fractions),
-      streams.between(shortest_rod, longest_rod, edit fractions),
-      streams.between(-longest_rod, longest_rod, edit fractions),
-      streams.between(-widest_leg, widest_leg, edit fractions),
-    ]
+    var lengths = [zeros; length_count]
+    lengths[frame_row] = plus(frames, shortest_rod + 1)
+    lengths[crank_row] = plus(scaled(streams.next(), crank_counts, edit fractions), shortest_rod)
+    lengths[coupler_row] = streams.between(shortest_rod, longest_rod, edit fractions)
+    lengths[rocker_row] = streams.between(shortest_rod, longest_rod, edit fractions)
+    lengths[foot_along_row] = streams.between(-longest_rod, longest_rod, edit fractions)
+    lengths[foot_across_row] = streams.between(-widest_leg, widest_leg, edit fractions)
 
     if masks.bitmask_x16(k => fractions[k] >= doubtful_fraction) != 0 { return }
 
@@ -185,7 +168,7 @@ simd fn Dealer.step_quickly(edit self) {
 }
 
 // Queues the linkages that now have their starts, and finds those among the new lengths.
-inline fn Dealer.finish_step(edit self, starts: Row, lengths: Lengths) {
+inline fn Dealer.finish_step(edit self, starts: Row, lengths: LengthRows) {
   proved require every lane in 0..lanes { 0 <= starts[lane] < mark_count }
 
   var ready = u64(@has_linkage & @wants_more)
@@ -194,11 +177,12 @@ inline fn Dealer.finish_step(edit self, starts: Row, lengths: Lengths) {
       if has_bit(ready, k) { k < lanes and has_lane(@has_linkage, k) }
     }
 
-    invariant @queued <= queue_capacity and every place in 0..@queued { is_queued(@queue, place) }
+    invariant @queued <= queue_capacity
+      and every place in 0..@queued { holds_candidate(@queue, place) }
 
     lane = masks.first_set_bit(ready)
     ready = masks.clear_first_set_bit(ready)
-    for i in 0..start_row { @queue[i][@queued] = @lengths[i][lane] }
+    for i in 0..length_count { @queue[i][@queued] = @lengths[i][lane] }
     @queue[start_row][@queued] = starts[lane]
     @owners[@queued] = u8(lane)
     @queued += 1
@@ -206,11 +190,8 @@ inline fn Dealer.finish_step(edit self, starts: Row, lengths: Lengths) {
     if @wanted[lane] == 1 { @wants_just_one |= u16(1) << lane }
   }
 
-  [frame, crank, coupler, rocker, along, across] = lengths
-  @has_linkage = ~@has_linkage & masks.bitmask_x16(
-    k => batch.is_linkage(frame[k], crank[k], coupler[k], rocker[k], along[k], across[k])
-  )
-  for i in 0..start_row { @lengths[i] = lengths[i] }
+  @has_linkage = ~@has_linkage & masks.bitmask_x16(k => is_linkage(lengths_at(lengths, k)))
+  for i in 0..length_count { @lengths[i] = lengths[i] }
 }
 
 inline fn has_lane(mask: u16, lane: Lane16) -> Bool { (mask >> lane) & 1 != 0 }

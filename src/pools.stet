@@ -1,13 +1,14 @@
 // Refines a pool of candidates by differential evolution, with each member in a SIMD lane.
 import masks
 import random
-import ./batch {
-  Batch, Lanes, Rows, Scores, first_lanes, holds_candidate, number_count, picked, start_row, zeros,
-}
+import ./batch { Batch, Lanes, Rows, Scores, first_lanes, picked, zeros }
 import ./fit { Scored }
 import ./goal { Goal }
 import ./judge { Judge, are_scores }
 import ./linkage { longest_rod }
+import ./numbers {
+  are_in_family, holds_candidate, is_linkage, length_count, lengths_at, number_count, start_row,
+}
 import ./recall { Recall }
 import ./stride { mark_count }
 
@@ -153,7 +154,7 @@ inline fn take_steps(parents: Rows, steps: Rows, first_percent: [i32; pool_size]
 
   var percent = first_percent, children = [zeros; number_count]
   loop {
-    for i in 0..start_row {
+    for i in 0..length_count {
       for k in 0..pool_size {
         children[i][k] = parents[i][k] +% part(steps[i][k], percent[k])
       }
@@ -162,28 +163,12 @@ inline fn take_steps(parents: Rows, steps: Rows, first_percent: [i32; pool_size]
     var any_left: i32 = 0
     for k in 0..pool_size {
       invariant if any_left == 0 {
-        every j in 0..k {
-          batch.make_linkage(
-            children[0][j],
-            children[1][j],
-            children[2][j],
-            children[3][j],
-            children[4][j],
-            children[5][j],
-          )
-        }
+        every j in 0..k { are_in_family(lengths_at(children, j)) }
       }
 
-      is_linkage = batch.is_linkage(
-        children[0][k],
-        children[1][k],
-        children[2][k],
-        children[3][k],
-        children[4][k],
-        children[5][k],
-      )
-      any_left |= i32(not is_linkage)
-      percent[k] = if is_linkage { percent[k] } else { percent[k] >> 1 }
+      is_in_family = is_linkage(lengths_at(children, k))
+      any_left |= i32(not is_in_family)
+      percent[k] = if is_in_family { percent[k] } else { percent[k] >> 1 }
     }
 
     if any_left == 0 { break }

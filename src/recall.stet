@@ -8,6 +8,9 @@ import ./fit { Candidate, Turn }
 import ./goal { Goal, score_of }
 import ./judge { Judge }
 import ./linkage { Side }
+import ./numbers {
+  coupler_row, crank_row, foot_across_row, foot_along_row, frame_row, rocker_row, start_row,
+}
 
 const slot_bits = 9
 const slot_count = 1 << slot_bits
@@ -131,9 +134,9 @@ simd fn Keys.new(candidates: Batch) -> Keys {
     is_key_of(result.rods[k], result.rest[k], candidates.candidate(k))
   }
 
-  [frame, crank, coupler, rocker, along, across, start] = candidates.rows
-  (a, b) = (pairs(frame, crank), pairs(coupler, rocker))
-  (c, d) = (pairs(along, across), pairs(batch.zeros, start))
+  rows = candidates.rows
+  (a, b) = (pairs(rows[frame_row], rows[crank_row]), pairs(rows[coupler_row], rows[rocker_row]))
+  (c, d) = (pairs(rows[foot_along_row], rows[foot_across_row]), pairs(batch.zeros, rows[start_row]))
   var slots: [Slot; capacity] = [0; capacity]
   for k in 0..capacity {
     mixed = (a[k] *% 0x9e37_79b1)

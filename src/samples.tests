@@ -1,10 +1,11 @@
 // Linkages and doodles that the other modules' tests share.
 import random
 import ./batch { Batch }
-import ./body { Body, Bob, Room }
+import ./body { Bob, Body, Room }
 import ./design { Design }
 import ./fit { Candidate, Placement }
 import ./linkage { Dimensions, Linkage, longest_rod, shortest_rod, widest_leg }
+import ./numbers { number_count }
 import ./stride { Point, mark_count }
 
 // Its foot hangs well below the other joints.
@@ -89,7 +90,7 @@ pub fn batch_of(candidates: [Candidate]) -> Batch {
   require 0 < candidates.size <= batch.capacity
 
   (knee_side, turn) = (candidates[0].linkage.knee_side, candidates[0].turn)
-  var rows = [batch.zeros; batch.number_count]
+  var rows = [batch.zeros; number_count]
   for lane, candidate in candidates {
     if candidate.linkage.knee_side != knee_side or candidate.turn != turn {
       panic("a batch has one kind of candidate")

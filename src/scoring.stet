@@ -13,6 +13,7 @@ import ./fit_model as model
 import ./floats { smaller }
 import ./linkage { Linkage, Side }
 import ./motion { angle_count, crank_directions, millimeters }
+import ./numbers { lengths_at, start_row }
 import ./stride { Point, Stride, mark_count }
 
 const lanes = 16
@@ -192,10 +193,9 @@ inline fn Walk.new(candidates: Batch, first: Size, perimeter: Row, group: Group)
   proved require is_group(group, candidates, first) and has_perimeters(perimeter, group)
   claim result.is_at(group, 0)
 
-  [_, _, _, _, _, _, start] = candidates.rows
   var walk = Walk { turn: candidates.turn }
   for k in 0..lanes {
-    walk.start[k] = start[first + k]
+    walk.start[k] = candidates.rows[start_row][first + k]
     walk.marks_per_millimeter[k] = F32(mark_count) / perimeter[k]
   }
 

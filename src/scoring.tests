@@ -1,6 +1,7 @@
 import random
 import ./fit { Candidate }
 import ./linkage { Dimensions, Linkage }
+import ./numbers { number_count }
 import ./samples { any_candidates, any_doodle, arch, batch_of }
 
 fn expect_same_bits(candidates: [Candidate], target: Stride, edit scratch: Scratch) {
@@ -23,7 +24,7 @@ test "batches that are empty, short, full or spill over, with scratch space that
     expect_same_bits(any_candidates(edit rng, size), target, edit scratch)
   }
 
-  empty = Batch(:left, :clockwise, [batch.zeros; batch.number_count], 0)
+  empty = Batch(:left, :clockwise, [batch.zeros; number_count], 0)
   expect score_fits(empty, target, edit scratch).scores.all(score => score == F32.infinity())
 }
 

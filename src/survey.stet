@@ -1,14 +1,15 @@
 // Starts each pool from the best of its random candidates.
 import parallel
 import random
-import ./batch { Batch, number_count }
+import ./batch { Batch }
 import ./dealing { Dealer }
 import ./fit { Candidate, Scored, Turn }
 import ./goal { Goal }
 import ./judge { Judge }
 import ./linkage { Side }
+import ./numbers { Lengths, are_in_family, lengths_at, number_count, set_lengths, start_row }
 import ./pools { Pool, pool_size }
-import ./stride
+import ./stride { mark_count }
 
 // The pools take turns at each knee side and each way of turning.
 const kind_count = 4
@@ -139,25 +140,22 @@ fn survey(
   )
 }
 
-data Entry { score: F32 = 0.0, numbers: [i32; number_count] = [0; number_count] }
+data Entry { score: F32 = 0.0, lengths: Lengths = Lengths {}, start: i32 = 0 }
 
-spec fn Entry.is_candidate(self) -> Bool {
-  batch.make_linkage(@numbers[0], @numbers[1], @numbers[2], @numbers[3], @numbers[4], @numbers[5])
-    and 0 <= @numbers[6] < stride.mark_count
-}
+spec fn Entry.is_candidate(self) -> Bool { are_in_family(@lengths) and 0 <= @start < mark_count }
 
 spec fn Entry.is_scored(self, knee_side: Side, turn: Turn, goal: Goal) -> Bool {
   every candidate: Candidate {
-    lengths = candidate.linkage
-    if lengths.knee_side == knee_side
+    rods = candidate.linkage
+    if rods.knee_side == knee_side
         and candidate.turn == turn
-        and lengths.frame == @numbers[0]
-        and lengths.crank == @numbers[1]
-        and lengths.coupler == @numbers[2]
-        and lengths.rocker == @numbers[3]
-        and lengths.foot_along == @numbers[4]
-        and lengths.foot_across == @numbers[5]
-        and candidate.start == @numbers[6] {
+        and rods.frame == @lengths.frame
+        and rods.crank == @lengths.crank
+        and rods.coupler == @lengths.coupler
+        and rods.rocker == @lengths.rocker
+        and rods.foot_along == @lengths.foot_along
+        and rods.foot_across == @lengths.foot_across
+        and candidate.start == @start {
       identical(@score, goal.score(candidate))
     }
   }
@@ -201,8 +199,11 @@ inline fn Shortlist.offer(
     place -= 1
   }
 
-  @entries[place].score = score
-  for i in 0..number_count { @entries[place].numbers[i] = candidates.rows[i][lane] }
+  @entries[place] = Entry {
+    score,
+    lengths: lengths_at(candidates.rows, lane),
+    start: candidates.rows[start_row][lane],
+  }
 }
 
 fn Shortlist.to_pool(self, rng: random.Rng, knee_side: Side, turn: Turn, allowed: Scored?) -> Pool {
@@ -215,13 +216,14 @@ fn Shortlist.to_pool(self, rng: random.Rng, knee_side: Side, turn: Turn, allowed
   var rows = [batch.zeros; number_count], scores = batch.zero_scores
   for k, entry in @entries {
     invariant every j in 0..k {
-      every i in 0..number_count { rows[i][j] == @entries[j].numbers[i] }
+      lengths_at(rows, j) == @entries[j].lengths and rows[start_row][j] == @entries[j].start
     }
 
     invariant every j in 0..k { identical(scores[j], @entries[j].score) }
 
     scores[k] = entry.score
-    for i, number in entry.numbers { rows[i][k] = number }
+    set_lengths(edit rows, k, entry.lengths)
+    rows[start_row][k] = entry.start
   }
 
   Pool { rng, members: Batch(knee_side, turn, rows, pool_size), scores, allowed }

@@ -23,17 +23,17 @@ inline fn Rods.new(candidates: Batch, first: Size, group: Group) -> Rods {
   proved require is_group(group, candidates, first)
   claim has_rods(result, group)
 
-  [frame, crank, coupler, rocker, foot_along, foot_across, _] = candidates.rows
   var rods = Rods {}
   for k in 0..lanes {
-    (near, far) = (F32(coupler[first + k]) / 10.0, F32(rocker[first + k]) / 10.0)
-    rods.frame[k] = F32(frame[first + k]) / 10.0
-    rods.crank[k] = F32(crank[first + k]) / 10.0
+    lengths = lengths_at(candidates.rows, first + k)
+    (near, far) = (F32(lengths.coupler) / 10.0, F32(lengths.rocker) / 10.0)
+    rods.frame[k] = F32(lengths.frame) / 10.0
+    rods.crank[k] = F32(lengths.crank) / 10.0
     rods.rocker[k] = far
     rods.coupler_squared[k] = near * near
     rods.half_excess[k] = 0.5 * (near * near - far * far)
-    rods.foot_along[k] = F32(foot_along[first + k]) / 10.0 / near
-    rods.foot_across[k] = F32(foot_across[first + k]) / 10.0 / near
+    rods.foot_along[k] = F32(lengths.foot_along) / 10.0 / near
+    rods.foot_across[k] = F32(lengths.foot_across) / 10.0 / near
   }
 
   rods
