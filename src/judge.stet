@@ -5,7 +5,7 @@ import ./batch { Batch }
 import ./fit { Candidate, Scored }
 import ./fit_model as model
 import ./goal { Goal, improves_on, score_of }
-import ./limits { Verdict }
+import ./limits { Verdict, could_jam }
 import ./scoring { Fits, Scratch, are_fits, score_fits }
 import ./stride { Point }
 
@@ -47,7 +47,7 @@ pub fn Judge.scores(edit self, candidates: Batch) -> batch.Scores {
         score_of(@allowed) <= @goal.allowed_miss(candidates.candidate(k))
       }
 
-      found[lane] = @weigh(candidates.candidate(lane), fits.scores[lane], fits.tilts[lane])
+      found[lane] = @weigh(candidates.candidate(lane), fits.scores[lane], fits.tilt(lane))
     }
   }
 
@@ -68,7 +68,7 @@ fn Judge.weigh(edit self, candidate: Candidate, miss: F32, tilt: Point) -> F32 {
   if not miss.is_finite() or not (is_closer or @goal.is_steered) { return miss }
 
   // No measure could make up for a jam, and measuring is slow.
-  if not candidate.linkage.clears_dowels(@goal.body.wood_width()) {
+  if @goal.body.needs_measures() and could_jam(@goal.body, candidate.linkage) {
     return if @goal.is_steered { F32.infinity() } else { miss }
   }
 

@@ -3,6 +3,7 @@ import ./body { Body }
 import ./linkage { Linkage, usual_wood_never_jams }
 import ./measures { Measures, least_standing_clearance }
 import ./stride { Point }
+import ./wood { is_wide }
 
 pub data Verdict {
   is_too_large: Bool = false,  // for the room
@@ -23,17 +24,23 @@ pub fn Verdict.new(body: Body, linkage: Linkage, tilt: Point) -> Verdict {
   claim if result.could_jam { identical(result.penalty, F32.infinity()) }
   claim if not body.has_limits() { result.is_within_limits() }
 
-  proof usual_wood_never_jams(linkage, body.wood_width())
   measured = if body.needs_measures() {
     by_measures(body, Measures(linkage, tilt, body.legs, body.wood_width()))
   } else {
     Verdict {}
   }
 
-  if linkage.clears_dowels(body.wood_width()) { return measured }
+  if not could_jam(body, linkage) { return measured }
 
   // The search steers round a toy that jams, just as it does one that drags on the ground.
   Verdict { ..measured, could_jam: true, penalty: F32.infinity() }
+}
+
+pub inline fn could_jam(body: Body, linkage: Linkage) -> Bool {
+  claim result == not linkage.clears_dowels(body.wood_width())
+
+  proof usual_wood_never_jams(linkage, body.wood_width())
+  is_wide(body.wood_width()) and not linkage.clears_dowels(body.wood_width())
 }
 
 fn by_measures(body: Body, measures: Measures) -> Verdict {

@@ -56,19 +56,25 @@ data Placements { center: Points, tilt: Points }
 // How well each candidate fits the stride, with no regard to limits, and at what tilt.
 pub data Fits {
   scores: batch.Scores = [F32.infinity(); batch.capacity],
-  tilts: [Point; batch.capacity] = [no_tilt; batch.capacity],
+  tilt_x: [F32; batch.capacity] = [0.0; batch.capacity],
+  tilt_y: [F32; batch.capacity] = [0.0; batch.capacity],
 }
 
-const no_tilt = Point { x: 0.0, y: 0.0 }
+pub inline fn Fits.tilt(self, lane: Int) -> Point {
+  require 0 <= lane < batch.capacity
+
+  Point { x: @tilt_x[lane], y: @tilt_y[lane] }
+}
 
 // Spare lanes score infinity, and have no tilt.
 pub spec fn are_fits(fits: Fits, candidates: Batch, stride: Stride) -> Bool {
   (every lane in 0..candidates.size {
     identical(fits.scores[lane], model.score(candidates.candidate(lane), stride))
-      and identical(fits.tilts[lane], model.tilt(candidates.candidate(lane), stride))
+      and identical(fits.tilt(lane), model.tilt(candidates.candidate(lane), stride))
   })
     and every lane in candidates.size..batch.capacity {
-      identical(fits.scores[lane], F32.infinity()) and identical(fits.tilts[lane], no_tilt)
+      identical(fits.scores[lane], F32.infinity())
+        and identical(fits.tilt(lane), Point { x: 0.0, y: 0.0 })
     }
 }
 
@@ -80,7 +86,8 @@ fn plain_fits(candidates: Batch, stride: Stride) -> Fits {
   var fits = Fits {}
   for lane in 0..candidates.size {
     plain = fit.measure(candidates.candidate(lane), stride)
-    (fits.scores[lane], fits.tilts[lane]) = (plain.score(), plain.placement.tilt)
+    fits.scores[lane] = plain.score()
+    (fits.tilt_x[lane], fits.tilt_y[lane]) = (plain.placement.tilt.x, plain.placement.tilt.y)
   }
 
   fits
@@ -99,18 +106,19 @@ pub simd fn score_fits(candidates: Batch, stride: Stride, edit scratch: Scratch)
     }
 
     invariant every lane in 0..min(first, candidates.size) {
-      identical(fits.tilts[lane], model.tilt(candidates.candidate(lane), stride))
+      identical(fits.tilt(lane), model.tilt(candidates.candidate(lane), stride))
     }
 
     (found, tilt) = score_group(candidates, first, stride, edit samples)
     fits.scores[first..first + lanes].copy_from(found)
-    for k in 0..lanes { fits.tilts[first + k] = Point { x: tilt.x[k], y: tilt.y[k] } }
-
+    fits.tilt_x[first..first + lanes].copy_from(tilt.x)
+    fits.tilt_y[first..first + lanes].copy_from(tilt.y)
     first += lanes
   }
 
   fits.scores[candidates.size..].fill(F32.infinity())
-  fits.tilts[candidates.size..].fill(no_tilt)
+  fits.tilt_x[candidates.size..].fill(0.0)
+  fits.tilt_y[candidates.size..].fill(0.0)
   fits
 }
 
