@@ -9,4 +9,10 @@ pub fn tenths_text(tenths: Int) -> Text {
   OneDecimal.units(tenths).text()
 }
 
+// The same, but 120 tenths are written as 12.
+pub fn short_tenths_text(tenths: Int) -> Text {
+  if tenths % 10 == 0 { "{tenths / 10}" } else { tenths_text(tenths) }
+}
+
 expect [120, 5, -5].map(tenths => tenths_text(tenths)) == ["12.0", "0.5", "-0.5"]
+expect [120, 5, 2475].map(tenths => short_tenths_text(tenths)) == ["12", "0.5", "247.5"]

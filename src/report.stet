@@ -101,6 +101,7 @@ pub fn fit_sentence(design: Design) -> Text {
   "The foot misses the stride by {miss_text(design.miss)} mm (root mean square)."
 }
 
+// The sheet has room for `most_steps` of these, in layout.stet.
 pub fn assembly_steps(design: Design) -> List<Text> {
   tilt = design.placement.tilt
   degrees = tenths_text(fit.printed_tilt(tilt).abs())

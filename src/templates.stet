@@ -1,9 +1,11 @@
 // Draws the drilling templates as one full-size SVG sheet, whose unit is the millimeter.
 import markup
 import ./body { Body }
-import ./decimals { tenths_text }
+import ./decimals { short_tenths_text, tenths_text }
 import ./design { Design }
-import ./layout { Bar, Layout, Leg, Spot, sheet_height, sheet_width }
+import ./layout {
+  Bar, Heading, Layout, Leg, Lettering, Spot, label_y, lettering, sheet_height, sheet_width,
+}
 import ./linkage { Linkage }
 import ./report
 import ./wood { Wood, wood_radius }
@@ -151,16 +153,18 @@ pub fn svg(design: Design) -> Text {
       + drawn_parts(design.linkage, Layout(design.linkage, width), width)
   )
 
-  // Six steps just fit between the widest leg and the sheet's margin.
   var steps = List<Html>()
   for i, step in report.assembly_steps(design) {
-    steps.push("<text x='18' y='{247.5 + 4.5 * F64(i)}'>{step}</text>\n")
+    (x, y) = coordinates(layout.step_at(i))
+    steps.push("<text x='{x}' y='{y}'>{step}</text>\n")
   }
 
   // The sheet has only numbers and fixed words, so `xml()` would have nothing to replace.
   sheet(heading(design.body), parts(design.linkage, design.body.wood_width()), "{steps}")
     .into_text()
 }
+
+const font_size = tenths_text(layout.letter_size)
 
 fn sheet(top: Html, drawing: Html, steps: Html) -> Html {
   claim result.text() == full_size() + top.text() + drawing.text() + steps.text() + "</svg>\n"
@@ -169,7 +173,7 @@ fn sheet(top: Html, drawing: Html, steps: Html) -> Html {
   prove "{width}" == "210" and "{height}" == "279"
   proof unfold full_size()
   """
-    <svg xmlns="http://www.w3.org/2000/svg" width="{width}mm" height="{height}mm" viewBox="0 0 {width} {height}" font-family="sans-serif" font-size="3.5">
+    <svg xmlns="http://www.w3.org/2000/svg" width="{width}mm" height="{height}mm" viewBox="0 0 {width} {height}" font-family="sans-serif" font-size="{font_size}">
     {top}{drawing}{steps}</svg>
 
     """
@@ -177,14 +181,22 @@ fn sheet(top: Html, drawing: Html, steps: Html) -> Html {
 
 fn heading(body: Body) -> Html {
   for_wood = if body.wood is some(width) { " for {width} mm wood" } else { "" }
-  y = layout.rows_for(body.wood_width()).title / 10
+  spots = Heading(body.wood_width())
+  (title_x, title_y) = coordinates(spots.title)
+  (advice_x, advice_y) = coordinates(spots.advice)
+  (ruler_x, ruler_y) = coordinates(spots.ruler)
+  (check_x, check_y) = coordinates(spots.ruler_label)
   """
-    <text x="18" y="{y}" font-size="6">Drilling templates{for_wood}</text>
-    <text x="18" y="{y + 6}">Print at 100%. Keep each part printed side up, and join the holes that share a name.</text>
-    <path d="M25 {y + 8}v4m0 -2h100m0 -2v4" fill="none" stroke="black" stroke-width="0.2"></path>
-    <text x="128" y="{y + 11}.2">Check that this is 100 mm long.</text>
+    <text x="{title_x}" y="{title_y}" font-size="6">Drilling templates{for_wood}</text>
+    <text x="{advice_x}" y="{advice_y}">Print at 100%. Keep each part printed side up, and join the holes that share a name.</text>
+    <path d="M{ruler_x} {ruler_y}v4m0 -2h100m0 -2v4" fill="none" stroke="black" stroke-width="0.2"></path>
+    <text x="{check_x}" y="{check_y}">Check that this is 100 mm long.</text>
 
     """
+}
+
+fn coordinates(spot: Spot) -> (Text, Text) {
+  (short_tenths_text(spot.x), short_tenths_text(spot.y))
 }
 
 fn parts(rods: Linkage, wood: Wood) -> Html {
@@ -242,14 +254,9 @@ fn title(name: Part, label: Html, y: Size) -> Html {
   claim result.text() == titled(name.name, label.text(), y)
 
   """
-    <text x="18" y="{tenths_text(y)}">{name.name}: {label}</text>
+    <text x="{short_tenths_text(layout.words_left)}" y="{tenths_text(y)}">{name.name}: {label}</text>
 
     """
-}
-
-fn label_y(spots: [Spot], wood: Wood) -> Size {
-  top = spots.map(spot => spot.y).min() else panic("a part has holes")
-  top - wood_radius(wood) - 20
 }
 
 // What a white stroke as wide as the wood leaves showing of a slightly wider gray one.
@@ -297,18 +304,6 @@ fn cross(at: Spot) -> Html {
   """
     <path d="M{tenths_text(at.x)} {tenths_text(at.y)}m-3 0h6m-3 -3v6" fill="none" stroke="black" stroke-width="0.1"></path>
     """
-}
-
-// The size of a hole's name, and how far below the hole it stands, in tenths of a millimeter.
-data Lettering { size: Size, drop: Size }
-
-// A name fits between the hole's cross and the edge of the wood, so that the saw leaves it on.
-table lettering(wood: Wood) -> Lettering {
-  10   => Lettering { size: 16, drop: 42 }
-  11   => Lettering { size: 18, drop: 45 }
-  12   => Lettering { size: 21, drop: 48 }
-  13   => Lettering { size: 23, drop: 51 }
-  else => Lettering { size: 25, drop: 53 }
 }
 
 fn caption(joint: Joint, at: Spot, wood: Wood) -> Html {
