@@ -3,6 +3,8 @@
 
 The expected reports are in reports/, so a failure shows the lines that changed.
 """
+import re
+
 from harness import BOX, EXAMPLE, HOOK, PEAK, PROJECT, TALL, Checks, main, points
 
 
@@ -55,6 +57,11 @@ class Reports(Checks):
         self.expect("tall-on-2-legs", TALL, "--legs 2")
         self.expect("hook-in-wide-wood", HOOK, "--size 45 --wood 20")
         self.expect("too-low-and-could-jam", points("70,0 23,83 73,94 27,64 36,21"), "--size 75 --legs 2 --wood 20")
+
+    def test_the_readme_shows_what_its_examples_print(self):
+        first, second = re.findall(r"```text\n(.*?)```", (PROJECT / "README.md").read_bytes().decode(), re.DOTALL)
+        self.assertEqual(first, self.report())
+        self.assertIn(second, self.report("--room 150x150 --legs 4 --bob 2"))
 
 
 class Refusals(Checks):
