@@ -6,8 +6,8 @@ import ./stride { Point }
 import ./wood { is_wide }
 
 pub data Verdict {
-  is_too_large: Bool = false,  // for the room
-  bobs_too_much: Bool = false,
+  is_too_large: Bool = false,    // for the room
+  bobs_too_much: Bool = false,   // for the bob
   stands_too_low: Bool = false,  // on the legs
   could_jam: Bool = false,       // in the wood
   penalty: F32 = 0.0,            // This only steers the search, in millimeters of miss.

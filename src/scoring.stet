@@ -85,9 +85,10 @@ fn plain_fits(candidates: Batch, stride: Stride) -> Fits {
 
   var fits = Fits {}
   for lane in 0..candidates.size {
-    plain = fit.measure(candidates.candidate(lane), stride)
-    fits.scores[lane] = plain.score()
-    (fits.tilt_x[lane], fits.tilt_y[lane]) = (plain.placement.tilt.x, plain.placement.tilt.y)
+    candidate = candidates.candidate(lane)
+    tilt = fit.measure(candidate, stride).placement.tilt
+    fits.scores[lane] = fit.score(candidate, stride)
+    (fits.tilt_x[lane], fits.tilt_y[lane]) = (tilt.x, tilt.y)
   }
 
   fits
