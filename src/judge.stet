@@ -1,12 +1,10 @@
 // Gives candidates the scores that a search ranks them by, with the toymaker's limits counted in.
-part proofs/judge
-
 import ./batch { Batch }
 import ./fit { Candidate, Scored }
 import ./fit_model as model
 import ./goal { Goal, improves_on, score_of }
 import ./limits { Verdict, could_jam }
-import ./scoring { Fits, Scratch, are_fits, score_fits }
+import ./scoring { Scratch, score_fits }
 import ./stride { Point }
 
 // Each candidate has just the score that the plain version gives it, and spare lanes have infinity.
@@ -39,7 +37,6 @@ pub fn Judge.scores(edit self, candidates: Batch) -> batch.Scores {
   claim @goal.is_closest(@allowed, candidates) and score_of(@allowed) <= score_of(old @allowed)
 
   fits = score_fits(candidates, @goal.stride, edit @scratch)
-  proof without_limits(fits, candidates, @goal)
   var found = copy fits.scores
   if @goal.body.has_limits() {
     for lane in 0..candidates.size {

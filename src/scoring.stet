@@ -67,7 +67,7 @@ pub inline fn Fits.tilt(self, lane: Int) -> Point {
 }
 
 // Spare lanes score infinity, and have no tilt.
-pub spec fn are_fits(fits: Fits, candidates: Batch, stride: Stride) -> Bool {
+spec fn are_fits(fits: Fits, candidates: Batch, stride: Stride) -> Bool {
   (every lane in 0..candidates.size {
     identical(fits.scores[lane], model.score(candidates.candidate(lane), stride))
       and identical(fits.tilt(lane), model.tilt(candidates.candidate(lane), stride))

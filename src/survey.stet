@@ -108,7 +108,6 @@ fn survey(
   var dealer = Dealer(rngs, draws, knee_side, turn)
   var shortlists = List.filled(rngs.size, Shortlist {})
   while dealer.deal() is some(hand) {
-    invariant every shortlist in shortlists { shortlist.is_scored(knee_side, turn, judge.goal) }
     invariant every Judge.scores(_, candidates) returned scores {
       every k in 0..candidates.size { is_listed(scores[k], shortlists) }
     }

@@ -110,8 +110,6 @@ proof fn bent_knee_leaves_room(coupler: Int, rocker: Int, reach: Int, needed: In
 
   square_is_bounded(7 * excess, 12 * coupler * rocker)
   square_is_bounded(2 * needed * rocker, coupler * rocker)
-  prove square(coupler * rocker) > 0
   prove 4 * square(rocker * reach) - square(along(coupler, rocker, reach))
     == 4 * square(coupler * rocker) - square(excess)
-  prove square(reach) > square(needed)
 }

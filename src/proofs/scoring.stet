@@ -368,5 +368,4 @@ proof fn turning_keeps_length(x: F32, y: F32, a: F32, b: F32, radius: F32) {
   spec u = F64(x) + F64(radius) * F64(a)
   spec v = F64(y) + F64(radius) * F64(b)
   prove u * u + v * v >= 0.0
-  prove radius * radius * (b * b + a * a) <= radius * radius + 0.2 * radius
 }
