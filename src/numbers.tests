@@ -1,4 +1,3 @@
-import arrays
 import random
 import ./linkage { Across, Along, Rod }
 import ./samples { any_linkage }
@@ -16,7 +15,9 @@ fn as_linkage(lengths: [Int; 6]) -> Linkage? {
 }
 
 fn is_accepted(lengths: [Int; 6]) -> Bool {
-  is_linkage(lengths_at(arrays.map(lengths, length => [i32(length)]), 0))
+  var rows = [[i32(0); 1]; length_count]
+  for row, length in lengths { rows[row][0] = i32(length) }
+  is_linkage(lengths_at(rows, 0))
 }
 
 fn expect_same_verdict(lengths: [Int; 6]) {
